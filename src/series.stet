@@ -1,0 +1,28 @@
+// All that the novelist has recorded, spoilers included. Nothing here says which line it came from,
+// since a guide mustn't be able to tell that a later fact was written above an earlier one.
+import ./chapters { Chapter, Stop }
+
+pub data Series { title: Text, books: List<Book>, facts: List<Fact>, stops: List<Stop> }
+
+pub data Book { number: Int, title: Text }
+
+pub data Fact { chapter: Chapter, statement: Statement }
+
+pub type Statement = introduction(Mention, Prose) | note(Mention, Prose)
+
+// A name in brackets, as in [Mara Venn] or [Mara Venn|the pilot]. The `handle` is what she wrote
+// before any bar, and mentions with the same `key` are of the same name.
+pub data Mention { handle: Text, key: Text, wording: Text? }
+
+pub type Prose = List<Piece>
+pub type Piece = plain(Text) | mention(Mention)
+
+pub fn mentions_in(prose: [Piece]) -> List<Mention> {
+  prose.filter_map(piece => if piece is :mention(mention) { mention } else { none })
+}
+
+pub fn Statement.mentions(self) -> List<Mention> {
+  match self {
+    :introduction(subject, prose) | :note(subject, prose) => [subject] + mentions_in(prose)
+  }
+}

@@ -1,0 +1,118 @@
+// Reads one line of a series file. A line means the same whatever is around it.
+import unicode
+import ./chapters { Chapter, Stop }
+import ./series { Book, Fact, Mention, Piece, Prose, Statement }
+
+pub type Line = blank | title(Text) | book(Book) | stop(Stop) | fact(Fact)
+
+pub table SyntaxError | message: Str {
+  control_character   | "this line has a control character or a stray line break"
+  unknown_line        | "a line starts with `series:`, `book`, `stop` or a chapter such as 2.14"
+  bad_title           | "expected `series: Title`"
+  bad_book            | "expected `book 2: Title`"
+  bad_stop            | "expected `stop 2.14` or `stop 2.end`"
+  bad_brackets        | `the brackets don't match (for a bracket in the text, write \[ or \])`
+  empty_name          | "expected `[Name]` or `[Name|wording]`"
+  bad_introduction    | "expected `meet [Name]: who they seem to be`"
+  bad_fact            | "expected a fact such as `[Name]: text`"
+}
+
+pub fn parse_line(line: Str) -> Line {
+  // An editor may show one of these as a new line, so a later fact could hide in an earlier one.
+  if line.char_list().any(is_control) { fail SyntaxError.control_character }
+
+  text = unicode.words(without_comment(line)).join(" ")
+  if text.is_empty() { return :blank }
+
+  (first, rest) = cut_word(text)
+  match first {
+    "series:" => if rest.is_empty() { fail SyntaxError.bad_title } else { :title(rest) }
+    "book" => :book(parse_book(rest) else fail SyntaxError.bad_book)
+    "stop" => :stop(Stop.parse(rest) else fail SyntaxError.bad_stop)
+    else => {
+      chapter = Chapter.parse(first) else fail SyntaxError.unknown_line
+      :fact(Fact { chapter, statement: parse_statement(rest) })
+    }
+  }
+}
+
+fn is_control(c: Char) -> Bool {
+  c != '\t' and c is '\u{0}'..='\u{1f}' | '\u{7f}'..='\u{9f}' | '\u{2028}' | '\u{2029}'
+}
+
+// A comment may follow a fact, and is likely to be a spoiler. Only an address's :// isn't one.
+fn without_comment(line: Str) -> Str {
+  for at in 0..line.size {
+    is_in_address = at > 0 and line[at - 1] == ':' and line.get(at + 2) != ' '
+    if line.bytes[at..].starts_with("//") and not is_in_address { return line[..at] }
+  }
+
+  line
+}
+
+fn cut_word(text: Str) -> (Str, Str) {
+  (word, rest) = text.cut(' ')
+  (word, rest else "")
+}
+
+fn parse_book(text: Str) -> Book? {
+  (number, some(title)) = text.cut(':') else return none
+  if title.is_blank() { return none }
+  Book { number: try number.trim().parse_digits(10), title: title.trim() }
+}
+
+fn parse_statement(text: Str) -> Statement {
+  (keyword, rest) = cut_word(text)
+  if keyword == "meet" {
+    (subject, prose) = subject_and_text(parse_prose(rest)) else fail SyntaxError.bad_introduction
+    return :introduction(subject, prose)
+  }
+
+  (subject, prose) = subject_and_text(parse_prose(text)) else fail SyntaxError.bad_fact
+  :note(subject, prose)
+}
+
+// Takes "[Name]: text" apart.
+fn subject_and_text(pieces: [Piece]) -> (Mention, Prose)? {
+  [:mention(subject), :plain(after), ..] = pieces else return none
+  opening = (try after.trim_start().strip_prefix(":")).trim_start()
+  var prose = copy pieces[2..]
+  if not opening.is_empty() { prose.insert(0, :plain(opening)) }
+  if prose.is_empty() { none } else { (subject, prose) }
+}
+
+// Splits text into its names and what's between them. No plain piece is empty or follows another.
+fn parse_prose(text: Str) -> Prose {
+  var pieces = List<Piece>(), pending = "", is_in_name = false, is_escaped = false
+  for c in text.chars {
+    if is_escaped and c is '[' | ']' {
+      _ = pending.pop()
+      pending.push_char(c)
+    } else if c == '[' {
+      if is_in_name { fail SyntaxError.bad_brackets }
+      if not pending.is_empty() { pieces.push(:plain(replace(edit pending, ""))) }
+      is_in_name = true
+    } else if c == ']' {
+      if not is_in_name { fail SyntaxError.bad_brackets }
+      pieces.push(:mention(parse_mention(replace(edit pending, ""))))
+      is_in_name = false
+    } else {
+      pending.push_char(c)
+    }
+
+    is_escaped = c == '\\'
+  }
+
+  if is_in_name { fail SyntaxError.bad_brackets }
+  if not pending.is_empty() { pieces.push(:plain(pending)) }
+  pieces
+}
+
+fn parse_mention(text: Str) -> Mention {
+  (handle, wording) = text.cut('|')
+  if handle.is_blank() or wording?.is_blank() == true { fail SyntaxError.empty_name }
+  Mention { handle: handle.trim(), key: key_of(handle), wording: wording.map(it => copy it.trim()) }
+}
+
+// Word processors curl apostrophes, and text editors don't.
+fn key_of(text: Str) -> Text { unicode.name_key(text).replace("’", "'") }

@@ -1,0 +1,60 @@
+fn name(handle: Str) -> Mention { Mention { handle, key: handle.lower_ascii(), wording: none } }
+
+fn statement_of(text: Str) -> Statement {
+  :fact(fact) = parse_line("1.2 {text}") else panic("not a fact")
+  expect fact.chapter == Chapter { book: 1, number: 2 }
+  fact.statement
+}
+
+test "titles and stops" {
+  expect parse_line("series: The Salt Crown") == :title("The Salt Crown")
+  expect parse_line("book 2: Ash: A Tale") == :book(Book { number: 2, title: "Ash: A Tale" })
+  expect parse_line("  stop\t2.end ") == :stop(Stop { book: 2, last_chapter: none })
+}
+
+test "an introduction and a note, with names in their text" {
+  expect statement_of("meet [Mara]: A pilot.") == :introduction(name("Mara"), [:plain("A pilot.")])
+  expect statement_of("[Mara]: [Odo] owes [Pip|the boy]") == :note(name("Mara"), [
+    :mention(name("Odo")),
+    :plain(" owes "),
+    :mention(Mention { ..name("Pip"), wording: "the boy" }),
+  ])
+}
+
+test "a name is the same in any case, spacing or kind of apostrophe" {
+  expect statement_of("[ Émile   O’Hara ]: x").mentions()[0].key == "émile o'hara"
+}
+
+test "a comment never reaches a fact" {
+  expect parse_line(each("", "  ", "// 1.2 [Mara]: x")) == :blank
+  expect statement_of(each("[Odo]: Kind. // the killer", "[Odo]: Kind.//the killer"))
+    == :note(name("Odo"), [:plain("Kind.")])
+  expect statement_of("[Odo]: Says:// the killer") == :note(name("Odo"), [:plain("Says:")])
+  expect statement_of("[Odo]: https://a.example")
+    == :note(name("Odo"), [:plain("https://a.example")])
+}
+
+test "a bracket can be part of the text" {
+  expect statement_of(`[Odo]: \[sic\] a\b`) == :note(name("Odo"), [:plain(`[sic] a\b`)])
+}
+
+test "a later fact can't hide behind an odd line break" {
+  expect parse_line(
+    "1.1 [Odo]: Kind.{each("\r", "\u{2028}", "\u{85}", "\u{b}")}9.9 [Odo]: Evil."
+  ) fails :control_character
+}
+
+test "each mistake is named" {
+  expect parse_line(each("Mara is kind", "2 [Mara]: x", "1.end [Mara]: x")) fails :unknown_line
+  expect parse_line("series:") fails :bad_title
+  expect parse_line(each("book two: Ash", "book 2", "book 2:")) fails :bad_book
+  expect parse_line("stop 2") fails :bad_stop
+  expect parse_line(each("1.1 [Mara: x", "1.1 [[Mara]]: x", "1.1 [Mara]: x]")) fails :bad_brackets
+  expect parse_line(each("1.1 [ ]: x", "1.1 [Mara|]: x")) fails :empty_name
+  expect parse_line(each("1.1 meet [Mara]", "1.1 meet [Mara]:")) fails :bad_introduction
+  expect parse_line(each("1.1", "1.1 Mara: x", "1.1 [Mara] is kind")) fails :bad_fact
+}
+
+test "no text makes the parser panic" (text: Text) {
+  _ = parse_line(each("", "1.1 ", "1.1 [A]: ") + text) catch _ { Line.blank }
+}
