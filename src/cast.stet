@@ -1,0 +1,79 @@
+// The names that a reader has met, the files that they're kept in and their order in the index.
+import text_search
+import unicode
+import ./revealed { Revealed }
+import ./series { Mention }
+
+// A position in `Cast.names`.
+pub type NameId = Size
+
+pub data Name { text: Text, file_name: Text }
+
+// The names are in the order that the reader met them.
+pub type Cast { pub readonly names: List<Name>, ids: Map<Text, NameId> }
+
+pub fn Cast.of(revealed: Revealed) -> Cast {
+  var cast = Cast { names: [], ids: Map() }, stem_counts = Map<Text, Int>()
+  for fact in revealed.facts {
+    :introduction(mention, _) = fact.statement else continue
+    text = mention.wording else mention.handle
+    cast.ids[mention.key] = cast.names.size
+    cast.names.push(Name { text, file_name: unused_file_name(text, edit stem_counts) })
+  }
+
+  cast
+}
+
+pub fn Cast.id_of(self, mention: Mention) -> NameId {
+  @ids.get(mention.key) else panic("series_file refuses a name that's used before it's met")
+}
+
+// What a guide prints for a mention. A name reads as it did when it was met.
+pub fn Cast.wording_of(self, mention: Mention) -> Text {
+  mention.wording else @names[@id_of(mention)].text
+}
+
+pub fn Cast.in_index_order(self) -> List<NameId> {
+  keys = @names.map(name => index_key(name.text))
+  List.filled_by(@names.size, id => NameId(id)).sorted_by(id => keys[id][..])
+}
+
+// An index ignores case, accents, opening punctuation and a leading "The".
+pub fn index_key(name: Str) -> Text {
+  folded = text_search.fold(name)
+  (_, rest) = unicode.split_prefix_where(folded, unicode.is_punctuation_or_symbol)
+  rest.trim_prefix("the ")
+}
+
+// This is well inside every file system's limit, and leaves room for the folders above it.
+const max_stem_bytes = 60
+
+// The first to be met gets the plain name, so a number never hints at a namesake who's yet to come.
+// A stem has no underscore, so a numbered name can't be another's plain one.
+fn unused_file_name(name: Str, edit stem_counts: Map<Text, Int>) -> Text {
+  stem = file_stem(name)
+  edit count = stem_counts.get_or_insert(stem, 0)
+  count += 1
+  if count == 1 and not is_reserved(stem) { "{stem}.html" } else { "{stem}_{count}.html" }
+}
+
+// Uses only a to z, digits and hyphens, which every file system and web server treats alike.
+fn file_stem(name: Str) -> Text {
+  var stem = ""
+  for byte in text_search.fold(name).bytes {
+    if byte is 'a'..='z' | '0'..='9' {
+      stem.push(byte)
+    } else if not stem.is_empty() and not stem.ends_with("-") {
+      stem.push('-')
+    }
+  }
+
+  short = stem.first_bytes(max_stem_bytes).trim_suffix("-")
+  if short.is_empty() { "entry" } else { short }
+}
+
+// Windows keeps some names for devices, and a guide has pages of its own.
+fn is_reserved(stem: Str) -> Bool {
+  stem is "index" | "con" | "prn" | "aux" | "nul"
+    or (stem.size == 4 and stem[..3] is "com" | "lpt" and stem[3].is_digit())
+}
