@@ -7,18 +7,20 @@ import ./series { Mention }
 // A position in `Cast.names`.
 pub type NameId = Size
 
-pub data Name { text: Text, file_name: Text }
+// `introduction` is the position of its `meet` line among the revealed facts.
+pub data Name { text: Text, file_name: Text, introduction: Size }
 
 // The names are in the order that the reader met them.
 pub type Cast { pub readonly names: List<Name>, ids: Map<Text, NameId> }
 
 pub fn Cast.of(revealed: Revealed) -> Cast {
   var cast = Cast { names: [], ids: Map() }, stem_counts = Map<Text, Int>()
-  for fact in revealed.facts {
+  for position, fact in revealed.facts {
     :introduction(mention, _) = fact.statement else continue
     text = mention.wording else mention.handle
     cast.ids[mention.key] = cast.names.size
-    cast.names.push(Name { text, file_name: unused_file_name(text, edit stem_counts) })
+    file_name = unused_file_name(text, edit stem_counts)
+    cast.names.push(Name { text, file_name, introduction: position })
   }
 
   cast

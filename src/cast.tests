@@ -26,12 +26,12 @@ test "names that would share a file are numbered" {
 
 test "a namesake who's met later doesn't take the plain name, even from higher in the file" {
   cast = Cast.of(revealed_at("2.1", "", ["2.1 meet [Ann-Lee]: x", "1.1 meet [Ann Lee]: x"]))
-  expect cast.names[0] == Name { text: "Ann Lee", file_name: "ann-lee.html" }
+  expect cast.names[0] == Name { text: "Ann Lee", file_name: "ann-lee.html", introduction: 0 }
 }
 
 test "a handle with a wording is never shown" {
   cast = cast_of(["Tom the traitor|Tom"])
-  expect cast.names == [Name { text: "Tom", file_name: "tom.html" }]
+  expect cast.names == [Name { text: "Tom", file_name: "tom.html", introduction: 0 }]
   expect cast.wording_of(Mention { handle: "x", key: "tom the traitor", wording: none }) == "Tom"
 }
 

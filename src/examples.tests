@@ -1,5 +1,6 @@
 // Helpers for the other tests.
 import ./chapters { Stop }
+import ./guide
 import ./revealed { Revealed }
 import ./series { Series }
 import ./series_file
@@ -14,4 +15,23 @@ pub fn stop_at(text: Str) -> Stop { Stop.parse(text) else panic("not a stop") }
 
 pub fn revealed_at(stop: Str, names: Str, lines: [Str]) -> Revealed {
   Revealed.at(series_of(names, lines), stop_at(stop))
+}
+
+// A page's lines as a reader sees them, from its main heading on. A nested item is indented.
+pub fn text_of(revealed: Revealed, file_name: Str) -> List<Text> {
+  files = guide.files(revealed)
+  file = files.first_where(file => file.name == file_name) else return []
+  (_, some(body)) = file.contents.cut_text("</header>") else panic("a page has a header")
+  var lines = List<Text>(), depth = 0
+  for line in body.lines() {
+    text = line.split('<').map(part => copy part.cut('>').1 else part).join("")
+    if not text.is_blank() { lines.push("  ".repeat(max(depth - 1, 0)) + text) }
+    depth += line.count("<ul>") - line.count("</ul>")
+  }
+
+  lines
+}
+
+pub fn file_names(revealed: Revealed) -> List<Text> {
+  guide.files(revealed).map(file => copy file.name)
 }

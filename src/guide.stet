@@ -1,0 +1,139 @@
+// The pages of one guide. This module is never given the series, but only what has been revealed.
+import markup
+import unicode
+import ./cast { Cast, NameId, index_key }
+import ./chapters { Chapter }
+import ./layout { File, section }
+import ./revealed { Revealed }
+import ./series { Fact, Mention, Piece }
+
+type Guide { revealed: read Revealed, cast: Cast }
+
+// The parts of an entry's page, in order.
+table Part | heading: Str {
+  about    | "What you know"
+  mentions | "Mentioned elsewhere"
+}
+
+pub fn files(revealed: Revealed) -> List<File> {
+  guide = Guide { revealed, cast: Cast.of(revealed) }
+  var pages: List<File> = [guide.index_page()]
+  for entry, facts in guide.facts_by_entry() { pages.push(guide.entry_page(entry, facts)) }
+  pages
+}
+
+// For each entry, the facts that name it, in reading order.
+fn Guide.facts_by_entry(self) -> List<List<Size>> {
+  var filed = List.filled(@cast.names.size, List<Size>())
+  for position, fact in @revealed.facts {
+    for mention in fact.statement.mentions() {
+      edit facts = filed[@cast.id_of(mention)]
+      if facts.last() != position { facts.push(position) }
+    }
+  }
+
+  filed
+}
+
+fn Guide.page(self, file_name: Str, heading: Str, body: Html) -> File {
+  stop = @revealed.stop.title()
+  layout.page(
+    file_name,
+    "{heading} · {@revealed.title}",
+    """
+      <header>
+      <p>{@revealed.title} · Safe to read after: {stop}{@book_title(@revealed.stop.book)}</p>
+      <p><a href="index.html">Index</a></p>
+      </header>
+      <h1>{heading}</h1>
+      {body}
+      """,
+  )
+}
+
+fn Guide.book_title(self, number: Int) -> Html {
+  book = @revealed.books.first_where(book => book.number == number) else return ""
+  " (<cite>{book.title}</cite>)"
+}
+
+fn Guide.index_page(self) -> File {
+  if @cast.names.is_empty() {
+    return @page("index.html", "Index", "<p>You haven't met anyone yet.</p>")
+  }
+
+  var sections = List<Html>()
+  for names in @cast.in_index_order().chunks_by(id => initial(@cast.names[id].text)) {
+    sections.push(section(initial(@cast.names[names[0]].text), names.map(id => @index_item(id))))
+  }
+
+  @page("index.html", "Index", "{sections}")
+}
+
+fn initial(name: Str) -> Text {
+  first = index_key(name).char_list().first() else return "#"
+  if unicode.is_letter(first) { "{unicode.upper_char(first)}" } else { "#" }
+}
+
+fn Guide.index_item(self, id: NameId) -> Html {
+  name = @cast.names[id]
+  :introduction(_, prose) =
+    @revealed.facts[name.introduction].statement else panic("a name comes from its introduction")
+  "<li>{@link(id, name.text)}: {@prose(prose)}</li>\n"
+}
+
+fn Guide.entry_page(self, entry: NameId, facts: [Size]) -> File {
+  var sections = List<Html>()
+  for part in Part.all {
+    positions = facts.filter(position => @part_for(@revealed.facts[position], entry) == part)
+    sections.push(section(part.heading, positions.map(position => @fact_item(position, entry))))
+  }
+
+  name = @cast.names[entry]
+  @page(name.file_name, name.text, "{sections}")
+}
+
+fn Guide.part_for(self, fact: Fact, entry: NameId) -> Part {
+  match fact.statement {
+    :introduction(subject, _) | :note(subject, _) => if @cast.id_of(subject) == entry {
+      :about
+    } else {
+      :mentions
+    }
+  }
+}
+
+// `heading` is the name at the top of the page, which a note about it needn't repeat.
+fn Guide.fact_item(self, position: Size, heading: NameId?) -> Html {
+  fact = @revealed.facts[position]
+  sentence: Html = match fact.statement {
+    :introduction(subject, prose) | :note(subject, prose) => if @cast.id_of(subject) == heading {
+      @prose(prose)
+    } else {
+      "{@mention(subject)}: {@prose(prose)}"
+    }
+  }
+
+  "<li>{sentence} {source(fact.chapter)}</li>\n"
+}
+
+fn source(chapter: Chapter) -> Html { "<small>{chapter.title()}</small>" }
+
+fn Guide.prose(self, pieces: [Piece]) -> Html {
+  var parts = List<Html>()
+  for piece in pieces {
+    parts.push(match piece {
+      :plain(text) => "{text}"
+      :mention(mention) => @mention(mention)
+    })
+  }
+
+  "{parts}"
+}
+
+fn Guide.mention(self, mention: Mention) -> Html {
+  @link(@cast.id_of(mention), @cast.wording_of(mention))
+}
+
+fn Guide.link(self, id: NameId, text: Str) -> Html {
+  "<a href=\"./{@cast.names[id].file_name}\">{text}</a>"
+}

@@ -1,0 +1,45 @@
+import ./examples { file_names, revealed_at, text_of }
+
+fn ferry(stop: Str) -> Revealed {
+  revealed_at(stop, "", [
+    "book 1: The Bell",
+    "1.3 [Odo]: Forgives [Mara|her] debt, and tells [Mara] so.",
+    "1.1 meet [Mara]: A pilot.",
+    "1.2 meet [Odo]: A lender.",
+    "1.2 meet [The Miller]: A friend of [Odo].",
+  ])
+}
+
+test "an entry exists from the chapter where it's met" {
+  expect file_names(ferry("1.0")) == ["index.html"]
+  expect file_names(ferry("1.1")) == ["index.html", "mara.html"]
+  expect file_names(ferry("1.2")) == ["index.html", "mara.html", "odo.html", "the-miller.html"]
+}
+
+test "the index lists the entries under their initials" {
+  expect text_of(ferry("1.0"), "index.html") == ["Index", "You haven't met anyone yet."]
+  expect text_of(ferry("1.2"), "index.html")
+    == ["Index", "M", "Mara: A pilot.", "The Miller: A friend of Odo.", "O", "Odo: A lender."]
+}
+
+test "an entry has its own facts, and others that name it" {
+  expect text_of(ferry("1.3"), "mara.html") == [
+    "Mara",
+    "What you know",
+    "A pilot. Book 1, chapter 1",
+    "Mentioned elsewhere",
+    "Odo: Forgives her debt, and tells Mara so. Book 1, chapter 3",
+  ]
+}
+
+test "a page says how far it goes, and links the names in it" {
+  page = files(ferry("1.3"))[1].contents
+  expect page.contains("Safe to read after: Book 1, chapter 3 (<cite>The Bell</cite>)")
+  expect page.contains(`<a href="./odo.html">Odo</a>: Forgives <a href="./mara.html">her</a> debt`)
+}
+
+test "her text is never taken for markup" {
+  for file in files(revealed_at("1.1", "", ["book 1: <b>", "1.1 meet [<b>]: <b> & co"])) {
+    expect not file.contents.contains("<b>") and file.contents.contains("&lt;b&gt; &amp; co")
+  }
+}

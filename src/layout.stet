@@ -1,0 +1,24 @@
+// What every page has in common.
+import markup
+
+// `name` has no folder in it.
+pub data File { name: Text, contents: Text }
+
+// Each page has its own copy, so that it needs no other file.
+const style: Html = embed "style.html"
+
+pub fn page(file_name: Str, title: Str, body: Html) -> File {
+  html: Html = """
+    <!doctype html>
+    <meta charset="utf-8">
+    <meta name="viewport" content="width=device-width, initial-scale=1">
+    <title>{title}</title>
+    {style}{body}
+    """
+  File { name: file_name, contents: html.into_text() }
+}
+
+// A heading and its list, or nothing if the list is empty.
+pub fn section(heading: Str, items: [Html]) -> Html {
+  if items.is_empty() { "" } else { "<h2>{heading}</h2>\n<ul>\n{items}</ul>\n" }
+}
