@@ -4,18 +4,20 @@ import markup
 // `name` has no folder in it.
 pub data File { name: Text, contents: Text }
 
+// Every page starts with this, which is how a build knows that it may replace a file.
+pub const signature = "<!doctype html>\n<meta name=\"generator\" content=\"companion\">\n"
+
 // Each page has its own copy, so that it needs no other file.
 const style: Html = embed "style.html"
 
 pub fn page(file_name: Str, title: Str, body: Html) -> File {
   html: Html = """
-    <!doctype html>
     <meta charset="utf-8">
     <meta name="viewport" content="width=device-width, initial-scale=1">
     <title>{title}</title>
     {style}{body}
     """
-  File { name: file_name, contents: html.into_text() }
+  File { name: file_name, contents: signature + html.text() }
 }
 
 // A heading and its list, or nothing if the list is empty.

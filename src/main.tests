@@ -1,0 +1,87 @@
+// These tests run the real main on a simulated machine.
+import server/scenarios {
+  CommandResult, check_all_or_nothing, check_concurrent, read_file, run_command, write_file,
+}
+
+const first_draft = "series: S\nstop 1.1\nstop 1.2\n1.1 meet [Ann]: x\n1.1 meet [Bo]: y\n"
+const second_draft = "series: S\nstop 1.1\n1.1 meet [Ann]: z\n1.2 meet [Bo]: y\n"
+
+fn with_tool(scene: fn()) {
+  scenarios.run(main, autostart: false, files: [("one", first_draft), ("two", second_draft)], scene)
+}
+
+test "a build writes a front page and each guide" with scenarios {
+  with_tool(() => {
+    expect run_command("one out")
+      == CommandResult { stdout: "Wrote 2 guides. Open index.html in out.\n" }
+    expect read_file("out/index.html") is not none
+    expect read_file("out/book-1-chapter-1/index.html") is not none
+    expect read_file("out/book-1-chapter-2/bo.html") is not none
+  })
+}
+
+test "no page of an older build is left behind" with scenarios {
+  with_tool(() => {
+    expect run_command("one out").exit_code == 0
+    write_file("out/book-1-chapter-1/.DS_Store", "x")
+    expect run_command("two out").exit_code == 0
+    expect read_file("out/book-1-chapter-1/ann.html") is not none
+    expect read_file("out/book-1-chapter-1/bo.html") is none
+    expect read_file("out/book-1-chapter-2/index.html") is none
+  })
+}
+
+test "a mistake is reported by its line, and the guides stay as they were" with scenarios {
+  with_tool(() => {
+    expect run_command("one out").exit_code == 0
+    write_file("bad", second_draft + "1.1 [Bo]: Tall.\n")
+    expect run_command("bad out")
+      == CommandResult { exit_code: 1, stderr: "bad:5: [Bo] isn't met until 1.2\n" }
+    expect read_file("out/book-1-chapter-1/bo.html") is not none
+  })
+}
+
+test "a file that no build wrote is never deleted" with scenarios {
+  name = each("notes.txt", "index.html", "book-1-chapter-1/map.html", "book-1-chapter-1/ann.html")
+  with_tool(() => {
+    expect run_command("one out").exit_code == 0
+    write_file("out/{name}", first_draft.repeat(2))
+    result = run_command("one out")
+    expect result.exit_code == 3 and result.stderr.contains(name)
+    expect run_command("out/{name} out").exit_code != 0
+    expect read_file("out/{name}") == first_draft.repeat(2)
+  })
+}
+
+test "the series file isn't replaced by the guides" with scenarios {
+  with_tool(() => {
+    expect run_command(each("one one", "one .")).exit_code == 3
+    expect read_file("one") == first_draft
+  })
+}
+
+test "input that can't be read" with scenarios {
+  with_tool(() => {
+    expect run_command("x out")
+      == CommandResult { exit_code: 2, stderr: "companion: \"x\": no such file or folder\n" }
+    write_file("latin1", [0xe9])
+    expect run_command(each("latin1 out", "one")).exit_code == 2
+  })
+}
+
+test "whatever fails, the guides are all old or all new" with scenarios {
+  with_tool(() => {
+    expect run_command("one out").exit_code == 0
+    check_all_or_nothing("two out")
+  })
+}
+
+test "two builds at once act as if one ran after the other" with scenarios {
+  set_time_limit(120s)
+  with_tool(() => {
+    expect run_command("one out").exit_code == 0
+
+    // A build that starts while another is removing the old guides is refused, and changes nothing.
+    check_concurrent("one out", "two out", busy: ["it's busy"])
+  })
+}

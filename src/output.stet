@@ -1,0 +1,54 @@
+// Saves a build in the output folder.
+import file_trees
+import io
+import system
+import ./layout { File }
+import ./series { Series }
+import ./site
+
+// The output folder holds something that no build wrote. `name` is its path inside that folder.
+pub data NotOurs { name: Text }
+
+// Replaces the whole folder in one step. Writing over the old pages would leave behind those of
+// names that are now met later, and they'd be spoilers.
+pub fn save(series: Series, folder: Path) {
+  claim before file_trees.save_tree_with(_, _, _) { check_is_ours returned _ }
+
+  // Another build mustn't replace the folder while this one is looking through it.
+  io.make_folders(folder)
+  _lock = io.lock("{folder}/")
+  check_is_ours(folder)
+  options = system.TreeOptions {
+    max_total_bytes: Size.largest(),
+    max_entries: Size.largest(),
+    mode: 0o666,
+    replace_target: true,
+  }
+
+  file_trees.save_tree_with(folder, options, tree => {
+    front = site.front_page(series.title, series.stops)
+    tree.add_file(front.name, add => add(front.contents))
+    for stop in series.stops {
+      for file in site.guide_at(series, stop) {
+        tree.add_file("{stop.folder_name()}/{file.name}", add => add(file.contents))
+      }
+    }
+  })
+}
+
+fn check_is_ours(folder: Path) {
+  for entry in io.walk(folder, enter: _ => true) {
+    if not is_ours(entry) { fail NotOurs { name: entry.name } }
+  }
+}
+
+fn is_ours(entry: io.WalkEntry) -> Bool {
+  if entry.stat.kind is :folder { return entry.name.starts_with("book-") }
+  if entry.stat.kind is not :file { return false }
+
+  // A file manager leaves these in any folder that it shows.
+  if entry.name.split('/').last() is some(".DS_Store" | "Thumbs.db") { return true }
+
+  start = io.open(entry.path).read_exact(0, layout.signature.size) else return false
+  start == layout.signature.bytes
+}
