@@ -3,16 +3,17 @@ import markup
 import unicode
 import ./cast { Cast, NameId, index_key }
 import ./chapters { Chapter }
-import ./layout { File, section }
+import ./layout { File, section, sublist }
 import ./revealed { Revealed }
-import ./series { Fact, Mention, Piece }
+import ./series { Fact, Mention, Piece, Statement, Verdict }
 
 type Guide { revealed: read Revealed, cast: Cast }
 
 // The parts of an entry's page, in order.
-table Part | heading: Str {
-  about    | "What you know"
-  mentions | "Mentioned elsewhere"
+table Part  | heading: Str {
+  about     | "What you know"
+  corrected | "What turned out to be wrong"
+  mentions  | "Mentioned elsewhere"
 }
 
 pub fn files(revealed: Revealed) -> List<File> {
@@ -26,7 +27,7 @@ pub fn files(revealed: Revealed) -> List<File> {
 fn Guide.facts_by_entry(self) -> List<List<Size>> {
   var filed = List.filled(@cast.names.size, List<Size>())
   for position, fact in @revealed.facts {
-    for mention in fact.statement.mentions() {
+    for mention in fact.mentions() {
       edit facts = filed[@cast.id_of(mention)]
       if facts.last() != position { facts.push(position) }
     }
@@ -76,9 +77,10 @@ fn initial(name: Str) -> Text {
 
 fn Guide.index_item(self, id: NameId) -> Html {
   name = @cast.names[id]
-  :introduction(_, prose) =
-    @revealed.facts[name.introduction].statement else panic("a name comes from its introduction")
-  "<li>{@link(id, name.text)}: {@prose(prose)}</li>\n"
+  fact = @revealed.facts[name.introduction]
+  :introduction(_, prose) = fact.statement else panic("a name comes from its introduction")
+  summary: Html = if fact.is_believed() { ": {@prose(prose)}" } else { "" }
+  "<li>{@link(id, name.text)}{summary}</li>\n"
 }
 
 fn Guide.entry_page(self, entry: NameId, facts: [Size]) -> File {
@@ -94,26 +96,39 @@ fn Guide.entry_page(self, entry: NameId, facts: [Size]) -> File {
 
 fn Guide.part_for(self, fact: Fact, entry: NameId) -> Part {
   match fact.statement {
-    :introduction(subject, _) | :note(subject, _) => if @cast.id_of(subject) == entry {
-      :about
-    } else {
-      :mentions
+    :introduction(subject, _) | :note(subject, _) => {
+      if @cast.id_of(subject) != entry { return :mentions }
+      if fact.is_believed() { :about } else { :corrected }
     }
   }
 }
 
-// `heading` is the name at the top of the page, which a note about it needn't repeat.
 fn Guide.fact_item(self, position: Size, heading: NameId?) -> Html {
   fact = @revealed.facts[position]
-  sentence: Html = match fact.statement {
-    :introduction(subject, prose) | :note(subject, prose) => if @cast.id_of(subject) == heading {
-      @prose(prose)
-    } else {
+  sentence = @sentence(fact.statement, heading)
+  shown: Html = if fact.is_believed() { sentence } else { "<s>{sentence}</s>" }
+  "<li>{shown} {source(fact.chapter)}{sublist(fact.verdicts.map(verdict => @verdict_item(verdict)))}</li>\n"
+}
+
+// `heading` is the name at the top of the page, which a note about it needn't repeat.
+fn Guide.sentence(self, statement: Statement, heading: NameId?) -> Html {
+  match statement {
+    :introduction(subject, prose) | :note(subject, prose) => {
+      if @cast.id_of(subject) == heading { return @prose(prose) }
       "{@mention(subject)}: {@prose(prose)}"
     }
   }
+}
 
-  "<li>{sentence} {source(fact.chapter)}</li>\n"
+fn Guide.verdict_item(self, verdict: Verdict) -> Html {
+  label = if verdict.is_right { "True after all." } else { "Not so." }
+  explanation: Html = if verdict.explanation.is_empty() {
+    ""
+  } else {
+    " {@prose(verdict.explanation)}"
+  }
+
+  "<li><b>{label}</b>{explanation} {source(verdict.chapter)}</li>\n"
 }
 
 fn source(chapter: Chapter) -> Html { "<small>{chapter.title()}</small>" }

@@ -43,3 +43,37 @@ test "her text is never taken for markup" {
     expect not file.contents.contains("<b>") and file.contents.contains("&lt;b&gt; &amp; co")
   }
 }
+
+fn drowning(stop: Str) -> Revealed {
+  revealed_at(stop, "Bo", [
+    "1.1 #drowned meet [Al]: Drowned.",
+    "1.2 wrong #drowned: [Bo] saw him swim.",
+    "1.3 right #drowned",
+  ])
+}
+
+test "a false belief looks like a true fact until it's corrected" {
+  expect files(drowning("1.1")) == files(revealed_at("1.1", "Bo", ["1.1 meet [Al]: Drowned."]))
+}
+
+test "a corrected belief is struck out beside its correction, and leaves the index" {
+  expect text_of(drowning("1.2"), "al.html") == [
+    "Al",
+    "What turned out to be wrong",
+    "Drowned. Book 1, chapter 1",
+    "  Not so. Bo saw him swim. Book 1, chapter 2",
+  ]
+  expect files(drowning("1.2"))[2].contents.contains("<s>Drowned.</s>")
+  expect text_of(drowning("1.2"), "index.html") == ["Index", "A", "Al", "B", "Bo: Someone."]
+  expect text_of(drowning("1.2"), "bo.html").has("  Not so. Bo saw him swim. Book 1, chapter 2")
+}
+
+test "a correction can be overturned" {
+  expect text_of(drowning("1.3"), "al.html") == [
+    "Al",
+    "What you know",
+    "Drowned. Book 1, chapter 1",
+    "  Not so. Bo saw him swim. Book 1, chapter 2",
+    "  True after all. Book 1, chapter 3",
+  ]
+}

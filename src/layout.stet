@@ -24,3 +24,8 @@ pub fn page(file_name: Str, title: Str, body: Html) -> File {
 pub fn section(heading: Str, items: [Html]) -> Html {
   if items.is_empty() { "" } else { "<h2>{heading}</h2>\n<ul>\n{items}</ul>\n" }
 }
+
+// A list to go inside another list's item.
+pub fn sublist(items: [Html]) -> Html {
+  if items.is_empty() { "" } else { "<ul>\n{items}</ul>" }
+}

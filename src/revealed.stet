@@ -1,7 +1,7 @@
 // What a reader has been told by a stopping point. A guide is made from this and nothing else, so
 // this is the one place where spoilers are kept out.
 import ./chapters { Stop }
-import ./series { Book, Fact, Series }
+import ./series { Book, Fact, Series, Verdict }
 
 // The books and the facts are in reading order. Facts of one chapter keep their order in the file.
 pub type Revealed {
@@ -12,20 +12,57 @@ pub type Revealed {
 }
   claim every book in @books { book.number <= @stop.book }
   claim every fact in @facts { @stop.has_read(fact.chapter) }
+  claim every fact in @facts {
+    every verdict in fact.verdicts { @stop.has_read(verdict.chapter) }
+  }
 
 pub fn Revealed.at(series: Series, stop: Stop) -> Revealed {
   // Nothing that has been read is left out, and nothing is made up.
   claim result.stop == stop
   claim every fact in series.facts {
-    if stop.has_read(fact.chapter) { result.facts.has(fact) }
+    if stop.has_read(fact.chapter) { result.facts.has(as_known(fact, stop)) }
   }
 
-  claim every fact in result.facts { series.facts.has(fact) }
+  claim every known in result.facts {
+    any fact in series.facts { known == as_known(fact, stop) }
+  }
 
+  books = series.books.filter(book => book.number <= stop.book)
+  facts = series.facts.filter(fact => stop.has_read(fact.chapter)).map(fact => as_known(fact, stop))
   Revealed {
     title: series.title,
     stop,
-    books: series.books.filter(book => book.number <= stop.book).sorted_by(book => book.number),
-    facts: series.facts.filter(fact => stop.has_read(fact.chapter)).sorted_by(fact => fact.chapter),
+    books: books.sorted_by(book => book.number),
+    facts: facts.sorted_by(fact => fact.chapter),
+  }
+}
+
+// A fact without the verdicts that are still to come.
+fn as_known(fact: Fact, stop: Stop) -> Fact {
+  claim result.chapter == fact.chapter and result.statement == fact.statement
+
+  // It's believed until the reader has been told that it's wrong.
+  claim if every verdict in fact.verdicts {
+    verdict.is_right or not stop.has_read(verdict.chapter)
+  } {
+    result.is_believed()
+  }
+
+  // The latest chapter to give a verdict has the last word.
+  claim every latest in fact.verdicts {
+    if stop.has_read(latest.chapter) and is_undisputed(latest, fact, stop) {
+      result.is_believed() == latest.is_right
+    }
+  }
+
+  verdicts = fact.verdicts.filter(verdict => stop.has_read(verdict.chapter))
+  Fact { ..fact, verdicts: verdicts.sorted_by(verdict => verdict.chapter) }
+}
+
+spec fn is_undisputed(verdict: Verdict, fact: Fact, stop: Stop) -> Bool {
+  every other in fact.verdicts {
+    if stop.has_read(other.chapter) and other.is_right != verdict.is_right {
+      other.chapter < verdict.chapter
+    }
   }
 }

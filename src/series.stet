@@ -6,7 +6,11 @@ pub data Series { title: Text, books: List<Book>, facts: List<Fact>, stops: List
 
 pub data Book { number: Int, title: Text }
 
-pub data Fact { chapter: Chapter, statement: Statement }
+// A fact has no label, since she only adds one to a fact that she's going to correct.
+pub data Fact { chapter: Chapter, statement: Statement, verdicts: List<Verdict> = [] }
+
+// A chapter shows that a fact was wrong, or that it was right after all.
+pub data Verdict { chapter: Chapter, is_right: Bool, explanation: Prose }
 
 pub type Statement = introduction(Mention, Prose) | note(Mention, Prose)
 
@@ -26,3 +30,10 @@ pub fn Statement.mentions(self) -> List<Mention> {
     :introduction(subject, prose) | :note(subject, prose) => [subject] + mentions_in(prose)
   }
 }
+
+pub fn Fact.mentions(self) -> List<Mention> {
+  @statement.mentions() + @verdicts.flat_map(verdict => mentions_in(verdict.explanation))
+}
+
+// The last verdict decides. This is for a revealed fact, whose verdicts are in reading order.
+pub fn Fact.is_believed(self) -> Bool { @verdicts.last()?.is_right else true }

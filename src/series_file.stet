@@ -1,6 +1,6 @@
 // Reads a whole series file, and checks that its lines agree with each other.
 import ./chapters { Chapter, Stop }
-import ./series { Book, Fact, Series }
+import ./series { Book, Fact, Mention, Series, Verdict, mentions_in }
 import ./syntax
 
 // Something to tell the novelist about a line, or about the whole file if `line` is none.
@@ -16,18 +16,26 @@ type Draft {
   books: List<Book> = [],
   stops: List<Stop> = [],
   facts: List<Numbered<Fact>> = [],
+  labels: Map<Text, Size> = Map(),  // positions in `facts`
+  verdicts: List<Numbered<(Text, Verdict)>> = [],
   mistakes: List<Remark> = [],
 }
 
 // Fails with all the mistakes, in the order of their lines.
 pub fn parse(text: Str) -> Series {
-  var draft = Draft {}
+  var draft = Draft {}, is_readable = true
   for index, line in text.lines() {
-    draft.add(index + 1, syntax.parse_line(line)) catch e { draft.refuse(index + 1, e.message) }
+    parsed = syntax.parse_line(line) catch e {
+      draft.refuse(index + 1, e.message)
+      is_readable = false
+      continue
+    }
+
+    draft.add(index + 1, parsed)
   }
 
   // If a line couldn't be read, the lines that refer to it would be blamed too.
-  draft.stop_at_mistakes()
+  if not is_readable { draft.stop_at_mistakes() }
 
   if draft.title is none { draft.refuse(none, "there's no title: add `series: Title`") }
   if draft.stops.is_empty() {
@@ -35,6 +43,7 @@ pub fn parse(text: Str) -> Series {
   }
 
   draft.check_names()
+  draft.attach_verdicts()
   draft.stop_at_mistakes()
 
   Series {
@@ -70,7 +79,18 @@ fn Draft.add(edit self, line: Int, take parsed: syntax.Line) {
       if @stops.has(stop) { @refuse(line, "this stop is already listed") }
       @stops.push(stop)
     }
-    :fact(fact) => @facts.push(Numbered { line, item: fact })
+    :fact(label, fact) => {
+      if label is some(name) {
+        if @labels.get(name) is some(other) {
+          @refuse(line, "#{name} is already used on line {@facts[other].line}")
+        } else {
+          @labels[name] = @facts.size
+        }
+      }
+
+      @facts.push(Numbered { line, item: fact })
+    }
+    :verdict(label, verdict) => @verdicts.push(Numbered { line, item: (label, verdict) })
   }
 }
 
@@ -87,16 +107,52 @@ fn Draft.check_names(edit self) {
     }
   }
 
-  for fact in copy @facts {
-    for name in fact.item.statement.mentions() {
+  for passage in @passages() {
+    for name in passage.names {
       met = first_met.get(name.key) else {
-        @refuse(fact.line, "[{name.handle}] has no `meet` line")
+        @refuse(passage.line, "[{name.handle}] has no `meet` line")
         continue
       }
 
-      if met.item > fact.item.chapter {
-        @refuse(fact.line, "[{name.handle}] isn't met until {met.item.short_name()}")
+      if met.item > passage.chapter {
+        @refuse(passage.line, "[{name.handle}] isn't met until {met.item.short_name()}")
       }
     }
+  }
+}
+
+// A line that tells the reader something.
+data Passage { line: Int, chapter: Chapter, names: List<Mention> }
+
+fn Draft.passages(self) -> List<Passage> {
+  var passages = List<Passage>()
+  for Numbered { line, item: fact } in @facts {
+    passages.push(Passage { line, chapter: fact.chapter, names: fact.statement.mentions() })
+  }
+
+  for Numbered { line, item: (_, verdict) } in @verdicts {
+    passages.push(Passage {
+      line,
+      chapter: verdict.chapter,
+      names: mentions_in(verdict.explanation),
+    })
+  }
+
+  passages
+}
+
+fn Draft.attach_verdicts(edit self) {
+  for Numbered { line, item: (label, verdict) } in copy @verdicts {
+    position = @labels.get(label) else {
+      @refuse(line, "no fact has the label #{label}")
+      continue
+    }
+
+    revealed_in = @facts[position].item.chapter
+    if verdict.chapter < revealed_in {
+      @refuse(line, "#{label} isn't revealed until {revealed_in.short_name()}")
+    }
+
+    @facts[position].item.verdicts.push(verdict)
   }
 }

@@ -50,3 +50,21 @@ test "a line that can't be read doesn't get others blamed" {
   expect mistakes_in(["1.1 meet [Ann]", "1.2 [Ann]: Tall."])
     == ["1: expected `meet [Name]: who they seem to be`"]
 }
+
+test "a verdict is on one fact, which the reader already has" {
+  expect mistakes_in([
+    "1.2 #a meet [Ann]: A pilot.",
+    "1.2 #a [Ann]: Tall.",
+    "1.1 wrong #a",
+    "1.3 wrong #b",
+    "1.3 wrong #a: She's [Bo].",
+    "1.4 meet [Bo]: A baker.",
+    "1.4 right #a: Says [Bo].",
+  ])
+    == [
+      "2: #a is already used on line 1",
+      "3: #a isn't revealed until 1.2",
+      "4: no fact has the label #b",
+      "5: [Bo] isn't met until 1.4",
+    ]
+}

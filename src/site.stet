@@ -4,7 +4,7 @@ import ./chapters { Stop }
 import ./guide
 import ./layout { File }
 import ./revealed { Revealed }
-import ./series { Book, Fact, Series }
+import ./series { Book, Fact, Series, Verdict }
 
 // Every file of one guide, with its name and its bytes, in order.
 pub fn guide_at(series: Series, stop: Stop) -> List<File> { guide.files(Revealed.at(series, stop)) }
@@ -44,9 +44,34 @@ pub proof fn later_facts_change_nothing(
   require every fact in added { not stop.has_read(fact.chapter) }
 
   claim guide_at(a, stop) == guide_at(b, stop)
+
+  prove a.facts.filter(fact => stop.has_read(fact.chapter))
+    == b.facts.filter(fact => stop.has_read(fact.chapter))
 }
 
-// The same goes for the titles of later books. Neither lemma asks that the other stops be the same.
+// The same goes for the later verdicts on any fact, so a false belief looks like a true one.
+pub proof fn later_verdicts_change_nothing(
+  a: Series,
+  b: Series,
+  stop: Stop,
+  before: [Fact],
+  fact: Fact,
+  changed: Fact,
+  after: [Fact],
+) {
+  require a.title == b.title, a.books == b.books
+  require a.facts == before + [fact] + after, b.facts == before + [changed] + after
+  require fact.chapter == changed.chapter, fact.statement == changed.statement
+  require verdicts_read(fact, stop) == verdicts_read(changed, stop)
+
+  claim guide_at(a, stop) == guide_at(b, stop)
+}
+
+spec fn verdicts_read(fact: Fact, stop: Stop) -> [Verdict] {
+  fact.verdicts.filter(verdict => stop.has_read(verdict.chapter))
+}
+
+// And for the titles of later books. None of these lemmas asks that the other stops be the same.
 pub proof fn later_books_change_nothing(
   a: Series,
   b: Series,
@@ -62,4 +87,7 @@ pub proof fn later_books_change_nothing(
   require every book in added { book.number > stop.book }
 
   claim guide_at(a, stop) == guide_at(b, stop)
+
+  prove a.books.filter(book => book.number <= stop.book)
+    == b.books.filter(book => book.number <= stop.book)
 }

@@ -1,9 +1,15 @@
 // Reads one line of a series file. A line means the same whatever is around it.
 import unicode
 import ./chapters { Chapter, Stop }
-import ./series { Book, Fact, Mention, Piece, Prose, Statement }
+import ./series { Book, Fact, Mention, Piece, Prose, Statement, Verdict }
 
-pub type Line = blank | title(Text) | book(Book) | stop(Stop) | fact(Fact)
+pub type Line =
+  | blank
+  | title(Text)
+  | book(Book)
+  | stop(Stop)
+  | fact(label: Text?, Fact)
+  | verdict(label: Text, Verdict)
 
 pub table SyntaxError | message: Str {
   control_character   | "this line has a control character or a stray line break"
@@ -14,6 +20,8 @@ pub table SyntaxError | message: Str {
   bad_brackets        | `the brackets don't match (for a bracket in the text, write \[ or \])`
   empty_name          | "expected `[Name]` or `[Name|wording]`"
   bad_introduction    | "expected `meet [Name]: who they seem to be`"
+  bad_label           | "a label is # and then letters, digits or hyphens"
+  bad_verdict         | "expected `wrong #label: what really happened`, or the same with `right`"
   bad_fact            | "expected a fact such as `[Name]: text`"
 }
 
@@ -29,10 +37,7 @@ pub fn parse_line(line: Str) -> Line {
     "series:" => if rest.is_empty() { fail SyntaxError.bad_title } else { :title(rest) }
     "book" => :book(parse_book(rest) else fail SyntaxError.bad_book)
     "stop" => :stop(Stop.parse(rest) else fail SyntaxError.bad_stop)
-    else => {
-      chapter = Chapter.parse(first) else fail SyntaxError.unknown_line
-      :fact(Fact { chapter, statement: parse_statement(rest) })
-    }
+    else => parse_revelation(Chapter.parse(first) else fail SyntaxError.unknown_line, rest)
   }
 }
 
@@ -59,6 +64,31 @@ fn parse_book(text: Str) -> Book? {
   (number, some(title)) = text.cut(':') else return none
   if title.is_blank() { return none }
   Book { number: try number.trim().parse_digits(10), title: title.trim() }
+}
+
+fn parse_revelation(chapter: Chapter, text: Str) -> Line {
+  (first, rest) = cut_word(text)
+  if first is "wrong" | "right" {
+    (label, after) = rest.cut(':')
+    if not label.starts_with("#") { fail SyntaxError.bad_verdict }
+    explanation = parse_prose((after else "").trim())
+    :verdict(parse_label(label.trim()), Verdict {
+      chapter,
+      is_right: first == "right",
+      explanation,
+    })
+  } else if first.starts_with("#") {
+    :fact(parse_label(first), Fact { chapter, statement: parse_statement(rest) })
+  } else {
+    :fact(none, Fact { chapter, statement: parse_statement(text) })
+  }
+}
+
+fn parse_label(text: Str) -> Text {
+  label = key_of(text.trim_prefix("#"))
+  is_valid = label.char_list().all(c => unicode.is_letter(c) or c is '0'..='9' | '-')
+  if label.is_empty() or not is_valid { fail SyntaxError.bad_label }
+  label
 }
 
 fn parse_statement(text: Str) -> Statement {

@@ -1,7 +1,7 @@
 fn name(handle: Str) -> Mention { Mention { handle, key: handle.lower_ascii(), wording: none } }
 
 fn statement_of(text: Str) -> Statement {
-  :fact(fact) = parse_line("1.2 {text}") else panic("not a fact")
+  :fact(_, fact) = parse_line("1.2 {text}") else panic("not a fact")
   expect fact.chapter == Chapter { book: 1, number: 2 }
   fact.statement
 }
@@ -19,6 +19,18 @@ test "an introduction and a note, with names in their text" {
     :plain(" owes "),
     :mention(Mention { ..name("Pip"), wording: "the boy" }),
   ])
+}
+
+test "a label, and verdicts on it" {
+  chapter = Chapter { book: 1, number: 2 }
+  expect parse_line("1.2 #Dead [Al]: Drowned.")
+    == :fact("dead", Fact { chapter, statement: :note(name("Al"), [:plain("Drowned.")]) })
+  expect parse_line("1.2 wrong #dead: He swam.")
+    == :verdict("dead", Verdict { chapter, is_right: false, explanation: [:plain("He swam.")] })
+  expect parse_line("1.2 right #dead")
+    == :verdict("dead", Verdict { chapter, is_right: true, explanation: [] })
+  expect parse_line(each("1.2 # [Al]: x", "1.2 wrong #dead he swam")) fails :bad_label
+  expect parse_line(each("1.2 wrong", "1.2 right dead: x")) fails :bad_verdict
 }
 
 test "a name is the same in any case, spacing or kind of apostrophe" {
