@@ -1,34 +1,66 @@
-// The names that a reader has met, the files that they're kept in and their order in the index.
+// The names that a reader has met: their entries, their files and their order in the index.
 import text_search
 import unicode
+import ./identities { Join, NameId, main_names }
 import ./revealed { Revealed }
-import ./series { Mention }
-
-// A position in `Cast.names`.
-pub type NameId = Size
+import ./series { Fact, Mention }
 
 // `introduction` is the position of its `meet` line among the revealed facts.
 pub data Name { text: Text, file_name: Text, introduction: Size }
 
-// The names are in the order that the reader met them.
-pub type Cast { pub readonly names: List<Name>, ids: Map<Text, NameId> }
+// The names are in the order that the reader met them. An entry has the id of its main name.
+pub type Cast { pub readonly names: List<Name>, ids: Map<Text, NameId>, mains: List<NameId> }
 
 pub fn Cast.of(revealed: Revealed) -> Cast {
-  var cast = Cast { names: [], ids: Map() }, stem_counts = Map<Text, Int>()
+  var names = List<Name>(), ids = Map<Text, NameId>(), stem_counts = Map<Text, Int>()
   for position, fact in revealed.facts {
     :introduction(mention, _) = fact.statement else continue
     text = mention.wording else mention.handle
-    cast.ids[mention.key] = cast.names.size
+    ids[mention.key] = names.size
     file_name = unused_file_name(text, edit stem_counts)
-    cast.names.push(Name { text, file_name, introduction: position })
+    names.push(Name { text, file_name, introduction: position })
   }
 
-  cast
+  mains = main_names(names.size, joins_in(revealed.facts, ids))
+  Cast { names, ids, mains }
 }
 
-pub fn Cast.id_of(self, mention: Mention) -> NameId {
-  @ids.get(mention.key) else panic("series_file refuses a name that's used before it's met")
+fn joins_in(facts: [Fact], ids: Map<Text, NameId>) -> List<Join> {
+  // Each join is an identity that the reader has been told and still believes, and none is missed.
+  claim every join in result {
+    join.fact < facts.size and is_stated(join, facts[join.fact], ids)
+  }
+
+  claim every position, fact in facts {
+    if fact.statement is :identity(_, _) and fact.is_believed() {
+      any join in result { join.fact == position }
+    }
+  }
+
+  var joins = List<Join>()
+  for position, fact in facts {
+    if fact.statement is :identity(alias, main) and fact.is_believed() {
+      joins.push(Join { alias: look_up(ids, alias), main: look_up(ids, main), fact: position })
+    }
+  }
+
+  joins
 }
+
+spec fn is_stated(join: Join, fact: Fact, ids: Map<Text, NameId>) -> Bool {
+  :identity(alias, main) = fact.statement else return false
+  fact.is_believed() and ids.get(alias.key) == join.alias and ids.get(main.key) == join.main
+}
+
+fn look_up(ids: Map<Text, NameId>, mention: Mention) -> NameId {
+  ids.get(mention.key) else panic("series_file refuses a name that's used before it's met")
+}
+
+pub fn Cast.id_of(self, mention: Mention) -> NameId { look_up(@ids, mention) }
+
+pub fn Cast.entry_of(self, id: NameId) -> NameId { @mains[id] }
+
+pub fn Cast.entry_for(self, mention: Mention) -> NameId { @entry_of(@id_of(mention)) }
 
 // What a guide prints for a mention. A name reads as it did when it was met.
 pub fn Cast.wording_of(self, mention: Mention) -> Text {

@@ -1,8 +1,9 @@
 // The pages of one guide. This module is never given the series, but only what has been revealed.
 import markup
 import unicode
-import ./cast { Cast, NameId, index_key }
+import ./cast { Cast, index_key }
 import ./chapters { Chapter }
+import ./identities { NameId }
 import ./layout { File, section, sublist }
 import ./revealed { Revealed }
 import ./series { Fact, Mention, Piece, Statement, Verdict }
@@ -11,6 +12,7 @@ type Guide { revealed: read Revealed, cast: Cast }
 
 // The parts of an entry's page, in order.
 table Part  | heading: Str {
+  names     | "One and the same"
   about     | "What you know"
   corrected | "What turned out to be wrong"
   mentions  | "Mentioned elsewhere"
@@ -19,7 +21,10 @@ table Part  | heading: Str {
 pub fn files(revealed: Revealed) -> List<File> {
   guide = Guide { revealed, cast: Cast.of(revealed) }
   var pages: List<File> = [guide.index_page()]
-  for entry, facts in guide.facts_by_entry() { pages.push(guide.entry_page(entry, facts)) }
+  for entry, facts in guide.facts_by_entry() {
+    if guide.cast.entry_of(entry) == entry { pages.push(guide.entry_page(entry, facts)) }
+  }
+
   pages
 }
 
@@ -28,7 +33,7 @@ fn Guide.facts_by_entry(self) -> List<List<Size>> {
   var filed = List.filled(@cast.names.size, List<Size>())
   for position, fact in @revealed.facts {
     for mention in fact.mentions() {
-      edit facts = filed[@cast.id_of(mention)]
+      edit facts = filed[@cast.entry_for(mention)]
       if facts.last() != position { facts.push(position) }
     }
   }
@@ -77,6 +82,11 @@ fn initial(name: Str) -> Text {
 
 fn Guide.index_item(self, id: NameId) -> Html {
   name = @cast.names[id]
+  entry = @cast.entry_of(id)
+  if entry != id {
+    return "<li>{name.text}: <i>see</i> {@link(entry, @cast.names[entry].text)}</li>\n"
+  }
+
   fact = @revealed.facts[name.introduction]
   :introduction(_, prose) = fact.statement else panic("a name comes from its introduction")
   summary: Html = if fact.is_believed() { ": {@prose(prose)}" } else { "" }
@@ -95,12 +105,13 @@ fn Guide.entry_page(self, entry: NameId, facts: [Size]) -> File {
 }
 
 fn Guide.part_for(self, fact: Fact, entry: NameId) -> Part {
-  match fact.statement {
-    :introduction(subject, _) | :note(subject, _) => {
-      if @cast.id_of(subject) != entry { return :mentions }
-      if fact.is_believed() { :about } else { :corrected }
-    }
+  (part, subjects): (Part, List<Mention>) = match fact.statement {
+    :introduction(subject, _) | :note(subject, _) => (:about, [subject])
+    :identity(alias, main) => (:names, [alias, main])
   }
+
+  if not subjects.any(subject => @cast.entry_for(subject) == entry) { return :mentions }
+  if fact.is_believed() { part } else { :corrected }
 }
 
 fn Guide.fact_item(self, position: Size, heading: NameId?) -> Html {
@@ -117,6 +128,7 @@ fn Guide.sentence(self, statement: Statement, heading: NameId?) -> Html {
       if @cast.id_of(subject) == heading { return @prose(prose) }
       "{@mention(subject)}: {@prose(prose)}"
     }
+    :identity(alias, main) => "{@mention(alias)} is {@mention(main)}."
   }
 }
 
@@ -150,5 +162,5 @@ fn Guide.mention(self, mention: Mention) -> Html {
 }
 
 fn Guide.link(self, id: NameId, text: Str) -> Html {
-  "<a href=\"./{@cast.names[id].file_name}\">{text}</a>"
+  "<a href=\"./{@cast.names[@cast.entry_of(id)].file_name}\">{text}</a>"
 }

@@ -77,3 +77,45 @@ test "a correction can be overturned" {
     "  True after all. Book 1, chapter 3",
   ]
 }
+
+fn unmasking(stop: Str) -> Revealed {
+  revealed_at(stop, "Al Courier", [
+    "1.1 [Courier]: Limps.",
+    "1.2 #mask [Courier] is [Al]",
+    "1.3 wrong #mask: A disguise.",
+  ])
+}
+
+test "two identities are separate until they're joined" {
+  expect files(unmasking("1.1"))
+    == files(revealed_at("1.1", "Al Courier", ["1.1 [Courier]: Limps."]))
+  expect file_names(unmasking("1.1")) == ["index.html", "al.html", "courier.html"]
+}
+
+test "joined identities are one entry, and the index points to it" {
+  expect file_names(unmasking("1.2")) == ["index.html", "al.html"]
+  expect text_of(unmasking("1.2"), "index.html")
+    == ["Index", "A", "Al: Someone.", "C", "Courier: see Al"]
+  expect text_of(unmasking("1.2"), "al.html") == [
+    "Al",
+    "One and the same",
+    "Courier is Al. Book 1, chapter 2",
+    "What you know",
+    "Someone. Book 1, chapter 1",
+    "Courier: Someone. Book 1, chapter 1",
+    "Courier: Limps. Book 1, chapter 1",
+  ]
+  expect not files(unmasking("1.2")).any(file => file.contents.contains("courier.html"))
+}
+
+test "a mistaken identity splits again" {
+  expect file_names(unmasking("1.3")) == ["index.html", "al.html", "courier.html"]
+  expect text_of(unmasking("1.3"), "al.html") == [
+    "Al",
+    "What you know",
+    "Someone. Book 1, chapter 1",
+    "What turned out to be wrong",
+    "Courier is Al. Book 1, chapter 2",
+    "  Not so. A disguise. Book 1, chapter 3",
+  ]
+}

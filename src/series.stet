@@ -12,7 +12,10 @@ pub data Fact { chapter: Chapter, statement: Statement, verdicts: List<Verdict> 
 // A chapter shows that a fact was wrong, or that it was right after all.
 pub data Verdict { chapter: Chapter, is_right: Bool, explanation: Prose }
 
-pub type Statement = introduction(Mention, Prose) | note(Mention, Prose)
+pub type Statement =
+  | introduction(Mention, Prose)
+  | note(Mention, Prose)
+  | identity(alias: Mention, main: Mention)
 
 // A name in brackets, as in [Mara Venn] or [Mara Venn|the pilot]. The `handle` is what she wrote
 // before any bar, and mentions with the same `key` are of the same name.
@@ -28,6 +31,7 @@ pub fn mentions_in(prose: [Piece]) -> List<Mention> {
 pub fn Statement.mentions(self) -> List<Mention> {
   match self {
     :introduction(subject, prose) | :note(subject, prose) => [subject] + mentions_in(prose)
+    :identity(alias, main) => [alias, main]
   }
 }
 

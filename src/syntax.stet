@@ -22,7 +22,7 @@ pub table SyntaxError | message: Str {
   bad_introduction    | "expected `meet [Name]: who they seem to be`"
   bad_label           | "a label is # and then letters, digits or hyphens"
   bad_verdict         | "expected `wrong #label: what really happened`, or the same with `right`"
-  bad_fact            | "expected a fact such as `[Name]: text`"
+  bad_fact            | "expected `[Name]: text` or `[Alias] is [Name]`"
 }
 
 pub fn parse_line(line: Str) -> Line {
@@ -98,8 +98,13 @@ fn parse_statement(text: Str) -> Statement {
     return :introduction(subject, prose)
   }
 
-  (subject, prose) = subject_and_text(parse_prose(text)) else fail SyntaxError.bad_fact
-  :note(subject, prose)
+  pieces = parse_prose(text)
+  if subject_and_text(pieces) is some((subject, prose)) { return :note(subject, prose) }
+
+  [:mention(left), :plain(between), :mention(right)] =
+    parse_prose(text.trim_suffix(".")) else fail SyntaxError.bad_fact
+  if key_of(between) is not "is" | "is really" { fail SyntaxError.bad_fact }
+  :identity(left, right)
 }
 
 // Takes "[Name]: text" apart.

@@ -21,6 +21,11 @@ test "an introduction and a note, with names in their text" {
   ])
 }
 
+test "two names for one person" {
+  expect statement_of(each("[Courier] is [Al]", "[Courier] is really [Al]."))
+    == :identity(name("Courier"), name("Al"))
+}
+
 test "a label, and verdicts on it" {
   chapter = Chapter { book: 1, number: 2 }
   expect parse_line("1.2 #Dead [Al]: Drowned.")
