@@ -6,16 +6,17 @@ import ./chapters { Chapter }
 import ./identities { NameId }
 import ./layout { File, section, sublist }
 import ./revealed { Revealed }
-import ./series { Fact, Mention, Piece, Statement, Verdict }
+import ./series { Fact, Mention, Piece, Relation, Statement, Verdict }
 
 type Guide { revealed: read Revealed, cast: Cast }
 
 // The parts of an entry's page, in order.
-table Part  | heading: Str {
-  names     | "One and the same"
-  about     | "What you know"
-  corrected | "What turned out to be wrong"
-  mentions  | "Mentioned elsewhere"
+table Part      | heading: Str {
+  names         | "One and the same"
+  about         | "What you know"
+  relationships | "Relationships"
+  corrected     | "What turned out to be wrong"
+  mentions      | "Mentioned elsewhere"
 }
 
 pub fn files(revealed: Revealed) -> List<File> {
@@ -108,6 +109,7 @@ fn Guide.part_for(self, fact: Fact, entry: NameId) -> Part {
   (part, subjects): (Part, List<Mention>) = match fact.statement {
     :introduction(subject, _) | :note(subject, _) => (:about, [subject])
     :identity(alias, main) => (:names, [alias, main])
+    :relationship(relation) => (:relationships, [relation.from, relation.to])
   }
 
   if not subjects.any(subject => @cast.entry_for(subject) == entry) { return :mentions }
@@ -129,6 +131,7 @@ fn Guide.sentence(self, statement: Statement, heading: NameId?) -> Html {
       "{@mention(subject)}: {@prose(prose)}"
     }
     :identity(alias, main) => "{@mention(alias)} is {@mention(main)}."
+    :relationship(Relation { from, phrase, to }) => "{@mention(from)}{phrase.text}{@mention(to)}."
   }
 }
 

@@ -119,3 +119,11 @@ test "a mistaken identity splits again" {
     "  Not so. A disguise. Book 1, chapter 3",
   ]
 }
+
+test "a relationship is on both pages, from its own chapter" {
+  lines = ["1.2 [Al] owes money to [Bo]"]
+  page = each("al.html", "bo.html")
+  expect text_of(revealed_at("1.1", "Al Bo", lines), page)[3..].is_empty()
+  expect text_of(revealed_at("1.2", "Al Bo", lines), page)[3..]
+    == ["Relationships", "Al owes money to Bo. Book 1, chapter 2"]
+}

@@ -16,10 +16,17 @@ pub type Statement =
   | introduction(Mention, Prose)
   | note(Mention, Prose)
   | identity(alias: Mention, main: Mention)
+  | relationship(Relation<Mention>)
 
 // A name in brackets, as in [Mara Venn] or [Mara Venn|the pilot]. The `handle` is what she wrote
 // before any bar, and mentions with the same `key` are of the same name.
 pub data Mention { handle: Text, key: Text, wording: Text? }
+
+// Two ends and the words between them, as in "[Al] is the father of [Mara]".
+pub data Relation<End> { from: End, phrase: Phrase, to: End }
+
+// `text` is as she wrote it, with its spaces. Phrases with the same `key` mean the same.
+pub data Phrase { text: Text, key: Text }
 
 pub type Prose = List<Piece>
 pub type Piece = plain(Text) | mention(Mention)
@@ -32,6 +39,7 @@ pub fn Statement.mentions(self) -> List<Mention> {
   match self {
     :introduction(subject, prose) | :note(subject, prose) => [subject] + mentions_in(prose)
     :identity(alias, main) => [alias, main]
+    :relationship(relation) => [relation.from, relation.to]
   }
 }
 

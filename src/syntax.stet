@@ -1,7 +1,7 @@
 // Reads one line of a series file. A line means the same whatever is around it.
 import unicode
 import ./chapters { Chapter, Stop }
-import ./series { Book, Fact, Mention, Piece, Prose, Statement, Verdict }
+import ./series { Book, Fact, Mention, Phrase, Piece, Prose, Relation, Statement, Verdict }
 
 pub type Line =
   | blank
@@ -22,7 +22,7 @@ pub table SyntaxError | message: Str {
   bad_introduction    | "expected `meet [Name]: who they seem to be`"
   bad_label           | "a label is # and then letters, digits or hyphens"
   bad_verdict         | "expected `wrong #label: what really happened`, or the same with `right`"
-  bad_fact            | "expected `[Name]: text` or `[Alias] is [Name]`"
+  bad_fact            | "expected `[Name]: text`, `[Alias] is [Name]` or `[Name] some words [Name]`"
 }
 
 pub fn parse_line(line: Str) -> Line {
@@ -101,11 +101,23 @@ fn parse_statement(text: Str) -> Statement {
   pieces = parse_prose(text)
   if subject_and_text(pieces) is some((subject, prose)) { return :note(subject, prose) }
 
-  [:mention(left), :plain(between), :mention(right)] =
-    parse_prose(text.trim_suffix(".")) else fail SyntaxError.bad_fact
-  if key_of(between) is not "is" | "is really" { fail SyntaxError.bad_fact }
-  :identity(left, right)
+  relation = parse_relation(parse_prose(text.trim_suffix("."))) else fail SyntaxError.bad_fact
+  if is_identity(relation.phrase) {
+    :identity(relation.from, relation.to)
+  } else {
+    :relationship(relation)
+  }
 }
+
+fn parse_relation(pieces: [Piece]) -> Relation<Mention>? {
+  [:mention(from), :plain(text), :mention(to)] = pieces else return none
+  if text.is_blank() { return none }
+  words = key_of(text).words().filter(word => word is not "a" | "an" | "the")
+  Relation { from, phrase: Phrase { text, key: words.join(" ") }, to }
+}
+
+// This goes by the text and not the key, since "[Mara] is a [Warden]" mustn't merge the two.
+fn is_identity(phrase: Phrase) -> Bool { key_of(phrase.text) is "is" | "is really" }
 
 // Takes "[Name]: text" apart.
 fn subject_and_text(pieces: [Piece]) -> (Mention, Prose)? {

@@ -26,6 +26,14 @@ test "two names for one person" {
     == :identity(name("Courier"), name("Al"))
 }
 
+test "any other words between two names are a relationship" {
+  phrase = Phrase { text: " is the Father of ", key: "is father of" }
+  expect statement_of("[Al] is the Father of [Mara].")
+    == :relationship(Relation { from: name("Al"), phrase, to: name("Mara") })
+  expect statement_of("[Mara] is a [Warden]") is :relationship(_)
+  expect parse_line(each("1.1 [Al] [Bo]", "1.1 [Al] fights [Bo] at dawn")) fails :bad_fact
+}
+
 test "a label, and verdicts on it" {
   chapter = Chapter { book: 1, number: 2 }
   expect parse_line("1.2 #Dead [Al]: Drowned.")
