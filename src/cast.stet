@@ -108,6 +108,6 @@ fn file_stem(name: Str) -> Text {
 
 // Windows keeps some names for devices, and a guide has pages of its own.
 fn is_reserved(stem: Str) -> Bool {
-  stem is "index" | "con" | "prn" | "aux" | "nul"
+  stem is "index" | "chapters" | "con" | "prn" | "aux" | "nul"
     or (stem.size == 4 and stem[..3] is "com" | "lpt" and stem[3].is_digit())
 }

@@ -21,7 +21,7 @@ table Part      | heading: Str {
 
 pub fn files(revealed: Revealed) -> List<File> {
   guide = Guide { revealed, cast: Cast.of(revealed) }
-  var pages: List<File> = [guide.index_page()]
+  var pages: List<File> = [guide.index_page(), guide.chapters_page()]
   for entry, facts in guide.facts_by_entry() {
     if guide.cast.entry_of(entry) == entry { pages.push(guide.entry_page(entry, facts)) }
   }
@@ -50,7 +50,7 @@ fn Guide.page(self, file_name: Str, heading: Str, body: Html) -> File {
     """
       <header>
       <p>{@revealed.title} · Safe to read after: {stop}{@book_title(@revealed.stop.book)}</p>
-      <p><a href="index.html">Index</a></p>
+      <p><a href="index.html">Index</a> · <a href="chapters.html">Chapter by chapter</a></p>
       </header>
       <h1>{heading}</h1>
       {body}
@@ -58,9 +58,9 @@ fn Guide.page(self, file_name: Str, heading: Str, body: Html) -> File {
   )
 }
 
-fn Guide.book_title(self, number: Int) -> Html {
+fn Guide.book_title(self, number: Int) -> Text {
   book = @revealed.books.first_where(book => book.number == number) else return ""
-  " (<cite>{book.title}</cite>)"
+  " ({book.title})"
 }
 
 fn Guide.index_page(self) -> File {
@@ -94,6 +94,33 @@ fn Guide.index_item(self, id: NameId) -> Html {
   "<li>{@link(id, name.text)}{summary}</li>\n"
 }
 
+// Everything that has been revealed, under the chapter that revealed it.
+fn Guide.chapters_page(self) -> File {
+  var items = List<(Chapter, Html)>()
+  for fact in @revealed.facts {
+    items.push((fact.chapter, "<li>{@marked_sentence(fact, none)}</li>\n"))
+  }
+
+  for fact in @revealed.facts {
+    for verdict in fact.verdicts {
+      ruling: Html = "<li>{@verdict(verdict)}</li>\n"
+      items.push((verdict.chapter, "<li>{@marked_sentence(fact, none)}{sublist([ruling])}</li>\n"))
+    }
+  }
+
+  items.sort_by(item => item.0)
+  var sections = List<Html>()
+  for group in items.chunks_by(item => item.0) {
+    chapter = group[0].0
+    sections.push(
+      section(chapter.title() + @book_title(chapter.book), group.map(item => copy item.1))
+    )
+  }
+
+  if sections.is_empty() { sections.push("<p>Nothing has happened yet.</p>") }
+  @page("chapters.html", "Chapter by chapter", "{sections}")
+}
+
 fn Guide.entry_page(self, entry: NameId, facts: [Size]) -> File {
   var sections = List<Html>()
   for part in Part.all {
@@ -118,9 +145,18 @@ fn Guide.part_for(self, fact: Fact, entry: NameId) -> Part {
 
 fn Guide.fact_item(self, position: Size, heading: NameId?) -> Html {
   fact = @revealed.facts[position]
+  var verdicts = List<Html>()
+  for verdict in fact.verdicts {
+    verdicts.push("<li>{@verdict(verdict)} {source(verdict.chapter)}</li>\n")
+  }
+
+  "<li>{@marked_sentence(fact, heading)} {source(fact.chapter)}{sublist(verdicts)}</li>\n"
+}
+
+// A fact that's no longer believed is struck out wherever it appears.
+fn Guide.marked_sentence(self, fact: Fact, heading: NameId?) -> Html {
   sentence = @sentence(fact.statement, heading)
-  shown: Html = if fact.is_believed() { sentence } else { "<s>{sentence}</s>" }
-  "<li>{shown} {source(fact.chapter)}{sublist(fact.verdicts.map(verdict => @verdict_item(verdict)))}</li>\n"
+  if fact.is_believed() { sentence } else { "<s>{sentence}</s>" }
 }
 
 // `heading` is the name at the top of the page, which a note about it needn't repeat.
@@ -135,7 +171,7 @@ fn Guide.sentence(self, statement: Statement, heading: NameId?) -> Html {
   }
 }
 
-fn Guide.verdict_item(self, verdict: Verdict) -> Html {
+fn Guide.verdict(self, verdict: Verdict) -> Html {
   label = if verdict.is_right { "True after all." } else { "Not so." }
   explanation: Html = if verdict.explanation.is_empty() {
     ""
@@ -143,7 +179,7 @@ fn Guide.verdict_item(self, verdict: Verdict) -> Html {
     " {@prose(verdict.explanation)}"
   }
 
-  "<li><b>{label}</b>{explanation} {source(verdict.chapter)}</li>\n"
+  "<b>{label}</b>{explanation}"
 }
 
 fn source(chapter: Chapter) -> Html { "<small>{chapter.title()}</small>" }

@@ -11,9 +11,10 @@ fn ferry(stop: Str) -> Revealed {
 }
 
 test "an entry exists from the chapter where it's met" {
-  expect file_names(ferry("1.0")) == ["index.html"]
-  expect file_names(ferry("1.1")) == ["index.html", "mara.html"]
-  expect file_names(ferry("1.2")) == ["index.html", "mara.html", "odo.html", "the-miller.html"]
+  expect file_names(ferry("1.0")) == ["index.html", "chapters.html"]
+  expect file_names(ferry("1.1")) == ["index.html", "chapters.html", "mara.html"]
+  expect file_names(ferry("1.2"))
+    == ["index.html", "chapters.html", "mara.html", "odo.html", "the-miller.html"]
 }
 
 test "the index lists the entries under their initials" {
@@ -33,8 +34,8 @@ test "an entry has its own facts, and others that name it" {
 }
 
 test "a page says how far it goes, and links the names in it" {
-  page = files(ferry("1.3"))[1].contents
-  expect page.contains("Safe to read after: Book 1, chapter 3 (<cite>The Bell</cite>)")
+  page = files(ferry("1.3"))[2].contents
+  expect page.contains("Safe to read after: Book 1, chapter 3 (The Bell)")
   expect page.contains(`<a href="./odo.html">Odo</a>: Forgives <a href="./mara.html">her</a> debt`)
 }
 
@@ -63,7 +64,7 @@ test "a corrected belief is struck out beside its correction, and leaves the ind
     "Drowned. Book 1, chapter 1",
     "  Not so. Bo saw him swim. Book 1, chapter 2",
   ]
-  expect files(drowning("1.2"))[2].contents.contains("<s>Drowned.</s>")
+  expect files(drowning("1.2"))[3].contents.contains("<s>Drowned.</s>")
   expect text_of(drowning("1.2"), "index.html") == ["Index", "A", "Al", "B", "Bo: Someone."]
   expect text_of(drowning("1.2"), "bo.html").has("  Not so. Bo saw him swim. Book 1, chapter 2")
 }
@@ -89,11 +90,11 @@ fn unmasking(stop: Str) -> Revealed {
 test "two identities are separate until they're joined" {
   expect files(unmasking("1.1"))
     == files(revealed_at("1.1", "Al Courier", ["1.1 [Courier]: Limps."]))
-  expect file_names(unmasking("1.1")) == ["index.html", "al.html", "courier.html"]
+  expect file_names(unmasking("1.1")) == ["index.html", "chapters.html", "al.html", "courier.html"]
 }
 
 test "joined identities are one entry, and the index points to it" {
-  expect file_names(unmasking("1.2")) == ["index.html", "al.html"]
+  expect file_names(unmasking("1.2")) == ["index.html", "chapters.html", "al.html"]
   expect text_of(unmasking("1.2"), "index.html")
     == ["Index", "A", "Al: Someone.", "C", "Courier: see Al"]
   expect text_of(unmasking("1.2"), "al.html") == [
@@ -109,7 +110,7 @@ test "joined identities are one entry, and the index points to it" {
 }
 
 test "a mistaken identity splits again" {
-  expect file_names(unmasking("1.3")) == ["index.html", "al.html", "courier.html"]
+  expect file_names(unmasking("1.3")) == ["index.html", "chapters.html", "al.html", "courier.html"]
   expect text_of(unmasking("1.3"), "al.html") == [
     "Al",
     "What you know",
@@ -126,4 +127,18 @@ test "a relationship is on both pages, from its own chapter" {
   expect text_of(revealed_at("1.1", "Al Bo", lines), page)[3..].is_empty()
   expect text_of(revealed_at("1.2", "Al Bo", lines), page)[3..]
     == ["Relationships", "Al owes money to Bo. Book 1, chapter 2"]
+}
+
+test "each chapter lists what it revealed and what it corrected" {
+  expect text_of(drowning("1.0"), "chapters.html")
+    == ["Chapter by chapter", "Nothing has happened yet."]
+  expect text_of(drowning("1.2"), "chapters.html") == [
+    "Chapter by chapter",
+    "Book 1, chapter 1",
+    "Bo: Someone.",
+    "Al: Drowned.",
+    "Book 1, chapter 2",
+    "Al: Drowned.",
+    "  Not so. Bo saw him swim.",
+  ]
 }
