@@ -6,7 +6,7 @@ import ./chapters { Chapter }
 import ./identities { NameId }
 import ./layout { File, section, sublist }
 import ./revealed { Revealed }
-import ./series { Fact, Mention, Piece, Relation, Statement, Verdict }
+import ./series { Fact, Mention, Piece, Placeholder, Relation, Rule, Statement, Verdict }
 
 type Guide { revealed: read Revealed, cast: Cast }
 
@@ -137,6 +137,7 @@ fn Guide.part_for(self, fact: Fact, entry: NameId) -> Part {
     :introduction(subject, _) | :note(subject, _) => (:about, [subject])
     :identity(alias, main) => (:names, [alias, main])
     :relationship(relation) => (:relationships, [relation.from, relation.to])
+    :rule(_) => (:about, [])
   }
 
   if not subjects.any(subject => @cast.entry_for(subject) == entry) { return :mentions }
@@ -168,6 +169,7 @@ fn Guide.sentence(self, statement: Statement, heading: NameId?) -> Html {
     }
     :identity(alias, main) => "{@mention(alias)} is {@mention(main)}."
     :relationship(Relation { from, phrase, to }) => "{@mention(from)}{phrase.text}{@mention(to)}."
+    :rule(rule) => "{rule_sentence(rule)}"
   }
 }
 
@@ -180,6 +182,15 @@ fn Guide.verdict(self, verdict: Verdict) -> Html {
   }
 
   "<b>{label}</b>{explanation}"
+}
+
+fn rule_sentence(rule: Rule) -> Text {
+  conditions = rule.conditions.map(pattern_text).join(" and ")
+  "As a rule, {pattern_text(rule.conclusion)} if {conditions}."
+}
+
+fn pattern_text(pattern: Relation<Placeholder>) -> Text {
+  "{pattern.from}{pattern.phrase.text}{pattern.to}"
 }
 
 fn source(chapter: Chapter) -> Html { "<small>{chapter.title()}</small>" }

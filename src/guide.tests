@@ -142,3 +142,10 @@ test "each chapter lists what it revealed and what it corrected" {
     "  Not so. Bo saw him swim.",
   ]
 }
+
+test "a rule is revealed like any other fact" {
+  lines = ["1.2 rule [A] fears [B] if [B] hunts [A]"]
+  expect files(revealed_at("1.1", "", lines)) == files(revealed_at("1.1", "", []))
+  expect text_of(revealed_at("1.2", "", lines), "chapters.html")[2]
+    == "As a rule, A fears B if B hunts A."
+}

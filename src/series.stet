@@ -17,6 +17,7 @@ pub type Statement =
   | note(Mention, Prose)
   | identity(alias: Mention, main: Mention)
   | relationship(Relation<Mention>)
+  | rule(Rule)
 
 // A name in brackets, as in [Mara Venn] or [Mara Venn|the pilot]. The `handle` is what she wrote
 // before any bar, and mentions with the same `key` are of the same name.
@@ -27,6 +28,12 @@ pub data Relation<End> { from: End, phrase: Phrase, to: End }
 
 // `text` is as she wrote it, with its spaces. Phrases with the same `key` mean the same.
 pub data Phrase { text: Text, key: Text }
+
+// Whenever the conditions hold, so does the conclusion, whose placeholders are all among theirs.
+pub data Rule { conclusion: Relation<Placeholder>, conditions: List<Relation<Placeholder>> }
+
+// A capital letter. In one rule, different letters stand for different people.
+pub type Placeholder = Char
 
 pub type Prose = List<Piece>
 pub type Piece = plain(Text) | mention(Mention)
@@ -40,6 +47,7 @@ pub fn Statement.mentions(self) -> List<Mention> {
     :introduction(subject, prose) | :note(subject, prose) => [subject] + mentions_in(prose)
     :identity(alias, main) => [alias, main]
     :relationship(relation) => [relation.from, relation.to]
+    :rule(_) => []
   }
 }
 

@@ -1,7 +1,9 @@
 // Reads one line of a series file. A line means the same whatever is around it.
 import unicode
 import ./chapters { Chapter, Stop }
-import ./series { Book, Fact, Mention, Phrase, Piece, Prose, Relation, Statement, Verdict }
+import ./series {
+  Book, Fact, Mention, Phrase, Piece, Placeholder, Prose, Relation, Rule, Statement, Verdict,
+}
 
 pub type Line =
   | blank
@@ -22,6 +24,10 @@ pub table SyntaxError | message: Str {
   bad_introduction    | "expected `meet [Name]: who they seem to be`"
   bad_label           | "a label is # and then letters, digits or hyphens"
   bad_verdict         | "expected `wrong #label: what really happened`, or the same with `right`"
+  bad_rule            | "expected `rule [A] words [C] if [A] words [B] and [B] words [C]`"
+  bad_placeholder     | "a rule has letters from [A] to [Z] in place of names, and two different ones in each part"
+  unbound_placeholder | "both letters before `if` have to appear after it too"
+  identity_in_rule    | "a rule can't say that one person is another"
   bad_fact            | "expected `[Name]: text`, `[Alias] is [Name]` or `[Name] some words [Name]`"
 }
 
@@ -93,6 +99,7 @@ fn parse_label(text: Str) -> Text {
 
 fn parse_statement(text: Str) -> Statement {
   (keyword, rest) = cut_word(text)
+  if keyword == "rule" { return :rule(parse_rule(rest)) }
   if keyword == "meet" {
     (subject, prose) = subject_and_text(parse_prose(rest)) else fail SyntaxError.bad_introduction
     return :introduction(subject, prose)
@@ -118,6 +125,47 @@ fn parse_relation(pieces: [Piece]) -> Relation<Mention>? {
 
 // This goes by the text and not the key, since "[Mara] is a [Warden]" mustn't merge the two.
 fn is_identity(phrase: Phrase) -> Bool { key_of(phrase.text) is "is" | "is really" }
+
+pub fn parse_rule(text: Str) -> Rule {
+  // Each relation takes three pieces, and the word that joins it to the next is a fourth.
+  pieces = parse_prose(text.trim_suffix("."))
+  if pieces.size < 7 or pieces.size % 4 != 3 { fail SyntaxError.bad_rule }
+
+  var patterns = List<Relation<Placeholder>>()
+  for at in 0..pieces.size by 4 {
+    joiner = if at == 4 { "if" } else { "and" }
+    if at > 0 and not (pieces[at - 1] is :plain(word) and key_of(word) == joiner) {
+      fail SyntaxError.bad_rule
+    }
+
+    patterns.push(parse_pattern(pieces[at..at + 3]))
+  }
+
+  conclusion = patterns.remove(0)
+  for letter in [conclusion.from, conclusion.to] {
+    if not patterns.any(pattern => pattern.from == letter or pattern.to == letter) {
+      fail SyntaxError.unbound_placeholder
+    }
+  }
+
+  Rule { conclusion, conditions: patterns }
+}
+
+fn parse_pattern(pieces: [Piece]) -> Relation<Placeholder> {
+  relation = parse_relation(pieces) else fail SyntaxError.bad_rule
+  if is_identity(relation.phrase) { fail SyntaxError.identity_in_rule }
+
+  from = parse_placeholder(relation.from)
+  to = parse_placeholder(relation.to)
+  if from == to { fail SyntaxError.bad_placeholder }
+  Relation { from, phrase: relation.phrase, to }
+}
+
+fn parse_placeholder(mention: Mention) -> Placeholder {
+  [letter] = mention.handle.char_list() else fail SyntaxError.bad_placeholder
+  if letter is not 'A'..='Z' or mention.wording is not none { fail SyntaxError.bad_placeholder }
+  letter
+}
 
 // Takes "[Name]: text" apart.
 fn subject_and_text(pieces: [Piece]) -> (Mention, Prose)? {

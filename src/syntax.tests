@@ -34,6 +34,30 @@ test "any other words between two names are a relationship" {
   expect parse_line(each("1.1 [Al] [Bo]", "1.1 [Al] fights [Bo] at dawn")) fails :bad_fact
 }
 
+fn serves(from: Char, to: Char) -> Relation<Placeholder> {
+  Relation { from, phrase: Phrase { text: " serves ", key: "serves" }, to }
+}
+
+test "a rule has a conclusion and conditions" {
+  expect statement_of("rule [A] serves [C] if [A] serves [B] and [B] serves [C].") == :rule(Rule {
+    conclusion: serves('A', 'C'),
+    conditions: [serves('A', 'B'), serves('B', 'C')],
+  })
+}
+
+test "each mistake in a rule is named" {
+  expect parse_rule(
+    each("", "[A] x [B]", "[A] x [B] and [A] y [B]", "[A] x [B] if [A] y [B] or [A] z [B]")
+  ) fails :bad_rule
+  expect parse_rule(
+    each("[A] x [Al] if [A] y [Al]", "[A] x [A] if [A] y [B]", "[a] x [B] if [a] y [B]")
+  ) fails :bad_placeholder
+  expect parse_rule("[A] x [C] if [A] y [B]") fails :unbound_placeholder
+  expect parse_rule(
+    each("[A] is [B] if [A] y [B]", "[A] x [B] if [A] is [B]")
+  ) fails :identity_in_rule
+}
+
 test "a label, and verdicts on it" {
   chapter = Chapter { book: 1, number: 2 }
   expect parse_line("1.2 #Dead [Al]: Drowned.")
@@ -81,5 +105,7 @@ test "each mistake is named" {
 }
 
 test "no text makes the parser panic" (text: Text) {
-  _ = parse_line(each("", "1.1 ", "1.1 [A]: ") + text) catch _ { Line.blank }
+  _ = parse_line(each("", "1.1 ", "1.1 [A]: ", "1.1 rule [A] x [B] if ") + text) catch _ {
+    Line.blank
+  }
 }
