@@ -9,7 +9,12 @@ import ./series { Fact, Mention }
 pub data Name { text: Text, file_name: Text, introduction: Size }
 
 // The names are in the order that the reader met them. An entry has the id of its main name.
-pub type Cast { pub readonly names: List<Name>, ids: Map<Text, NameId>, mains: List<NameId> }
+pub type Cast {
+  pub readonly names: List<Name>,
+  ids: Map<Text, NameId>,
+  mains: List<NameId>,
+  joins_by_name: List<List<Join>>,
+}
 
 pub fn Cast.of(revealed: Revealed) -> Cast {
   var names = List<Name>(), ids = Map<Text, NameId>(), stem_counts = Map<Text, Int>()
@@ -21,8 +26,14 @@ pub fn Cast.of(revealed: Revealed) -> Cast {
     names.push(Name { text, file_name, introduction: position })
   }
 
-  mains = main_names(names.size, joins_in(revealed.facts, ids))
-  Cast { names, ids, mains }
+  joins = joins_in(revealed.facts, ids)
+  var joins_by_name = List.filled(names.size, List<Join>())
+  for join in joins {
+    for id in [join.alias, join.main] { joins_by_name[id].push(join) }
+  }
+
+  mains = main_names(names.size, joins)
+  Cast { names, ids, mains, joins_by_name }
 }
 
 fn joins_in(facts: [Fact], ids: Map<Text, NameId>) -> List<Join> {
@@ -61,6 +72,25 @@ pub fn Cast.id_of(self, mention: Mention) -> NameId { look_up(@ids, mention) }
 pub fn Cast.entry_of(self, id: NameId) -> NameId { @mains[id] }
 
 pub fn Cast.entry_for(self, mention: Mention) -> NameId { @entry_of(@id_of(mention)) }
+
+// The fewest revealed facts that show two names to be one person.
+pub fn Cast.facts_joining(self, start: NameId, goal: NameId) -> List<Size> {
+  require @entry_of(start) == @entry_of(goal)
+
+  if start == goal { return [] }
+  var routes = Map<NameId, List<Size>>.of_pairs([(start, [])]), waiting = Deque<NameId>()
+  waiting.push_back(start)
+  loop {
+    name = waiting.pop_front() else panic("the names in an entry are joined")
+    if name == goal { return routes[name] }
+    for join in @joins_by_name[name] {
+      other = if join.alias == name { join.main } else { join.alias }
+      if routes.has(other) { continue }
+      routes[other] = routes[name] + [join.fact]
+      waiting.push_back(other)
+    }
+  }
+}
 
 // What a guide prints for a mention. A name reads as it did when it was met.
 pub fn Cast.wording_of(self, mention: Mention) -> Text {

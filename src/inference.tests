@@ -1,0 +1,92 @@
+import ./examples { revealed_at }
+
+// Each inference, and the chapters of the facts behind it.
+fn inferred_at(stop: Str, lines: [Str]) -> List<Text> {
+  revealed = revealed_at(stop, "Al Bo Cy Di Mask Hood", lines)
+  cast = Cast.of(revealed)
+  infer(revealed, cast)
+    .map(inference => {
+      Relation { from, phrase, to } = inference.relation
+      chapters = inference.facts.map(fact => revealed.facts[fact].chapter.short_name()).join(" ")
+      "{cast.names[from].text}{phrase.text}{cast.names[to].text}: {chapters}"
+    })
+    .sorted()
+}
+
+const chain = "1.1 rule [A] serves [C] if [A] serves [B] and [B] serves [C]"
+
+test "an inference waits for the last fact behind it, which may be its rule" {
+  facts = [
+    "rule [A] fears [C] if [A] serves [B] and [C] hunts [B]",
+    "[Al] serves [Bo]",
+    "[Cy] hunts [Bo]",
+  ]
+  late = each(0..3)
+  lines = List.filled_by(3, at => "{if at == late { "1.3" } else { "1.2" }} {facts[at]}").join("\n")
+  expect inferred_at("1.2", [lines]).is_empty()
+  expect inferred_at("1.3", [lines]) == ["Al fears Cy: 1.2 1.2 1.3"]
+}
+
+test "an inference goes when a fact behind it is corrected" {
+  lines = [
+    "1.1 #rule rule [A] serves [C] if [A] serves [B] and [B] serves [C]",
+    "1.2 #fact [Al] serves [Bo]",
+    "1.3 [Bo] serves [Cy]",
+    each("1.4 wrong #fact", "1.4 wrong #rule"),
+  ]
+  expect inferred_at("1.3", lines) == ["Al serves Cy: 1.1 1.2 1.3"]
+  expect inferred_at("1.4", lines).is_empty()
+}
+
+test "inferences build on each other" {
+  expect inferred_at("1.4", [
+    chain,
+    "1.2 [Al] serves [Bo]",
+    "1.3 [Bo] serves [Cy]",
+    "1.4 [Cy] serves [Di]",
+  ]) == ["Al serves Cy: 1.1 1.2 1.3", "Al serves Di: 1.1 1.2 1.3 1.4", "Bo serves Di: 1.1 1.3 1.4"]
+}
+
+test "what's stated isn't inferred, and nobody is related to themselves" {
+  expect inferred_at("1.2", [chain, "1.2 [Al] serves [Bo]", "1.2 [Bo] serves [Al]"]).is_empty()
+  expect inferred_at("1.2", [
+    chain,
+    "1.2 [Al] serves [Bo]",
+    "1.2 [Bo] serves [Cy]",
+    "1.2 [Al] serves [Cy]",
+  ]).is_empty()
+}
+
+test "an inference through an alias waits for each join, and cites them" {
+  lines = [
+    chain,
+    "1.2 [Al] serves [Mask]",
+    "1.3 [Bo] serves [Cy]",
+    "1.4 [Hood] is [Bo]",
+    "1.5 [Mask] is [Hood]",
+  ]
+  expect inferred_at("1.4", lines).is_empty()
+  expect inferred_at("1.5", lines) == ["Al serves Cy: 1.1 1.2 1.3 1.4 1.5"]
+}
+
+test "a join is cited only if the inference needs it" {
+  lines = [
+    chain,
+    "1.2 [Al] serves [Mask]",
+    "1.3 [Mask] serves [Hood]",
+    "1.4 [Mask] is [Bo]",
+    "1.5 [Hood] is [Cy]",
+  ]
+  expect inferred_at("1.5", lines) == ["Al serves Cy: 1.1 1.2 1.3 1.5"]
+}
+
+test "conditions needn't form a chain" {
+  expect inferred_at("1.2", [
+    "1.1 rule [A] weds [B] if [A] loves [B] and [B] loves [A]",
+    "1.1 rule [A] envies [B] if [A] hunts [C] and [B] weds [D]",
+    "1.2 [Al] loves [Bo]",
+    "1.2 [Bo] loves [Al]",
+    "1.2 [Cy] loves [Al]",
+    "1.2 [Cy] hunts [Di]",
+  ]).map(it => copy it.cut(':').0) == ["Al weds Bo", "Bo weds Al", "Cy envies Al", "Cy envies Bo"]
+}
