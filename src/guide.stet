@@ -4,42 +4,54 @@ import unicode
 import ./cast { Cast, index_key }
 import ./chapters { Chapter }
 import ./identities { NameId }
+import ./inference { Inference, infer }
 import ./layout { File, section, sublist }
 import ./revealed { Revealed }
 import ./series { Fact, Mention, Piece, Placeholder, Relation, Rule, Statement, Verdict }
 
-type Guide { revealed: read Revealed, cast: Cast }
+type Guide { revealed: read Revealed, cast: Cast, inferences: List<Inference> }
 
 // The parts of an entry's page, in order.
 table Part      | heading: Str {
   names         | "One and the same"
   about         | "What you know"
   relationships | "Relationships"
+  inferred      | "What you can work out"
   corrected     | "What turned out to be wrong"
   mentions      | "Mentioned elsewhere"
 }
 
+// What goes on an entry's page, as positions among the revealed facts and among the inferences.
+data Dossier { facts: List<Size> = [], inferences: List<Size> = [] }
+
 pub fn files(revealed: Revealed) -> List<File> {
-  guide = Guide { revealed, cast: Cast.of(revealed) }
+  cast = Cast.of(revealed)
+  guide = Guide { revealed, inferences: infer(revealed, cast), cast }
   var pages: List<File> = [guide.index_page(), guide.chapters_page()]
-  for entry, facts in guide.facts_by_entry() {
-    if guide.cast.entry_of(entry) == entry { pages.push(guide.entry_page(entry, facts)) }
+  for entry, dossier in guide.dossiers() {
+    if guide.cast.entry_of(entry) == entry { pages.push(guide.entry_page(entry, dossier)) }
   }
 
   pages
 }
 
-// For each entry, the facts that name it, in reading order.
-fn Guide.facts_by_entry(self) -> List<List<Size>> {
-  var filed = List.filled(@cast.names.size, List<Size>())
+// There's one for each name, and an alias's is empty.
+fn Guide.dossiers(self) -> List<Dossier> {
+  var dossiers = List.filled(@cast.names.size, Dossier {})
   for position, fact in @revealed.facts {
     for mention in fact.mentions() {
-      edit facts = filed[@cast.entry_for(mention)]
+      edit facts = dossiers[@cast.entry_for(mention)].facts
       if facts.last() != position { facts.push(position) }
     }
   }
 
-  filed
+  for position, inference in @inferences {
+    for entry in [inference.relation.from, inference.relation.to] {
+      dossiers[entry].inferences.push(position)
+    }
+  }
+
+  dossiers
 }
 
 fn Guide.page(self, file_name: Str, heading: Str, body: Html) -> File {
@@ -85,13 +97,13 @@ fn Guide.index_item(self, id: NameId) -> Html {
   name = @cast.names[id]
   entry = @cast.entry_of(id)
   if entry != id {
-    return "<li>{name.text}: <i>see</i> {@link(entry, @cast.names[entry].text)}</li>\n"
+    return "<li>{name.text}: <i>see</i> {@name_link(entry)}</li>\n"
   }
 
   fact = @revealed.facts[name.introduction]
   :introduction(_, prose) = fact.statement else panic("a name comes from its introduction")
   summary: Html = if fact.is_believed() { ": {@prose(prose)}" } else { "" }
-  "<li>{@link(id, name.text)}{summary}</li>\n"
+  "<li>{@name_link(id)}{summary}</li>\n"
 }
 
 // Everything that has been revealed, under the chapter that revealed it.
@@ -121,15 +133,35 @@ fn Guide.chapters_page(self) -> File {
   @page("chapters.html", "Chapter by chapter", "{sections}")
 }
 
-fn Guide.entry_page(self, entry: NameId, facts: [Size]) -> File {
+fn Guide.entry_page(self, entry: NameId, dossier: Dossier) -> File {
   var sections = List<Html>()
   for part in Part.all {
-    positions = facts.filter(position => @part_for(@revealed.facts[position], entry) == part)
-    sections.push(section(part.heading, positions.map(position => @fact_item(position, entry))))
+    items = if part is :inferred {
+      dossier.inferences.map(position => @inference_item(@inferences[position]))
+    } else {
+      dossier.facts
+        .filter(position => @part_for(@revealed.facts[position], entry) == part)
+        .map(position => @fact_item(position, entry))
+    }
+
+    sections.push(section(part.heading, items))
   }
 
   name = @cast.names[entry]
   @page(name.file_name, name.text, "{sections}")
+}
+
+// The facts behind it are folded away, since they'd swamp the page of someone with many relatives.
+fn Guide.inference_item(self, inference: Inference) -> Html {
+  var reasons = List<Html>()
+  for position in inference.facts {
+    fact = @revealed.facts[position]
+    reasons.push("<li>{@sentence(fact.statement, none)} {source(fact.chapter)}</li>\n")
+  }
+
+  Relation { from, phrase, to } = inference.relation
+  sentence: Html = "{@name_link(from)}{phrase.text}{@name_link(to)}."
+  "<li><details><summary>{sentence} <small>Why?</small></summary>{sublist(reasons)}</details></li>\n"
 }
 
 fn Guide.part_for(self, fact: Fact, entry: NameId) -> Part {
@@ -210,6 +242,8 @@ fn Guide.prose(self, pieces: [Piece]) -> Html {
 fn Guide.mention(self, mention: Mention) -> Html {
   @link(@cast.id_of(mention), @cast.wording_of(mention))
 }
+
+fn Guide.name_link(self, id: NameId) -> Html { @link(id, @cast.names[id].text) }
 
 fn Guide.link(self, id: NameId, text: Str) -> Html {
   "<a href=\"./{@cast.names[@cast.entry_of(id)].file_name}\">{text}</a>"

@@ -149,3 +149,18 @@ test "a rule is revealed like any other fact" {
   expect text_of(revealed_at("1.2", "", lines), "chapters.html")[2]
     == "As a rule, A fears B if B hunts A."
 }
+
+test "an inferred relationship is on both pages, with the facts behind it" {
+  revealed = revealed_at("1.4", "Al Bo Mask", [
+    "1.2 rule [A] fears [B] if [B] hunts [A]",
+    "1.3 [Mask] hunts [Al]",
+    "1.4 [Mask] is [Bo]",
+  ])
+  expect text_of(revealed, each("al.html", "bo.html")).last_items(5) == [
+    "What you can work out",
+    "Al fears Bo. Why?",
+    "  As a rule, A fears B if B hunts A. Book 1, chapter 2",
+    "  Mask hunts Al. Book 1, chapter 3",
+    "  Mask is Bo. Book 1, chapter 4",
+  ]
+}

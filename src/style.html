@@ -12,5 +12,6 @@ h2 { margin: 1.75rem 0 .5rem; font-size: 1.15rem; }
 ul { margin: 0; padding: 0; list-style: none; }
 li { margin: .5rem 0; }
 li li { margin: .25rem 0; padding-left: .9rem; border-left: 2px solid var(--rule); font-size: .95rem; }
+summary { cursor: pointer; }
 small { color: var(--faint); white-space: nowrap; }
 </style>
