@@ -1,5 +1,6 @@
 // Works out the relationships that follow from what the reader believes.
 import ./cast { Cast }
+import ./family
 import ./identities { NameId }
 import ./revealed { Revealed }
 import ./series { Placeholder, Relation, Rule }
@@ -11,7 +12,8 @@ pub data Inference { relation: Relation<NameId>, facts: List<Size> }
 // A stated or inferred relationship, between names that may be aliases.
 data Link { key: Text, from: NameId, to: NameId, facts: List<Size> }
 
-// A rule whose first condition is tried on each new link. `facts` has the one that states the rule.
+// A rule whose first condition is tried on each new link. `facts` has the one that states the rule,
+// unless it's a family rule.
 data Trigger { rule: Rule, facts: List<Size> }
 
 // The links that meet some of a rule's conditions, and the name that each gave to each placeholder.
@@ -27,6 +29,7 @@ type Web {
 
 pub fn infer(revealed: Revealed, cast: Cast) -> List<Inference> {
   var web = Web { cast }
+  for rule in family.rules() { web.add_rule(rule, []) }
   for position, fact in revealed.facts {
     if not fact.is_believed() { continue }
     match fact.statement {
@@ -63,7 +66,16 @@ fn Web.has(self, key: Str, from: NameId, to: NameId) -> Bool {
   @index.has((key, @cast.entry_of(from), @cast.entry_of(to)))
 }
 
-fn Web.add(edit self, take link: Link) {
+// A rewording is known at once, so it's never presented as something that had to be worked out.
+fn Web.add(edit self, link: Link) {
+  @insert(link)
+  if family.rewording(link.key) is some(words) {
+    @insert(Link { ..link, key: words.forward })
+    @insert(Link { ..link, key: words.backward, from: link.to, to: link.from })
+  }
+}
+
+fn Web.insert(edit self, take link: Link) {
   if @has(link.key, link.from, link.to) { return }
 
   froms: [NameId?; 2] = [@cast.entry_of(link.from), none]

@@ -90,3 +90,68 @@ test "conditions needn't form a chain" {
     "1.2 [Cy] hunts [Di]",
   ]).map(it => copy it.cut(':').0) == ["Al weds Bo", "Bo weds Al", "Cy envies Al", "Cy envies Bo"]
 }
+
+test "three generations, however she words them" {
+  expect inferred_at("1.4", [
+    each("1.2 [Al] is the mother of [Bo]", "1.2 [Bo] is a son of [Al]"),
+    "1.3 [Al] is a parent of [Cy]",
+    "1.4 [Di] is the daughter of [Cy]",
+  ])
+    == [
+      "Al is a grandparent of Di: 1.3 1.4",
+      "Bo is a sibling of Cy: 1.2 1.3",
+      "Bo is an aunt or uncle of Di: 1.2 1.3 1.4",
+    ]
+}
+
+test "cousins and in-laws" {
+  expect inferred_at("1.5", [
+    "1.2 [Al] is the sister of [Bo]",
+    "1.3 [Al] is the mother of [Cy]",
+    "1.4 [Bo] is the father of [Di]",
+    each("1.5 [Mask] is married to [Bo]", "1.5 [Bo] is the husband of [Mask]"),
+  ])
+    == [
+      "Al is a sibling-in-law of Mask: 1.2 1.5",
+      "Al is an aunt or uncle of Di: 1.2 1.4",
+      "Bo is an aunt or uncle of Cy: 1.2 1.3",
+      "Cy is a cousin of Di: 1.2 1.3 1.4",
+    ]
+  expect inferred_at("1.3", ["1.2 [Al] is the father of [Bo]", "1.3 [Cy] is the wife of [Bo]"])
+    == ["Al is a parent-in-law of Cy: 1.2 1.3"]
+}
+
+test "the children of two identities become siblings when those are joined" {
+  lines = [
+    "1.2 [Al] is the father of [Bo]",
+    "1.3 [Mask] is the father of [Cy]",
+    "1.4 [Mask] is [Al]",
+  ]
+  expect inferred_at("1.3", lines).is_empty()
+  expect inferred_at("1.4", lines) == ["Bo is a sibling of Cy: 1.2 1.3 1.4"]
+}
+
+test "a child with two names isn't their own sibling" {
+  lines = [
+    "1.2 [Al] is the father of [Bo]",
+    "1.2 [Al] is the father of [Mask]",
+    "1.3 [Mask] is [Bo]",
+  ]
+  expect inferred_at("1.2", lines).size == 1 and inferred_at("1.3", lines).is_empty()
+}
+
+test "what she has stated in other words isn't inferred" {
+  expect inferred_at("1.3", [
+    "1.2 [Al] is the father of [Bo]",
+    "1.2 [Al] is the father of [Cy]",
+    "1.3 [Cy] is the sister of [Bo]",
+  ]).is_empty()
+}
+
+test "a rule about children covers a daughter, and a rule about sons doesn't" {
+  expect inferred_at("1.2", [
+    "1.1 rule [A] is the heir of [B] if [A] is the son of [B]",
+    "1.1 rule [A] mourns [B] if [A] is a child of [B]",
+    "1.2 [Bo] is the daughter of [Al]",
+  ]) == ["Bo mourns Al: 1.1 1.2"]
+}

@@ -1,0 +1,61 @@
+// The family relationships that every reader can work out, without being given a rule.
+import ./series { Rule }
+import ./syntax
+
+// Nobody is assumed to be the parent of a spouse's child or of a sibling's sibling, since novels
+// are full of step-parents and half-siblings.
+const rule_texts = [
+  "[A] is a sibling of [B] if [P] is a parent of [A] and [P] is a parent of [B]",
+  "[A] is a grandparent of [B] if [A] is a parent of [P] and [P] is a parent of [B]",
+  "[A] is an aunt or uncle of [B] if [A] is a sibling of [P] and [P] is a parent of [B]",
+  "[A] is a cousin of [B] if [P] is a parent of [A] and [P] is a sibling of [Q] and [Q] is a parent of [B]",
+  "[A] is a parent-in-law of [B] if [A] is a parent of [S] and [S] is a spouse of [B]",
+  "[A] is a sibling-in-law of [B] if [A] is a sibling of [S] and [S] is a spouse of [B]",
+]
+
+pub fn rules() -> List<Rule> {
+  rule_texts.map(text => syntax.parse_rule(text) catch _ { panic("a family rule is misspelled") })
+}
+
+// `word` is the general word, `converse` is what the other person then is, and `kinds` are
+// narrower.
+table Kin        | word: Str         | converse: Str     | kinds: Str {
+  parent         | "parent"          | "child"           | "father mother"
+  child          | "child"           | "parent"          | "son daughter"
+  sibling        | "sibling"         | "sibling"         | "brother sister twin half-brother half-sister half-sibling"
+  spouse         | "spouse"          | "spouse"          | "husband wife"
+  grandparent    | "grandparent"     | "grandchild"      | "grandfather grandmother"
+  grandchild     | "grandchild"      | "grandparent"     | "grandson granddaughter"
+  aunt           | "aunt or uncle"   | "niece or nephew" | "aunt uncle"
+  niece          | "niece or nephew" | "aunt or uncle"   | "niece nephew"
+  cousin         | "cousin"          | "cousin"          | ""
+  parent_in_law  | "parent-in-law"   | "child-in-law"    | "father-in-law mother-in-law"
+  child_in_law   | "child-in-law"    | "parent-in-law"   | "son-in-law daughter-in-law"
+  sibling_in_law | "sibling-in-law"  | "sibling-in-law"  | "brother-in-law sister-in-law"
+}
+
+// The keys of the phrases that say no more than another does, read forward and read backward.
+pub data Rewording { forward: Text, backward: Text }
+
+// "A is the father of B" also says that A is a parent of B, and that B is a child of A. It doesn't
+// go the other way, so a rule about sons never applies to a daughter.
+pub fn rewording(key: Str) -> Rewording? {
+  word = if key == "is married to" {
+    "spouse"
+  } else {
+    try (try key.strip_prefix("is ")).strip_suffix(" of")
+  }
+
+  kin = try Kin.all.first_where(kin => kin.word == word or kin.kinds.words().has(word))
+  Rewording { forward: "is {kin.word} of", backward: "is {kin.converse} of" }
+}
+
+test "each converse leads back" {
+  kin = each(Kin.all)
+  expect rewording("is {kin.converse} of")?.backward == "is {kin.word} of"
+}
+
+test "only a whole family word counts" {
+  expect rewording("is mother of") == Rewording { forward: "is parent of", backward: "is child of" }
+  expect rewording(each("is not mother of", "is foster mother of", "is of", "was wife of")) is none
+}
