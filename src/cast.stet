@@ -20,7 +20,7 @@ pub fn Cast.of(revealed: Revealed) -> Cast {
   var names = List<Name>(), ids = Map<Text, NameId>(), stem_counts = Map<Text, Int>()
   for position, fact in revealed.facts {
     :introduction(mention, _) = fact.statement else continue
-    text = mention.wording else mention.handle
+    text = mention.own_text()
     ids[mention.key] = names.size
     file_name = unused_file_name(text, edit stem_counts)
     names.push(Name { text, file_name, introduction: position })

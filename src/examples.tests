@@ -8,7 +8,7 @@ import ./series_file
 // A series with these lines, and a `meet` line in chapter 1.1 for each of the `names`.
 pub fn series_of(names: Str, lines: [Str]) -> Series {
   introductions = names.words().map(name => "1.1 meet [{name}]: Someone.\n").join("")
-  series_file.parse("series: S\nstop 9.end\n{introductions}{lines.join("\n")}")
+  series_file.parse("series: S\nstop 9.end\n{introductions}{lines.join("\n")}").series
 }
 
 pub fn stop_at(text: Str) -> Stop { Stop.parse(text) else panic("not a stop") }

@@ -2,7 +2,7 @@
 import cli
 import io
 import ./output
-import ./series_file { Remark }
+import ./series_file { Reading, Remark }
 
 // Writes a spoiler-free guide for each stopping point in a series of novels.
 data Options {
@@ -29,11 +29,12 @@ fn main() -> u8 {
     return io.report(exit_unreadable, "companion: {e}")
   }
 
-  series = series_file.parse(text) catch mistakes {
+  Reading { series, warnings } = series_file.parse(text) catch mistakes {
     print_remarks(options.series, mistakes.remarks)
     return exit_mistakes
   }
 
+  print_remarks(options.series, warnings)
   output.save(series, options.folder.path()) catch e {
     return match e {
       output.NotOurs(stray) => io.report(

@@ -41,6 +41,16 @@ test "a mistake is reported by its line, and the guides stay as they were" with 
   })
 }
 
+test "a warning doesn't stop the build" with scenarios {
+  with_tool(() => {
+    write_file("slip", second_draft + "1.1 [Ann]: Loves Bo.\n")
+    expect run_command("slip out") == CommandResult {
+      stdout: "Wrote 1 guide. Open index.html in out.\n",
+      stderr: "slip:5: warning: this names Bo, who isn't met until 1.2\n",
+    }
+  })
+}
+
 test "a file that no build wrote is never deleted" with scenarios {
   name = each("notes.txt", "index.html", "book-1-chapter-1/map.html", "book-1-chapter-1/ann.html")
   with_tool(() => {

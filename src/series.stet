@@ -42,14 +42,25 @@ pub fn mentions_in(prose: [Piece]) -> List<Mention> {
   prose.filter_map(piece => if piece is :mention(mention) { mention } else { none })
 }
 
-pub fn Statement.mentions(self) -> List<Mention> {
+// How the name reads, if this is the mention that introduces it.
+pub fn Mention.own_text(self) -> Str { @wording else @handle }
+
+// The statement's names and the novelist's words, in order.
+pub fn Statement.pieces(self) -> Prose {
   match self {
-    :introduction(subject, prose) | :note(subject, prose) => [subject] + mentions_in(prose)
-    :identity(alias, main) => [alias, main]
-    :relationship(relation) => [relation.from, relation.to]
-    :rule(_) => []
+    :introduction(subject, prose) | :note(subject, prose) => [Piece.mention(subject)] + prose
+    :identity(alias, main) => [:mention(alias), :mention(main)]
+    :relationship(Relation { from, phrase, to }) => [
+      :mention(from),
+      :plain(phrase.text),
+      :mention(to),
+    ]
+    :rule(rule) =>
+      ([rule.conclusion] + rule.conditions).map(pattern => Piece.plain(pattern.phrase.text))
   }
 }
+
+pub fn Statement.mentions(self) -> List<Mention> { mentions_in(@pieces()) }
 
 pub fn Fact.mentions(self) -> List<Mention> {
   @statement.mentions() + @verdicts.flat_map(verdict => mentions_in(verdict.explanation))

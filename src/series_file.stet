@@ -1,12 +1,15 @@
 // Reads a whole series file, and checks that its lines agree with each other.
 import ./chapters { Chapter, Stop }
-import ./series { Book, Fact, Mention, Series, Verdict, mentions_in }
+import ./series { Book, Fact, Piece, Prose, Series, Verdict, mentions_in }
+import ./slips { Watchlist }
 import ./syntax
 
 // Something to tell the novelist about a line, or about the whole file if `line` is none.
 pub data Remark { line: Int?, message: Text }
 
 pub data Mistakes { remarks: List<Remark> }
+
+pub data Reading { series: Series, warnings: List<Remark> }
 
 data Numbered<T> { line: Int, item: T }
 
@@ -22,7 +25,7 @@ type Draft {
 }
 
 // Fails with all the mistakes, in the order of their lines.
-pub fn parse(text: Str) -> Series {
+pub fn parse(text: Str) -> Reading {
   var draft = Draft {}, is_readable = true
   for index, line in text.lines() {
     parsed = syntax.parse_line(line) catch e {
@@ -46,12 +49,15 @@ pub fn parse(text: Str) -> Series {
   draft.attach_verdicts()
   draft.stop_at_mistakes()
 
-  Series {
+  warnings = draft.warnings()
+  series = Series {
     title: draft.title else panic("a missing title is a mistake"),
     books: draft.books,
     facts: draft.facts.map(fact => fact.item),
     stops: draft.stops.sorted_by(stop => stop.limit()),
   }
+
+  Reading { series, warnings }
 }
 
 fn Draft.refuse(edit self, line: Int?, message: Str) { @mistakes.push(Remark { line, message }) }
@@ -108,7 +114,7 @@ fn Draft.check_names(edit self) {
   }
 
   for passage in @passages() {
-    for name in passage.names {
+    for name in mentions_in(passage.prose) {
       met = first_met.get(name.key) else {
         @refuse(passage.line, "[{name.handle}] has no `meet` line")
         continue
@@ -121,21 +127,43 @@ fn Draft.check_names(edit self) {
   }
 }
 
+fn Draft.warnings(self) -> List<Remark> {
+  var watchlist = Watchlist.new(), warnings = List<Remark>()
+  for Numbered { item: fact, .. } in @facts {
+    if fact.statement is :introduction(name, _) { watchlist.add(name.own_text(), fact.chapter) }
+  }
+
+  for passage in @passages().sorted_by(passage => passage.line) {
+    for slip in watchlist.slips_in(plain_text(passage.prose), passage.chapter) {
+      message = "warning: this names {slip.name}, who isn't met until {slip.met.short_name()}"
+      warnings.push(Remark { line: passage.line, message })
+    }
+  }
+
+  warnings
+}
+
+// All of her own words. A name that's in brackets has been checked, so it's left out.
+fn plain_text(prose: [Piece]) -> Text {
+  prose
+    .filter_map(piece => match piece {
+      :plain(text) => text
+      :mention(mention) => mention.wording
+    })
+    .join(" ")
+}
+
 // A line that tells the reader something.
-data Passage { line: Int, chapter: Chapter, names: List<Mention> }
+data Passage { line: Int, chapter: Chapter, prose: Prose }
 
 fn Draft.passages(self) -> List<Passage> {
   var passages = List<Passage>()
   for Numbered { line, item: fact } in @facts {
-    passages.push(Passage { line, chapter: fact.chapter, names: fact.statement.mentions() })
+    passages.push(Passage { line, chapter: fact.chapter, prose: fact.statement.pieces() })
   }
 
   for Numbered { line, item: (_, verdict) } in @verdicts {
-    passages.push(Passage {
-      line,
-      chapter: verdict.chapter,
-      names: mentions_in(verdict.explanation),
-    })
+    passages.push(Passage { line, chapter: verdict.chapter, prose: verdict.explanation })
   }
 
   passages

@@ -8,7 +8,7 @@ fn mistakes_in(lines: [Str]) -> List<Text> {
 }
 
 test "lines may come in any order, with a byte-order mark and Windows line endings" {
-  series = parse(
+  Reading { series, .. } = parse(
     "\u{feff}stop 2.1\r\n1.2 [ann]: Tall.\r\nstop 1.end\r\n1.2 meet [Ann]: A pilot.\r\nseries: S"
   )
   expect series.title == "S" and series.facts.size == 2
@@ -67,4 +67,21 @@ test "a verdict is on one fact, which the reader already has" {
       "4: no fact has the label #b",
       "5: [Bo] isn't met until 1.4",
     ]
+}
+
+test "a name in plain text before it's met gets a warning" {
+  lines = [
+    "series: S",
+    "stop 1.1",
+    "1.1 #a meet [Ann]: Has hope, and fears the Grey Courier's dog.",
+    "1.2 wrong #a: [Ann|Hope] is Hopeless.",
+    "1.3 meet [The Grey Courier]: Not Hope.",
+    "1.3 meet [Hope]: Not the Grey Courier.",
+    "1.4 meet [second Ann|Ann]: A namesake.",
+    "1.1 [Ann]: Ann is tall.",
+  ]
+  expect parse(lines.join("\n")).warnings == [
+    Remark { line: 3, message: "warning: this names The Grey Courier, who isn't met until 1.3" },
+    Remark { line: 4, message: "warning: this names Hope, who isn't met until 1.3" },
+  ]
 }
