@@ -1,0 +1,24 @@
+#!/bin/sh
+# Builds a series as large as the longest epics: 14 books, 3,000 names and some 36,000 facts.
+set -eu
+
+awk 'function at(person) { c = int(person * 700 / 3000); return (int(c / 50) + 1) "." (c % 50 + 1) }
+BEGIN {
+  print "series: The Long One"
+  for (book = 1; book <= 14; book++) print "stop " book ".end"
+  for (i = 0; i < 3000; i++) {
+    print at(i), "meet [Person " i "]: Somebody in the town."
+    for (k = 1; k <= 10; k++)
+      print at(i), "[Person " int(i * k / 11) "]: Meets [Person " i "] at the old mill."
+    # There are 100 families of 30, in which each parent has up to three children.
+    if (i % 30) print at(i), "[Person " i - i % 30 + int((i % 30 - 1) / 3) "] is a parent of [Person " i "]"
+    if (i % 30 == 29) print at(i), "[Person " i "] is [Person " int(i / 60) * 30 "]"
+  }
+}' > series.txt
+
+"$PROGRAM" series.txt guides > out
+[ "$(ls guides | wc -l)" -eq 15 ]
+
+# 100 of the names are aliases, and a guide has two pages of its own.
+[ "$(ls guides/book-14-end | wc -l)" -eq 2902 ]
+grep -q 'is a cousin of' guides/book-14-end/person-2974.html
