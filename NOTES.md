@@ -12,3 +12,18 @@
 4. An inferred relationship appears only when every fact behind it has been revealed, and is still believed.
 5. A guide is complete: all that has been revealed is in it, and every link leads to a page of that same guide.
 6. A build replaces all the guides or none, leaves no page of an older build behind, and never deletes a file of mine.
+
+## Other rules
+- A mistake anywhere in the file, even in a later book, stops the build and leaves the old guides as they were.
+- Names and labels match whatever their case, spacing or kind of apostrophe. A name is always shown as its `meet` line spells it.
+- Phrases match whatever their case and their "a", "an" or "the". Tense counts, so nothing is inferred from "was the wife of".
+- Facts of one chapter keep their order in the file. Of two verdicts on a fact in one chapter, the lower line decides.
+- Correcting a `meet` line strikes out its description, and the entry stays.
+- Correcting a stated relationship doesn't stop the same one from being inferred from facts that are still believed.
+- A relationship that's stated, even in other family words, isn't also listed as inferred.
+- Nobody is inferred to be the parent of a spouse's child, or the sibling of a sibling's sibling.
+- The index ignores case, accents, opening punctuation and a leading "The". An alias is listed there, and points to its entry.
+- An entry's file is named with its ASCII letters and digits. If two want the same name, the one who's met later gets a number.
+- The front page shows the series' title and every stopping point's numbers, but no book's title.
+- A build knows its own pages by their first two lines, so it overwrites an edit made further down one. It also removes .DS_Store and Thumbs.db files.
+- The output folder can't be a symbolic link or `.`. A build that overlaps another waits for it, or fails as busy.

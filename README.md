@@ -1,3 +1,62 @@
 # Companion
 
-Builds a spoiler-free reader's guide for each stopping point in a series of novels.
+Builds a spoiler-free reader's guide for each stopping point in a series of novels. You record each fact with the chapter that reveals it. Every guide then has the entries, merged identities, corrections and inferred relationships that a reader knows by that point, and no others.
+
+    stet build
+    tmp/main example/salt-crown.txt tmp/guides
+
+Open tmp/guides/index.html to choose a stopping point. Each guide is a folder of HTML, such as book-2-chapter-4/, with an index, a page for each entry and a chapter-by-chapter page. It links to nothing outside itself, so you can publish it alone.
+
+Each build replaces the whole output folder, and refuses one that holds a file that no build wrote. The exit code is 1 for mistakes in the series, which are listed by line, 2 if it can't be read or the command line is wrong, and 3 if the guides can't be saved.
+
+## The series file
+It's UTF-8 text with one fact on each line, in any order. `2.4` means book 2, chapter 4.
+
+    series: The Salt Crown
+    book 1: The Drowned Bell
+    stop 1.3
+    stop 2.end
+
+    1.1 meet [Mara]: A ferry pilot.
+    1.1 meet [Aldous]: Once kept the harbor bell.
+    1.1 [Aldous] is the father of [Mara]
+    1.1 #drowned [Aldous]: Drowned in the flood.   // a false belief
+    1.2 meet [The Courier]: Pays [Mara|the pilot] in old coins.
+    1.3 meet [Pip]: A stowaway.
+    1.8 [The Courier] is the father of [Pip]
+    2.4 [The Courier] is [Aldous]                  // so Mara and Pip are siblings
+    2.4 wrong #drowned: He swam for the far bank.
+    2.7 rule [A] is the heir of [B] if [A] is a daughter of [B]
+
+| Write | To |
+|-|-|
+| `stop 2.4` or `stop 2.end` | get a guide for readers who have finished that chapter or that book |
+| `book 2: Title` | name a book. Guides to earlier books don't show it |
+| `meet [Name]: text` | start an entry. Using the name in an earlier chapter is a mistake |
+| `[Name]: text` | add a note. A `[Name]` or `[Name\|other words]` in any text is a link |
+| `[Alias] is [Name]` | merge two entries under the second name. `is really` works too |
+| `[Name] any other words [Name]` | state a relationship |
+| `#label` before any fact | let a later chapter correct it |
+| `wrong #label: text` | strike the fact out, and undo the merge or the inferences that rested on it |
+| `right #label: text` | restore it |
+| `rule [A] words [B] if … and …` | infer relationships of your own. Different letters stand for different people |
+
+`//` starts a comment, and `\[` and `\]` are plain brackets. Comments and labels never reach a guide. For two people with one name, write `meet [second Tom|Tom]: …`, and readers will only see "Tom".
+
+Siblings, grandparents, aunts and uncles, cousins and in-laws are inferred without any rule, from phrases of the form `is the mother of`, `is a son of`, `is the sister of`, `is the husband of` and `is married to`. Each inference lists the facts behind it.
+
+The program can't understand your prose. It warns if a note has someone's whole name before they're met, but any other hint is yours to catch.
+
+## What's proved and what's tested
+Proved, for the series once it has been read, whenever a guide is made:
+- Adding, removing or changing later facts, later corrections or later books' titles changes no byte, file name or order in an earlier guide. So no merge or inference can rest on a fact that's still to come, and a false belief looks like a true fact until it's corrected.
+- The facts that a guide is made from are exactly those up to its stop. Each is believed unless the latest chapter to rule on it says that it's wrong.
+- The joins between names are exactly the revealed identities that are still believed, and two names are grouped if and only if a chain of joins leads from one to the other. That the pages follow this grouping is only tested.
+
+Only tested:
+- Reading the file, and that editing its later lines changes no earlier guide.
+- That the inferences are all and only those that the rules give, and that the facts listed for each are believed and are enough. Made-up stories are compared with a slow model.
+- That each guide shows all that was revealed, and that its links lead to its own pages.
+- That each guide is saved in its own folder, and that a build is all or nothing through a crash, a power cut or a second build. The output folder is checked for other people's files on every build.
+
+A series with 3,000 names and 36,000 facts takes about 5 seconds for 70 stopping points, and 45 for all of its 700 chapters, in 120 MB of memory.
