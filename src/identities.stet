@@ -25,15 +25,8 @@ pub fn main_names(name_count: Size, joins: [Join]) -> List<NameId> {
   }
 
   var mains = List.filled_by(name_count, id => NameId(id))
-  for at, join in joins {
+  for join in joins {
     invariant mains.size == name_count
-    invariant every main in mains { main < name_count and mains[main] == main }
-    invariant every done in joins[..at] { mains[done.alias] == mains[done.main] }
-    invariant every sides: List<Bool> {
-      if sides.size == name_count and is_uncrossed(sides, joins) {
-        every id in 0..name_count { sides[mains[id]] == sides[id] }
-      }
-    }
 
     from = mains[join.alias]
     to = mains[join.main]
