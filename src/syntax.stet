@@ -51,11 +51,12 @@ fn is_control(c: Char) -> Bool {
   c != '\t' and c is '\u{0}'..='\u{1f}' | '\u{7f}'..='\u{9f}' | '\u{2028}' | '\u{2029}'
 }
 
-// A comment may follow a fact, and is likely to be a spoiler. Only an address's :// isn't one.
+// A comment may follow a fact, and is likely to be a spoiler. Only a web address's // isn't one.
 fn without_comment(line: Str) -> Str {
   for at in 0..line.size {
-    is_in_address = at > 0 and line[at - 1] == ':' and line.get(at + 2) != ' '
-    if line.bytes[at..].starts_with("//") and not is_in_address { return line[..at] }
+    if not line.bytes[at..].starts_with("//") { continue }
+    before = line[..at]
+    if not before.ends_with("http:") and not before.ends_with("https:") { return before }
   }
 
   line

@@ -78,7 +78,8 @@ test "a comment never reaches a fact" {
   expect parse_line(each("", "  ", "// 1.2 [Mara]: x")) == :blank
   expect statement_of(each("[Odo]: Kind. // the killer", "[Odo]: Kind.//the killer"))
     == :note(name("Odo"), [:plain("Kind.")])
-  expect statement_of("[Odo]: Says:// the killer") == :note(name("Odo"), [:plain("Says:")])
+  expect statement_of(each("[Odo]: Says:// the killer", "[Odo]: Says://the killer"))
+    == :note(name("Odo"), [:plain("Says:")])
   expect statement_of("[Odo]: https://a.example")
     == :note(name("Odo"), [:plain("https://a.example")])
 }
