@@ -15,7 +15,7 @@
 
 ## Other rules
 - A mistake anywhere in the file, even in a later book, stops the build and leaves the old guides as they were.
-- Names and labels match whatever their case, spacing or kind of apostrophe. A name is always shown as its `meet` line spells it.
+- Names and labels match whatever their case, spacing or kind of apostrophe. A name is shown as its `meet` line spells it, unless the mention has other words.
 - Phrases match whatever their case and their "a", "an" or "the". Tense counts, so nothing is inferred from "was the wife of".
 - Facts of one chapter keep their order in the file. Of two verdicts on a fact in one chapter, the lower line decides.
 - Correcting a `meet` line strikes out its description, and the entry stays.

@@ -26,7 +26,7 @@ It's UTF-8 text with one fact on each line, in any order. `2.4` means book 2, ch
     1.8 [The Courier] is the father of [Pip]
     2.4 [The Courier] is [Aldous]                  // so Mara and Pip are siblings
     2.4 wrong #drowned: He swam for the far bank.
-    2.7 rule [A] is the heir of [B] if [A] is a daughter of [B]
+    2.7 rule [A] is the heir of [B] if [A] is a child of [B]
 
 | Write | To |
 |-|-|
@@ -41,7 +41,7 @@ It's UTF-8 text with one fact on each line, in any order. `2.4` means book 2, ch
 | `right #label: text` | restore it |
 | `rule [A] words [B] if … and …` | infer relationships of your own. Different letters stand for different people |
 
-`//` starts a comment, and `\[` and `\]` are plain brackets. Comments and labels never reach a guide. For two people with one name, write `meet [second Tom|Tom]: …`, and readers will only see "Tom".
+`//` starts a comment, except in a web address, and `\[` and `\]` are plain brackets. Comments and labels never reach a guide. For two people with one name, write `meet [second Tom|Tom]: …`, and readers will only see "Tom".
 
 Siblings, grandparents, aunts and uncles, cousins and in-laws are inferred without any rule, from phrases of the form `is the mother of`, `is a son of`, `is the sister of`, `is the husband of` and `is married to`. Each inference lists the facts behind it.
 
@@ -50,7 +50,7 @@ The program can't understand your prose. It warns if a note has someone's whole 
 ## What's proved and what's tested
 Proved, for the series once it has been read, whenever a guide is made:
 - Adding, removing or changing later facts, later corrections or later books' titles changes no byte, file name or order in an earlier guide. So no merge or inference can rest on a fact that's still to come, and a false belief looks like a true fact until it's corrected.
-- The facts that a guide is made from are exactly those up to its stop. Each is believed unless the latest chapter to rule on it says that it's wrong.
+- The facts that are picked for a stop are exactly those up to it. Each is believed unless the latest chapter to rule on it says that it's wrong. Verdicts that disagree within one chapter are only tested.
 - The joins between names are exactly the revealed identities that are still believed, and two names are grouped if and only if a chain of joins leads from one to the other. That the pages follow this grouping is only tested.
 
 Only tested:
