@@ -43,7 +43,7 @@ It's UTF-8 text with one fact on each line, in any order. `2.4` means book 2, ch
 
 `//` starts a comment, except in a web address, and `\[` and `\]` are plain brackets. Comments and labels never reach a guide. For two people with one name, write `meet [second Tom|Tom]: …`, and readers will only see "Tom".
 
-Siblings, grandparents, aunts and uncles, cousins and in-laws are inferred without any rule, from phrases of the form `is the mother of`, `is a son of`, `is the sister of`, `is the husband of` and `is married to`. Each inference lists the facts behind it.
+Siblings, grandparents, aunts and uncles, cousins and in-laws are inferred without any rule, from phrases of the form `is the mother of`, `is a son of`, `is the sister of`, `is the husband of` and `is married to`. Each inference lists the facts behind it. The family words are parent, father, mother, child, son, daughter, sibling, brother, sister, twin, spouse, husband, wife, aunt, uncle, niece, nephew and cousin, with the usual grand-, half- and -in-law forms.
 
 The program can't understand your prose. It warns if a note has someone's whole name before they're met, but any other hint is yours to catch.
 
