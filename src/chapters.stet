@@ -54,3 +54,9 @@ pub fn Stop.folder_name(self) -> Text {
   last = @last_chapter else return "book-{@book}-end"
   "book-{@book}-chapter-{last}"
 }
+
+// Whether this is the `folder_name` of some stop.
+pub fn is_folder_name(name: Str) -> Bool {
+  place = name.trim_prefix("book-").replace("-chapter-", ".").replace("-end", ".end")
+  Stop.parse(place)?.folder_name() == name
+}

@@ -26,3 +26,16 @@ test "a stop names its folder" {
   expect Stop.parse("2.end")?.folder_name() == "book-2-end"
   expect Stop.parse(each("2", "end", ".end", "2.last")) is none
 }
+
+test "every stop's folder is known again, so that a rebuild is never refused" (
+  book: Size,
+  last: Size?,
+) {
+  expect is_folder_name(Stop { book, last_chapter: last.map(it => Int(it)) }.folder_name())
+}
+
+test "no other folder is taken for a stop's" {
+  expect not is_folder_name(
+    each("", "book-", "book-2", "2-end", "book-2.3", "book-02-end", "book-2-end 2")
+  )
+}

@@ -2,6 +2,7 @@
 import file_trees
 import io
 import system
+import ./chapters
 import ./layout { File }
 import ./series { Series }
 import ./site
@@ -43,7 +44,7 @@ fn check_is_ours(folder: Path) {
 }
 
 fn is_ours(entry: io.WalkEntry) -> Bool {
-  if entry.stat.kind is :folder { return entry.name.starts_with("book-") }
+  if entry.stat.kind is :folder { return chapters.is_folder_name(entry.name) }
   if entry.stat.kind is not :file { return false }
 
   // A file manager leaves these in any folder that it shows.

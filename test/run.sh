@@ -31,3 +31,13 @@ diff -r first/book-1-end second/book-1-end
 cmp first/index.html second/index.html
 [ -f second/book-2-end/mara-venn_2.html ]
 [ ! -e second/book-2-end/queen-isolde.html ]
+
+# A real link or pipe of hers stops the build, and is still there afterward.
+for make in 'ln -s ../index.html' mkfifo; do
+  $make first/book-1-end/hers.html
+  status=0
+  "$PROGRAM" "$example" first 2> err || status=$?
+  [ "$status" -eq 3 ]
+  grep -q 'book-1-end/hers.html' err
+  rm first/book-1-end/hers.html
+done

@@ -1,0 +1,94 @@
+import file_details
+import system { FakeDisk }
+import unix
+import ./examples { series_of }
+
+with Fs, Disk, FileInfo, FileControl = FakeDisk.new(), Process = unix.FakeProcess.new()
+
+// Writes one guide, in out/book-9-end.
+fn build() { save(series_of("Ann", []), "out") }
+
+fn in_output(name: Str) -> Path {
+  folder: Path = "out"
+  folder.inside(name) else panic("not a path")
+}
+
+test "a symbolic link is never taken for the build's own, whatever it's called or leads to" {
+  name = each("link.html", "book-1-end", ".DS_Store", "book-9-end/bo.html", "book-9-end/Thumbs.db")
+  build()
+  link = in_output(name)
+  match each(0..4) {
+    0 => file_details.make_symlink("/here/out/index.html", link)
+    1 => file_details.make_symlink("/here/out/book-9-end", link)
+    2 => file_details.make_symlink("/here", link)
+    else => file_details.make_symlink("/here/missing", link)
+  }
+
+  expect build() fails NotOurs { name }
+  expect io.walk("out", enter: _ => true).any(entry => entry.name == name)
+}
+
+test "a file is the build's own only if it starts with the whole signature" {
+  contents = each(
+    "",
+    "<!doctype html>\n",
+    layout.signature.replace("companion", "someone else"),
+    "\n{layout.signature}",
+  )
+  build()
+  io.save("out/book-9-end/ann.html", contents)
+  expect build() fails NotOurs { name: "book-9-end/ann.html" }
+  expect io.read_text("out/book-9-end/ann.html") == contents
+}
+
+test "a file manager's files are removed, but not others with a name like theirs" {
+  build()
+  for name in [".DS_Store", "Thumbs.db"] {
+    io.save("out/{name}", "x")
+    build()
+    expect not io.exists("out/{name}")
+
+    io.save("out/my{name}", "x")
+    expect build() fails NotOurs { name: "my{name}" }
+    io.remove("out/my{name}")
+  }
+}
+
+test "a folder of hers is never deleted, even if it's empty or holds a copy of a page" {
+  name = each("drafts", "book-covers", "book-9-end copy", "book-9-end/old", "book-09-end")
+  build()
+  folder = in_output(name)
+  io.make_folders(folder)
+  if each(true, false) { io.copy_file("out/book-9-end/ann.html", "{folder}/ann.html") }
+  expect build() fails NotOurs { name }
+  expect io.exists(folder)
+}
+
+test "the output folder can't be a link" {
+  build()
+  io.rename("out", "elsewhere")
+  file_details.make_symlink("elsewhere", "out")
+  expect build() fails _
+  expect io.list_names("elsewhere") == ["book-9-end", "index.html"]
+}
+
+test "each stop's folder holds that stop's guide, and nothing else is written" {
+  series = series_of("Ann", [
+    "stop 1.1",
+    "stop 1.end",
+    "stop 2.1",
+    "1.2 meet [Bo]: A baker.",
+    "2.1 [Bo] is [Ann]",
+    "3.1 meet [Cy]: A cook.",
+  ])
+  save(series, "out")
+  var expected = Map<Text, List<u8>>()
+  expected["out/index.html"] = copy site.front_page("S", series.stops).contents.bytes
+  for stop in series.stops {
+    for file in site.guide_at(series, stop) {
+      expected["out/{stop.folder_name()}/{file.name}"] = copy file.contents.bytes
+    }
+  }
+
+  expect Fs.files == expected
+}
