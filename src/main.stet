@@ -12,6 +12,9 @@ data Options {
 
 Options is cli.Cli { series as "SERIES", folder as "FOLDER" }
 
+// Nothing else may write or delete a file, since `save` is what checks whose the files are.
+claim never uses files except [files.read, output.save]
+
 const exit_mistakes: u8 = 1
 const exit_unreadable: u8 = 2
 const exit_unsaved: u8 = 3

@@ -13,7 +13,14 @@ pub data NotOurs { name: Text }
 // Replaces the whole folder in one step. Writing over the old pages would leave behind those of
 // names that are now met later, and they'd be spoilers.
 pub fn save(series: Series, folder: Path) {
-  claim before file_trees.save_tree_with(_, _, _) { check_is_ours returned _ }
+  claim before file_trees.save_tree_with(target, _, _) { check_is_ours(target) returned _ }
+  claim never uses files except [
+    files.read,
+    io.make_folders,
+    io.lock,
+    file_trees.save_tree_with,
+    file_trees.TreeWriter.add_file,
+  ]
 
   // Another build mustn't replace the folder while this one is looking through it.
   io.make_folders(folder)
@@ -38,12 +45,30 @@ pub fn save(series: Series, folder: Path) {
 }
 
 fn check_is_ours(folder: Path) {
-  for entry in io.walk(folder, enter: _ => true) {
+  claim never uses files except [files.read]
+
+  // It never passes a folder in which it saw a link, a pipe or a folder that isn't a guide's.
+  claim if succeeds {
+    any io.walk(walked, _, _) returned entries {
+      walked == folder and every entry in entries { could_be_ours(entry) }
+    }
+  }
+
+  found = io.walk(folder, enter: _ => true)
+  for at, entry in found {
+    invariant every seen in found[..at] { could_be_ours(seen) }
+
     if not is_ours(entry) { fail NotOurs { name: entry.name } }
   }
 }
 
+spec fn could_be_ours(entry: io.WalkEntry) -> Bool {
+  entry.stat.kind is :file or (entry.stat.kind is :folder and chapters.is_folder_name(entry.name))
+}
+
 fn is_ours(entry: io.WalkEntry) -> Bool {
+  claim if succeeds and result { could_be_ours(entry) }
+
   if entry.stat.kind is :folder { return chapters.is_folder_name(entry.name) }
   if entry.stat.kind is not :file { return false }
 
