@@ -10,13 +10,67 @@ pub data Name { text: Text, file_name: Text, introduction: Size }
 
 // The names are in the order that the reader met them. An entry has the id of its main name.
 pub type Cast {
+  pub readonly facts: ProofOnly<List<Fact>>,  // the revealed facts that it was made from
   pub readonly names: List<Name>,
   ids: Map<Text, NameId>,
   mains: List<NameId>,
   joins_by_name: List<List<Join>>,
 }
+  claim @mains.size == @names.size and @joins_by_name.size == @names.size
+  claim every main in @mains { main < @mains.size and @mains[main] == main }
+  claim every key, id in @ids { id < @names.size and introduces(@facts, @names[id], key) }
+  claim every id, joins in @joins_by_name {
+    every join in joins {
+      (join.alias == id or join.main == id)
+        and join.fact < @facts.size
+        and is_stated(join, @facts[join.fact], @ids)
+    }
+  }
+
+// The name comes from the `meet` line for this key.
+pub spec fn introduces(facts: [Fact], name: Name, key: Str) -> Bool {
+  fact = facts.get(name.introduction) else return false
+  fact.statement is :introduction(mention, _)
+    and mention.key == key
+    and name.text == (mention.wording else mention.handle)
+}
+
+// Which name a mention is of, if the reader has met it.
+pub spec fn Cast.named(self, mention: Mention) -> NameId? { @ids.get(mention.key) }
+
+// Whether the fact holds, if `people` says which person each name belongs to. Only an identity can
+// fail to.
+pub spec fn Cast.agrees<T: Exact>(self, fact: Fact, people: [T]) -> Bool {
+  :identity(alias, main) = fact.statement else return true
+  a = @named(alias) else return false
+  b = @named(main) else return false
+  a < people.size and b < people.size and people[a] == people[b]
+}
 
 pub fn Cast.of(revealed: Revealed) -> Cast {
+  claim result.facts == revealed.facts
+
+  // Everyone who has been met has a name.
+  claim every fact in revealed.facts {
+    if fact.statement is :introduction(mention, _) { result.named(mention) is not none }
+  }
+
+  // Names that the reader believes to be one person have one entry.
+  claim every fact in revealed.facts {
+    if fact.statement is :identity(alias, main) and fact.is_believed() {
+      result.entry_for(alias) == result.entry_for(main)
+    }
+  }
+
+  // No others do. However the names are put on two sides, if no believed identity crosses, then no
+  // entry does.
+  claim every sides: List<Bool> {
+    if sides.size == result.names.size
+        and every fact in revealed.facts { not fact.is_believed() or result.agrees(fact, sides) } {
+      every id in 0..sides.size { sides[result.entry_of(id)] == sides[id] }
+    }
+  }
+
   var names = List<Name>(), ids = Map<Text, NameId>(), stem_counts = Map<Text, Int>()
   for position, fact in revealed.facts {
     :introduction(mention, _) = fact.statement else continue
@@ -33,7 +87,7 @@ pub fn Cast.of(revealed: Revealed) -> Cast {
   }
 
   mains = main_names(names.size, joins)
-  Cast { names, ids, mains, joins_by_name }
+  Cast { facts: proof_only(revealed.facts), names, ids, mains, joins_by_name }
 }
 
 fn joins_in(facts: [Fact], ids: Map<Text, NameId>) -> List<Join> {
@@ -67,7 +121,12 @@ fn look_up(ids: Map<Text, NameId>, mention: Mention) -> NameId {
   ids.get(mention.key) else panic("series_file refuses a name that's used before it's met")
 }
 
-pub fn Cast.id_of(self, mention: Mention) -> NameId { look_up(@ids, mention) }
+pub fn Cast.id_of(self, mention: Mention) -> NameId {
+  claim @named(mention) == result
+  claim result < @names.size and introduces(@facts, @names[result], mention.key)
+
+  look_up(@ids, mention)
+}
 
 pub fn Cast.entry_of(self, id: NameId) -> NameId { @mains[id] }
 
@@ -77,19 +136,36 @@ pub fn Cast.entry_for(self, mention: Mention) -> NameId { @entry_of(@id_of(menti
 pub fn Cast.facts_joining(self, start: NameId, goal: NameId) -> List<Size> {
   require @entry_of(start) == @entry_of(goal)
 
+  claim @shows_same(result, start, goal)
+
   if start == goal { return [] }
   var routes = Map<NameId, List<Size>>.of_pairs([(start, [])]), waiting = Deque<NameId>()
   waiting.push_back(start)
   loop {
+    invariant every reached, route in routes { @shows_same(route, start, reached) }
+
     name = waiting.pop_front() else panic("the names in an entry are joined")
     if name == goal { return routes[name] }
     for join in @joins_by_name[name] {
+      invariant every reached, route in routes { @shows_same(route, start, reached) }
+
       other = if join.alias == name { join.main } else { join.alias }
       if routes.has(other) { continue }
       routes[other] = routes[name] + [join.fact]
       waiting.push_back(other)
     }
   }
+}
+
+// The facts at these positions are believed, and whoever accepts them has to accept that the two
+// names are one person.
+pub spec fn Cast.shows_same(self, positions: [Size], a: NameId, b: NameId) -> Bool {
+  (every position in positions { position < @facts.size and @facts[position].is_believed() })
+    and every people: List<Int> {
+      if every position in positions { @agrees(@facts[position], people) } {
+        people.get(a) == people.get(b)
+      }
+    }
 }
 
 // What a guide prints for a mention. A name reads as it did when it was met.
