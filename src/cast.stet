@@ -19,6 +19,7 @@ pub type Cast {
   claim @mains.size == @names.size and @joins_by_name.size == @names.size
   claim every main in @mains { main < @mains.size and @mains[main] == main }
   claim every key, id in @ids { id < @names.size and introduces(@facts, @names[id], key) }
+  claim has_own_files(@names)
   claim every id, joins in @joins_by_name {
     every join in joins {
       (join.alias == id or join.main == id)
@@ -26,6 +27,15 @@ pub type Cast {
         and is_stated(join, @facts[join.fact], @ids)
     }
   }
+
+// No page would be saved over another.
+pub spec fn has_own_files(names: [Name]) -> Bool {
+  every id, name in names {
+    name.file_name != "index.html"
+      and name.file_name != "chapters.html"
+      and every other in 0..id { names[other].file_name != name.file_name }
+  }
+}
 
 // The name comes from the `meet` line for this key.
 pub spec fn introduces(facts: [Fact], name: Name, key: Str) -> Bool {
@@ -73,6 +83,10 @@ pub fn Cast.of(revealed: Revealed) -> Cast {
 
   var names = List<Name>(), ids = Map<Text, NameId>(), stem_counts = Map<Text, Int>()
   for position, fact in revealed.facts {
+    invariant has_own_files(names)
+    invariant every name in names { is_taken(name.file_name, stem_counts) }
+    invariant every _, count in stem_counts { count >= 0 }
+
     :introduction(mention, _) = fact.statement else continue
     text = mention.own_text()
     ids[mention.key] = names.size
@@ -191,14 +205,48 @@ const max_stem_bytes = 60
 // The first to be met gets the plain name, so a number never hints at a namesake who's yet to come.
 // A stem has no underscore, so a numbered name can't be another's plain one.
 fn unused_file_name(name: Str, edit stem_counts: Map<Text, Int>) -> Text {
+  proved require every _, count in stem_counts { count >= 0 }
+
+  claim every _, count in stem_counts { count >= 0 }
+  claim result != "index.html" and result != "chapters.html"
+  claim is_taken(result, stem_counts) and not is_taken(result, old stem_counts)
+  claim every other: Text {
+    if is_taken(other, old stem_counts) { is_taken(other, stem_counts) }
+  }
+
   stem = file_stem(name)
   edit count = stem_counts.get_or_insert(stem, 0)
   count += 1
+
+  // The name that's returned reads back as just this stem and this count.
+  prove not stem.has('_')
   if count == 1 and not is_reserved(stem) { "{stem}.html" } else { "{stem}_{count}.html" }
+}
+
+// Whether the name is one that these counts have already given out.
+spec fn is_taken(file_name: [u8], stem_counts: Map<Text, Int>) -> Bool {
+  any stem, count in stem_counts {
+    not stem.has('_') and any number in 1..=count { is_numbered(file_name, stem, number) }
+  }
+}
+
+spec fn is_numbered(file_name: [u8], stem: [u8], number: Int) -> Bool {
+  file_name == stem + "_" + signed_decimal(number) + ".html"
+    or (number == 1 and file_name == stem + ".html")
+}
+
+proof fn numbering_is_unique(file_name: [u8], a: [u8], m: Int, b: [u8], n: Int) {
+  about is_numbered(file_name, a, m), is_numbered(file_name, b, n)
+
+  require not a.has('_'), not b.has('_'), is_numbered(file_name, a, m), is_numbered(file_name, b, n)
+
+  claim a == b and m == n
 }
 
 // Uses only a to z, digits and hyphens, which every file system and web server treats alike.
 fn file_stem(name: Str) -> Text {
+  claim every byte in result.bytes { byte is 'a'..='z' | '0'..='9' | '-' }
+
   var stem = ""
   for byte in text_search.fold(name).bytes {
     if byte is 'a'..='z' | '0'..='9' {
