@@ -146,6 +146,16 @@ pub fn Cast.entry_of(self, id: NameId) -> NameId { @mains[id] }
 
 pub fn Cast.entry_for(self, mention: Mention) -> NameId { @entry_of(@id_of(mention)) }
 
+// The page that a name's facts are on, and that its links lead to.
+pub fn Cast.file_of(self, id: NameId) -> Str {
+  // Two names have the same page just when they have the same entry.
+  claim every other in 0..@names.size {
+    (result == @names[@entry_of(other)].file_name) == (@entry_of(other) == @entry_of(id))
+  }
+
+  @names[@entry_of(id)].file_name
+}
+
 // The fewest revealed facts that show two names to be one person.
 pub fn Cast.facts_joining(self, start: NameId, goal: NameId) -> List<Size> {
   require @entry_of(start) == @entry_of(goal)

@@ -10,6 +10,7 @@ import ./revealed { Revealed }
 import ./series { Fact, Mention, Piece, Placeholder, Relation, Rule, Statement, Verdict }
 
 type Guide { revealed: read Revealed, cast: Cast, inferences: List<Inference> }
+  claim @cast.facts == @revealed.facts
 
 // The parts of an entry's page, in order.
 table Part      | heading: Str {
@@ -26,17 +27,77 @@ data Dossier { facts: List<Size> = [], inferences: List<Size> = [] }
 
 pub fn files(revealed: Revealed) -> List<File> {
   cast = Cast.of(revealed)
-  guide = Guide { revealed, inferences: infer(revealed, cast), cast }
-  var pages: List<File> = [guide.index_page(), guide.chapters_page()]
-  for entry, dossier in guide.dossiers() {
-    if guide.cast.entry_of(entry) == entry { pages.push(guide.entry_page(entry, dossier)) }
+  Guide { revealed, inferences: infer(revealed, cast), cast }.pages()
+}
+
+fn Guide.pages(self) -> List<File> {
+  // Each entry has a page, which is made from its own dossier.
+  claim every entry, dossier in @dossiers() {
+    if @cast.entry_of(entry) == entry { result.has(@entry_page(entry, dossier)) }
+  }
+
+  // Wherever a link to a name leads, there's a page. An alias has none of its own.
+  claim every id in 0..@cast.names.size {
+    any page in result { page.name == @cast.file_of(id) }
+  }
+
+  claim every page in result[2..] { @is_page_below(page, @cast.names.size) }
+
+  // No page is saved over another.
+  claim result[0].name == "index.html" and result[1].name == "chapters.html"
+  claim every at, page in result {
+    every earlier in 0..at { result[earlier].name != page.name }
+  }
+
+  var pages: List<File> = [@index_page(), @chapters_page()]
+  dossiers = @dossiers()
+  for entry, dossier in dossiers {
+    invariant pages.size >= 2 and pages[0].name == "index.html" and pages[1].name == "chapters.html"
+    invariant every done in 0..entry {
+      if @cast.entry_of(done) == done { pages.has(@entry_page(done, dossiers[done])) }
+    }
+
+    invariant every done in 0..entry {
+      if @cast.entry_of(done) == done {
+        any page in pages { page.name == @cast.names[done].file_name }
+      }
+    }
+
+    invariant every at in 2..pages.size { @is_page_below(pages[at], entry) }
+    invariant every at, page in pages {
+      every earlier in 0..at { pages[earlier].name != page.name }
+    }
+
+    if @cast.entry_of(entry) == entry { pages.push(@entry_page(entry, dossier)) }
   }
 
   pages
 }
 
+// The page is named for an entry whose id is below `end`.
+spec fn Guide.is_page_below(self, page: File, end: Int) -> Bool {
+  any entry in 0..min(end, @cast.names.size) {
+    @cast.entry_of(entry) == entry and page.name == @cast.names[entry].file_name
+  }
+}
+
 // There's one for each name, and an alias's is empty.
 fn Guide.dossiers(self) -> List<Dossier> {
+  claim result.size == @cast.names.size
+
+  // An entry has every fact that mentions any of its names, and no other.
+  claim every entry, dossier in result {
+    every position in dossier.facts {
+      position < @revealed.facts.size and any mention in @revealed.facts[position].mentions() {
+        @cast.entry_for(mention) == entry
+      }
+    }
+  }
+
+  claim every position, fact in @revealed.facts {
+    every mention in fact.mentions() { result[@cast.entry_for(mention)].facts.has(position) }
+  }
+
   var dossiers = List.filled(@cast.names.size, Dossier {})
   for position, fact in @revealed.facts {
     for mention in fact.mentions() {
@@ -76,6 +137,8 @@ fn Guide.book_title(self, number: Int) -> Text {
 }
 
 fn Guide.index_page(self) -> File {
+  claim result.name == "index.html"
+
   if @cast.names.is_empty() {
     return @page("index.html", "Index", "<p>You haven't met anyone yet.</p>")
   }
@@ -108,6 +171,8 @@ fn Guide.index_item(self, id: NameId) -> Html {
 
 // Everything that has been revealed, under the chapter that revealed it.
 fn Guide.chapters_page(self) -> File {
+  claim result.name == "chapters.html"
+
   var items = List<(Chapter, Html)>()
   for fact in @revealed.facts {
     items.push((fact.chapter, "<li>{@marked_sentence(fact, none)}</li>\n"))
@@ -134,6 +199,8 @@ fn Guide.chapters_page(self) -> File {
 }
 
 fn Guide.entry_page(self, entry: NameId, dossier: Dossier) -> File {
+  claim result.name == @cast.names[entry].file_name
+
   var sections = List<Html>()
   for part in Part.all {
     items = if part is :inferred {
@@ -240,11 +307,15 @@ fn Guide.prose(self, pieces: [Piece]) -> Html {
 }
 
 fn Guide.mention(self, mention: Mention) -> Html {
+  claim result == layout.link(@cast.file_of(@cast.entry_for(mention)), @cast.wording_of(mention))
+
   @link(@cast.id_of(mention), @cast.wording_of(mention))
 }
 
 fn Guide.name_link(self, id: NameId) -> Html { @link(id, @cast.names[id].text) }
 
 fn Guide.link(self, id: NameId, text: Str) -> Html {
-  "<a href=\"./{@cast.names[@cast.entry_of(id)].file_name}\">{text}</a>"
+  claim result == layout.link(@cast.file_of(@cast.entry_of(id)), text)
+
+  layout.link(@cast.file_of(id), text)
 }

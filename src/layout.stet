@@ -20,6 +20,9 @@ pub fn page(file_name: Str, title: Str, body: Html) -> File {
   File { name: file_name, contents: signature + html.text() }
 }
 
+// A link to another page in the same folder.
+pub fn link(file_name: Str, text: Str) -> Html { "<a href=\"./{file_name}\">{text}</a>" }
+
 // A heading and its list, or nothing if the list is empty.
 pub fn section(heading: Str, items: [Html]) -> Html {
   if items.is_empty() { "" } else { "<h2>{heading}</h2>\n<ul>\n{items}</ul>\n" }
