@@ -13,9 +13,8 @@ const rule_texts = [
   "[A] is a sibling-in-law of [B] if [A] is a sibling of [S] and [S] is a spouse of [B]",
 ]
 
-pub fn rules() -> List<Rule> {
+pub const rules: List<Rule> =
   rule_texts.map(text => syntax.parse_rule(text) catch _ { panic("a family rule is misspelled") })
-}
 
 // `word` is the general word, `converse` is what the other person then is, and `kinds` are
 // narrower.

@@ -11,6 +11,7 @@ import ./series { Fact, Mention, Piece, Placeholder, Relation, Rule, Statement, 
 
 type Guide { revealed: read Revealed, cast: Cast, inferences: List<Inference> }
   claim @cast.facts == @revealed.facts
+  claim every inference in @inferences { inference.is_sound(@cast) }
 
 // The parts of an entry's page, in order.
 table Part      | heading: Str {

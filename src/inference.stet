@@ -1,5 +1,8 @@
 // Works out the relationships that follow from what the reader believes.
+part proofs/inference
+
 import ./cast { Cast }
+import ./entailment { World, are_believed, follows, is_in_force }
 import ./family
 import ./identities { NameId }
 import ./revealed { Revealed }
@@ -26,12 +29,47 @@ type Web {
   index: Map<(Text, NameId?, NameId?), List<Size>> = Map(),
   triggers: Map<Text, List<Trigger>> = Map(),
 }
+  claim every link in @links { link.is_sound(@cast) }
+  claim every key, links in @index {
+    every link in links { link < @links.size and @links[link].key == key.0 }
+  }
+  claim every key, triggers in @triggers {
+    every trigger in triggers { trigger.is_sound(@cast, key) }
+  }
+
+// The facts that it lists are revealed and believed, and it follows from them alone.
+pub spec fn Inference.is_sound(self, cast: Cast) -> Bool {
+  follows(cast, @facts, @relation.phrase.key, @relation.from, @relation.to)
+}
 
 pub fn infer(revealed: Revealed, cast: Cast) -> List<Inference> {
+  proved require cast.facts == revealed.facts
+
+  claim every inference in result { inference.is_sound(cast) }
+
+  // Whatever "follows" means, no inference rests on a spoiler or on a belief that has been
+  // corrected.
+  claim every inference in result {
+    every position in inference.facts {
+      position < revealed.facts.size
+        and revealed.stop.has_read(revealed.facts[position].chapter)
+        and revealed.facts[position].is_believed()
+    }
+  }
+
   var web = Web { cast }
-  for rule in family.rules() { web.add_rule(rule, []) }
+  for rule in family.rules {
+    invariant identical(web.cast, cast)
+
+    proof family_rule_is_in_force(cast, rule)
+    web.add_rule(rule, [])
+  }
+
   for position, fact in revealed.facts {
+    invariant identical(web.cast, cast)
+
     if not fact.is_believed() { continue }
+    proof what_is_stated_follows(cast, position)
     match fact.statement {
       :relationship(Relation { from, phrase, to }) => web.add(Link {
         key: phrase.key,
@@ -47,8 +85,20 @@ pub fn infer(revealed: Revealed, cast: Cast) -> List<Inference> {
   // This ends because a phrase links two entries at most once.
   var inferences = List<Inference>(), next = 0
   while next < web.links.size {
+    invariant identical(web.cast, cast) and next >= 0
+    invariant every inference in inferences { inference.is_sound(cast) }
+
+    spec key = web.links[next].key
     for trigger in copy web.triggers.get(web.links[next].key) else [] {
+      invariant identical(web.cast, cast) and next < web.links.size and web.links[next].key == key
+      invariant every inference in inferences { inference.is_sound(cast) }
+
+      spec known = web.links
       for found in web.matches(trigger.rule, next) {
+        invariant identical(web.cast, cast) and known.is_prefix_of(web.links)
+        invariant every inference in inferences { inference.is_sound(cast) }
+
+        proof match_lasts(cast, known, web.links, found, trigger.rule.conditions)
         inference = web.conclude(trigger, found) else continue
         Relation { from, phrase, to } = inference.relation
         web.add(Link { key: phrase.key, from, to, facts: inference.facts })
@@ -68,14 +118,21 @@ fn Web.has(self, key: Str, from: NameId, to: NameId) -> Bool {
 
 // A rewording is known at once, so it's never presented as something that had to be worked out.
 fn Web.add(edit self, link: Link) {
+  proved require link.is_sound(@cast)
+  claim identical(@cast, old @cast) and (old @links).is_prefix_of(@links)
+
   @insert(link)
   if family.rewording(link.key) is some(words) {
+    proof rewording_follows(@cast, link, words)
     @insert(Link { ..link, key: words.forward })
     @insert(Link { ..link, key: words.backward, from: link.to, to: link.from })
   }
 }
 
 fn Web.insert(edit self, take link: Link) {
+  proved require link.is_sound(@cast)
+  claim identical(@cast, old @cast) and (old @links).is_prefix_of(@links)
+
   if @has(link.key, link.from, link.to) { return }
 
   froms: [NameId?; 2] = [@cast.entry_of(link.from), none]
@@ -90,8 +147,12 @@ fn Web.insert(edit self, take link: Link) {
 }
 
 fn Web.add_rule(edit self, rule: Rule, facts: [Size]) {
+  proved require is_in_force(@cast, facts, rule)
+  claim identical(@cast, old @cast)
+
   for first, condition in rule.conditions {
     trigger = Trigger { rule: starting_from(first, rule), facts: copy facts }
+    proof order_is_ignored(@cast, facts, rule, trigger.rule)
     @triggers.get_or_insert(condition.phrase.key, []).push(trigger)
   }
 }
@@ -99,9 +160,16 @@ fn Web.add_rule(edit self, rule: Rule, facts: [Size]) {
 // Reorders the conditions so that, where it can, each shares a placeholder with one before it. The
 // index then finds just the links that fit.
 fn starting_from(first: Size, rule: Rule) -> Rule {
+  claim result.conclusion == rule.conclusion
+  claim result.conditions.size > 0 and result.conditions[0] == rule.conditions[first]
+  claim every condition in rule.conditions { result.conditions.has(condition) }
+
   var left = copy rule.conditions
   var conditions: List<Relation<Placeholder>> = [left.remove(first)]
   while not left.is_empty() {
+    invariant conditions.size > 0 and conditions[0] == rule.conditions[first]
+    invariant is_permutation(conditions + left, rule.conditions)
+
     next =
       left.find_where(it => conditions.any(done => has_end(done, it.from) or has_end(done, it.to)))
     conditions.push(left.remove(next else 0))
@@ -116,10 +184,19 @@ fn has_end(pattern: Relation<Placeholder>, letter: Placeholder) -> Bool {
 
 // Every way to meet the rule's conditions in which `first_link` meets the first.
 fn Web.matches(self, rule: Rule, first_link: Size) -> List<Match> {
+  proved require first_link < @links.size
+    and rule.conditions.size > 0
+    and @links[first_link].key == rule.conditions[0].phrase.key
+  claim every found in result { found.meets(rule.conditions, @cast, @links) }
+
   var matches: List<Match> = [@extend(Match {}, rule.conditions[0], first_link) else return []]
-  for condition in rule.conditions[1..] {
+  for done, condition in rule.conditions[1..] {
+    invariant every found in matches { found.meets(rule.conditions[..done + 1], @cast, @links) }
+
     var longer = List<Match>()
     for found in matches {
+      invariant every other in longer { other.meets(rule.conditions[..done + 2], @cast, @links) }
+
       from = found.name_for(condition.from).map(name => @cast.entry_of(name))
       to = found.name_for(condition.to).map(name => @cast.entry_of(name))
       links = @index.get((condition.phrase.key, from, to)) else continue
@@ -139,6 +216,13 @@ fn Match.name_for(self, letter: Placeholder) -> NameId? {
 // Returns none unless the same letter stays the same person, and different letters different
 // people.
 fn Web.extend(self, found: Match, condition: Relation<Placeholder>, link: Size) -> Match? {
+  claim if result is some(longer) {
+    longer.links == found.links + [link]
+      and longer.uses
+        == found.uses + [(condition.from, @links[link].from), (condition.to, @links[link].to)]
+      and (not found.is_one_to_one(@cast) or longer.is_one_to_one(@cast))
+  }
+
   var longer = copy found
   for (letter, name) in [(condition.from, @links[link].from), (condition.to, @links[link].to)] {
     entry = @cast.entry_of(name)
@@ -155,21 +239,41 @@ fn Web.extend(self, found: Match, condition: Relation<Placeholder>, link: Size) 
 
 // Returns none if the conclusion is already known.
 fn Web.conclude(self, trigger: Trigger, found: Match) -> Inference? {
+  proved require is_in_force(@cast, trigger.facts, trigger.rule)
+  proved require found.meets(trigger.rule.conditions, @cast, @links)
+  claim if result is some(inference) { inference.is_sound(@cast) }
+
   conclusion = trigger.rule.conclusion
   from = @name_in(conclusion, found, conclusion.from)
   to = @name_in(conclusion, found, conclusion.to)
   if @has(conclusion.phrase.key, from, to) { return none }
 
   var facts = copy trigger.facts
-  for link in found.links { facts.extend(@links[link].facts) }
+  for done, link in found.links {
+    invariant are_believed(@cast, facts) and includes(facts, trigger.facts)
+    invariant every cited in found.links[..done] { includes(facts, @links[cited].facts) }
 
-  // Where one person goes by two names in the argument, it also rests on their being the same.
-  for (letter, name) in found.uses {
-    facts.extend(@cast.facts_joining(name, @name_in(conclusion, found, letter)))
+    facts.extend(@links[link].facts)
   }
 
+  // Where one person goes by two names in the argument, it also rests on their being the same.
+  for done, (letter, name) in found.uses {
+    invariant are_believed(@cast, facts) and includes(facts, trigger.facts)
+    invariant every cited in found.links { includes(facts, @links[cited].facts) }
+    invariant every used in found.uses[..done] { found.is_settled(used, conclusion, @cast, facts) }
+
+    joining = @cast.facts_joining(name, @name_in(conclusion, found, letter))
+    spec before = facts
+    facts.extend(joining)
+    proof more_facts_settle(@cast, found, conclusion, before, facts)
+    proof more_facts_settle(@cast, found, conclusion, joining, facts)
+  }
+
+  spec gathered = facts
   facts.sort()
   facts.dedup()
+  proof more_facts_settle(@cast, found, conclusion, gathered, facts)
+  proof conclusion_follows(@cast, @links, trigger, found, facts, from, to)
   Inference { relation: Relation { from, phrase: conclusion.phrase, to }, facts }
 }
 
@@ -180,6 +284,8 @@ fn Web.name_in(
   found: Match,
   letter: Placeholder,
 ) -> NameId {
+  claim found.settled_name(letter, conclusion, @cast) == result
+
   name = found.name_for(letter) else panic("syntax refuses a placeholder that's in no condition")
   if has_end(conclusion, letter) { @cast.entry_of(name) } else { name }
 }
