@@ -1,29 +1,7 @@
 import ./cast { Cast }
+import ./english { Meaning, dictionary }
 import ./examples { revealed_at }
 import ./inference { infer }
-
-// This is written out apart from Kin, so that a slip there isn't repeated here. If Al is any of the
-// `words` to Bo, then Al is Bo's `general`, and Bo is Al's `converse`.
-data Meaning { general: Text, converse: Text, words: List<Text> }
-
-fn meaning(general: Str, converse: Str, narrower: Str) -> Meaning {
-  Meaning { general, converse, words: narrower.words().map(word => copy word) + [general] }
-}
-
-const dictionary: List<Meaning> = [
-  meaning("parent", "child", "father mother"),
-  meaning("child", "parent", "son daughter"),
-  meaning("sibling", "sibling", "brother sister twin half-brother half-sister half-sibling"),
-  meaning("spouse", "spouse", "husband wife"),
-  meaning("grandparent", "grandchild", "grandfather grandmother"),
-  meaning("grandchild", "grandparent", "grandson granddaughter"),
-  meaning("aunt or uncle", "niece or nephew", "aunt uncle"),
-  meaning("niece or nephew", "aunt or uncle", "niece nephew"),
-  meaning("cousin", "cousin", ""),
-  meaning("parent-in-law", "child-in-law", "father-in-law mother-in-law"),
-  meaning("child-in-law", "parent-in-law", "son-in-law daughter-in-law"),
-  meaning("sibling-in-law", "sibling-in-law", "brother-in-law sister-in-law"),
-]
 
 // What a guide takes the phrase to mean. A rule for each general word brings that to light.
 fn readings_of(phrase: Str) -> List<Text> {

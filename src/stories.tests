@@ -1,7 +1,8 @@
 // Makes up small, tangled stories, and checks their guides against a slow model of the spec.
 import random
 import ./cast { Cast }
-import ./chapters { Stop }
+import ./english { dictionary }
+import ./examples { stop_at }
 import ./inference { infer }
 import ./layout { File }
 import ./revealed { Revealed }
@@ -11,17 +12,36 @@ import ./series
 
 // Several of these want the same file name.
 const people = ["Ann Lee", "Ann-Lee", "Bo", "Bó", "Index", "Иван", "Ольга"]
+
+// In a story, a chapter is a position in this list of books and numbers. They'd be out of order if
+// they were sorted as text, or by number alone.
+const chapters = [(1, 0), (1, 2), (1, 10), (2, 1), (2, 2), (10, 0), (10, 1)]
 const last_chapter = 6
 
-table Bond | words: Str {
-  father   | "is the father of"
-  daughter | "is a daughter of"
-  sister   | "is the sister of"
-  wife     | "is the wife of"
-  serves   | "serves"
-}
+// `chapter` is the last one that has been read.
+data Point { stop: Text, book: Int, chapter: Int }
 
-type Kind = meet | note | same | bond(Bond) | rule
+const points: List<Point> = List.filled_by(chapters.size, at => Point {
+  stop: place(at),
+  book: chapters[at].0,
+  chapter: at,
+})
+  + [
+    Point { stop: "1.9", book: 1, chapter: 1 },
+    Point { stop: "1.end", book: 1, chapter: 2 },
+    Point { stop: "3.0", book: 3, chapter: 4 },
+  ]
+
+fn place(chapter: Int) -> Text { "{chapters[chapter].0}.{chapters[chapter].1}" }
+
+// A phrase without its article, and its two ends. In a rule, those are positions in `letters`.
+type Tie = (Text, Int, Int)
+
+const letters = ["A", "B", "C", "D"]
+
+data Law { conclusion: Tie, conditions: List<Tie> }
+
+type Kind = meet | note | same | bond(Text) | rule(Law)
 
 // Each verdict is a chapter, and whether it says that the event was right.
 data Event { id: Int, chapter: Int, kind: Kind, a: Int, b: Int, verdicts: List<(Int, Bool)> }
@@ -30,18 +50,19 @@ data Event { id: Int, chapter: Int, kind: Kind, a: Int, b: Int, verdicts: List<(
 fn story(seed: u64) -> List<Event> {
   var rng = random.new(seed), events = List<Event>()
   met = List.filled_by(people.size, _ => rng.below(4))
-  for id in 0..people.size + 14 {
+  phrases = List.filled_by(7, _ => any_phrase(edit rng))
+  for id in 0..people.size + 18 {
     is_meet = id < people.size
     a = if is_meet { id } else { rng.below(people.size) }
     b = if is_meet { id } else { rng.below(people.size) }
     kind: Kind = if is_meet {
       :meet
     } else {
-      match rng.below(12) {
+      match rng.below(16) {
         0 => :note
         1 | 2 => :same
-        3 => :rule
-        else => :bond(Bond.all[rng.below(Bond.all.size)])
+        3..=5 => :rule(any_law(edit rng, phrases))
+        else => :bond(phrases[rng.below(phrases.size)])
       }
     }
 
@@ -58,35 +79,74 @@ fn story(seed: u64) -> List<Event> {
   events
 }
 
+// Close family is the likeliest, since the family rules start from it.
+fn any_phrase(edit rng: random.Rng) -> Text {
+  meaning = match rng.below(12) {
+    0 => return "serves"
+    1 => return "fears"
+    2 => return "is married to"
+    3..=5 => rng.below(dictionary.size)
+    else => rng.below(4)
+  }
+
+  words = dictionary[meaning].words
+  "is {words[rng.below(words.size)]} of"
+}
+
+// The conditions use the story's own phrases, or what those imply, so that they're often met.
+fn any_law(edit rng: random.Rng, phrases: [Text]) -> Law {
+  var conditions = List<Tie>()
+  for _ in 0..=rng.below(3) {
+    from = rng.below(letters.size)
+    to = (from + 1 + rng.below(letters.size - 1)) % letters.size
+    readings = implied_by((phrases[rng.below(phrases.size)], from, to))
+    conditions.push(readings[rng.below(readings.size)])
+  }
+
+  var ends = Set.of(conditions.flat_map(condition => [condition.1, condition.2])).keys()
+  rng.shuffle(edit ends)
+  phrase = if rng.below(2) == 0 { any_phrase(edit rng) } else { phrases[rng.below(phrases.size)] }
+  Law { conclusion: (phrase, ends[0], ends[1]), conditions }
+}
+
+// A phrase as she'd write it.
+fn spelled(phrase: Str) -> Text {
+  if phrase.ends_with(" of") { "is the {phrase.trim_prefix("is ")}" } else { phrase }
+}
+
+fn Law.text(self) -> Text {
+  parts = ([@conclusion] + @conditions).map(
+    ((phrase, from, to)) => "[{letters[from]}] {spelled(phrase)} [{letters[to]}]"
+  )
+  "{parts[0]} if {parts[1..].join(" and ")}"
+}
+
 fn Event.lines(self) -> Text {
   (a, b) = (people[@a], people[@b])
   statement = match @kind {
     :meet => "meet [{a}]: Text {@id}."
     :note => "[{a}]: Text {@id}. Knows [{b}]."
     :same => "[{a}] is [{b}]"
-    :bond(bond) => "[{a}] {bond.words} [{b}]"
-    :rule => "rule [A] serves [C] if [A] serves [B] and [C] is a child of [B]"
+    :bond(phrase) => "[{a}] {spelled(phrase)} [{b}]"
+    :rule(law) => "rule {law.text()}"
   }
 
   var text = ""
   for (chapter, is_right) in @verdicts {
     text.add(
-      "1.{chapter} {if is_right { "right" } else { "wrong" }} #e{@id}: Text {@id} at {chapter}.\n"
+      "{place(chapter)} {if is_right { "right" } else { "wrong" }} #e{@id}: Text {@id} at {chapter}.\n"
     )
   }
 
   label = if @verdicts.is_empty() { "" } else { "#e{@id} " }
-  "{text}1.{@chapter} {label}{statement}\n"
+  "{text}{place(@chapter)} {label}{statement}\n"
 }
 
-fn series_of(events: [Event]) -> series.Series {
-  series_file.parse("series: S\nstop 1.end\n" + events.map(event => event.lines()).join("")).series
-}
-
-fn stop_at(chapter: Int) -> Stop { Stop { book: 1, last_chapter: chapter } }
-
-fn guide_of(events: [Event], chapter: Int) -> List<File> {
-  site.guide_at(series_of(events), stop_at(chapter))
+fn series_of(events: [Event], last_book: Int = 10) -> series.Series {
+  books = [10, 2, 1, 3].filter(book => book <= last_book).map(book => "book {book}: Title {book}\n")
+  series_file.parse(
+    "series: S\nstop 1.end\n" + books.join("") + events.map(event => event.lines()).join("")
+  ).series
 }
 
 // The story as it would be if she had written no more than this, in reading order.
@@ -110,7 +170,7 @@ fn Event.is_believed(self) -> Bool {
 }
 
 // What follows from some events. Each person is known by the lowest number among their names.
-data Model { person: List<Int>, ties: Set<(Text, Int, Int)> = Set() }
+data Model { person: List<Int>, ties: Set<Tie> = Set() }
 
 fn Model.of(events: [Event]) -> Model {
   var model = Model { person: List.filled_by(people.size, id => id) }
@@ -123,33 +183,65 @@ fn Model.of(events: [Event]) -> Model {
   }
 
   for event in events {
-    (a, b) = (model.person[event.a], model.person[event.b])
-    match event.kind {
-      :bond(:father) => model.tie("is parent of", a, b)
-      :bond(:daughter) => model.tie("is parent of", b, a)
-      :bond(:sister) => model.tie("is sibling of", a, b)
-      :bond(:wife) => model.tie("is spouse of", a, b)
-      :bond(:serves) => model.tie("serves", a, b)
-      else => {}
+    if event.kind is :bond(phrase) {
+      model.tie(phrase, model.person[event.a], model.person[event.b])
     }
   }
 
   model
 }
 
-fn Model.tie(edit self, key: Str, a: Int, b: Int) {
-  _ = @ties.add((key, a, b))
-  if key is "is sibling of" | "is spouse of" | "is cousin of" | "is sibling-in-law of" {
-    _ = @ties.add((key, b, a))
+// The tie itself, and what the dictionary makes of it.
+fn implied_by(tie: Tie) -> List<Tie> {
+  (phrase, a, b) = tie
+  word = if phrase == "is married to" {
+    "spouse"
+  } else {
+    phrase.trim_prefix("is ").trim_suffix(" of")
   }
+
+  meaning = dictionary.first_where(meaning => meaning.words.has(word)) else return [tie]
+  [tie, ("is {meaning.general} of", a, b), ("is {meaning.converse} of", b, a)]
+}
+
+fn Model.tie(edit self, key: Str, a: Int, b: Int) {
+  if not @ties.has((key, a, b)) { @ties.extend(implied_by((key, a, b))) }
+}
+
+// Every way to give people to the law's letters that meets its conditions.
+fn Law.solutions(self, ties: Set<Tie>) -> List<Map<Int, Int>> {
+  var solutions: List<Map<Int, Int>> = [Map()]
+  for (phrase, from, to) in @conditions {
+    var longer = List<Map<Int, Int>>()
+    for (key, a, b) in ties {
+      if key != phrase { continue }
+      for known in solutions {
+        if (known.get(from) else a) != a or (known.get(to) else b) != b { continue }
+        var next = copy known
+        next[from] = a
+        next[to] = b
+        if Set.of(next.values()).size == next.size { longer.push(next) }
+      }
+    }
+
+    solutions = longer
+  }
+
+  solutions
 }
 
 fn Model.closure(events: [Event]) -> Model {
   var model = Model.of(events)
-  has_rule = events.any(event => event.kind is :rule)
   loop {
     before = copy model.ties
+    for event in events {
+      :rule(law) = event.kind else continue
+      (phrase, from, to) = law.conclusion
+      for solution in law.solutions(before) { model.tie(phrase, solution[from], solution[to]) }
+    }
+
     for (first, a, b) in before {
+      if first is not "is parent of" | "is sibling of" { continue }
       for (second, c, d) in before {
         if a == b or c == d { continue }
         if a == c and b != d and first == "is parent of" and second == first {
@@ -161,7 +253,6 @@ fn Model.closure(events: [Event]) -> Model {
           ("is parent of", "is parent of") => model.tie("is grandparent of", a, d)
           ("is parent of", "is spouse of") => model.tie("is parent-in-law of", a, d)
           ("is sibling of", "is spouse of") => model.tie("is sibling-in-law of", a, d)
-          ("serves", "is parent of") if has_rule => model.tie("serves", a, d)
           ("is sibling of", "is parent of") => {
             model.tie("is aunt or uncle of", a, d)
             for child in 0..people.size {
@@ -185,18 +276,21 @@ fn number_of(cast: Cast, id: Size) -> Int {
 
 test "a guide is the same as if the rest had never been written" (seed: u64) {
   events = story(seed)
-  for chapter in 0..last_chapter {
-    expect guide_of(events, chapter) == guide_of(written_by(events, chapter), chapter)
+  whole = series_of(events)
+  for Point { stop, book, chapter } in points {
+    so_far = series_of(written_by(events, chapter), book)
+    expect site.guide_at(whole, stop_at(stop)) == site.guide_at(so_far, stop_at(stop))
   }
 }
 
 test "entries and inferences match the model" (seed: u64) {
   events = story(seed)
-  for chapter in 0..=last_chapter {
+  whole = series_of(events)
+  for Point { stop, chapter, .. } in points {
     known = written_by(events, chapter)
     believed = known.filter(event => event.is_believed())
     expected = Model.closure(believed)
-    revealed = Revealed.at(series_of(events), stop_at(chapter))
+    revealed = Revealed.at(whole, stop_at(stop))
     cast = Cast.of(revealed)
 
     expect cast.names.size == known.count(event => event.kind is :meet)
@@ -227,8 +321,9 @@ test "entries and inferences match the model" (seed: u64) {
 
 test "a guide has all that was revealed, and its links stay inside it" (seed: u64) {
   events = story(seed)
-  for chapter in 0..=last_chapter {
-    files = guide_of(events, chapter)
+  whole = series_of(events)
+  for Point { stop, chapter, .. } in points {
+    files = site.guide_at(whole, stop_at(stop))
     names = Set.of(files.map(file => copy file.name))
     expect names.size == files.size
     for file in files {
@@ -238,10 +333,13 @@ test "a guide has all that was revealed, and its links stay inside it" (seed: u6
       }
     }
 
-    for event in written_by(events, chapter).filter(event => event.kind is not :rule) {
+    for event in written_by(events, chapter).filter(event => event.kind is not :rule(_)) {
       page = page_of(people[event.a], files)
       if event.kind is :meet | :note { expect page.contains("Text {event.id}.") }
-      if event.kind is :bond(bond) { expect page.contains("{people[event.a]}</a> {bond.words} ") }
+      if event.kind is :bond(phrase) {
+        expect page.contains("{people[event.a]}</a> {spelled(phrase)} ")
+      }
+
       if event.kind is :same { expect page.contains("{people[event.a]}</a> is <a") }
       for (at, _) in event.verdicts { expect page.contains("Text {event.id} at {at}.") }
     }
@@ -259,12 +357,32 @@ fn page_of(name: Str, files: [File]) -> Text {
   file.contents
 }
 
-test "the stories are tangled enough to try every rule" {
-  var keys = Set<Text>()
+test "the stories are tangled enough to try every rule, and every family word" {
+  var family_rules = Set<Text>()
+  var law_sizes = Set<Int>()
+  var phrases = Set<Text>()
+  var longest_chain = 0
+  var most_books = 0
   for seed in 0..100 {
-    revealed = Revealed.at(series_of(story(u64(seed))), stop_at(last_chapter))
-    keys.extend(infer(revealed, Cast.of(revealed)).map(it => copy it.relation.phrase.key))
+    events = written_by(story(u64(seed)), last_chapter)
+    phrases.extend(events.filter_map(event => if event.kind is :bond(phrase) {
+      phrase
+    } else {
+      none
+    }))
+
+    revealed = Revealed.at(series_of(events), stop_at("10.end"))
+    for inference in infer(revealed, Cast.of(revealed)) {
+      cited = inference.facts.map(position => copy events[position])
+      laws = cited.filter_map(event => if event.kind is :rule(law) { law } else { none })
+      if laws.is_empty() { _ = family_rules.add(inference.relation.phrase.key) }
+      law_sizes.extend(laws.map(law => Int(law.conditions.size)))
+      longest_chain = max(longest_chain, laws.size)
+      most_books = max(most_books, Set.of(cited.map(event => chapters[event.chapter].0)).size)
+    }
   }
 
-  expect keys.size == 7
+  expect family_rules.size == 6 and law_sizes == Set.of([1, 2, 3])
+  expect longest_chain >= 3 and most_books == 3
+  expect dictionary.flat_map(it => it.words).filter(word => not phrases.has("is {word} of")) == []
 }
