@@ -17,11 +17,15 @@ pub fn revealed_at(stop: Str, names: Str, lines: [Str]) -> Revealed {
   Revealed.at(series_of(names, lines), stop_at(stop))
 }
 
-// A page's lines as a reader sees them, from its main heading on. A nested item is indented.
 pub fn text_of(revealed: Revealed, file_name: Str) -> List<Text> {
   files = guide.files(revealed)
   file = files.first_where(file => file.name == file_name) else return []
-  (_, some(body)) = file.contents.cut_text("</header>") else panic("a page has a header")
+  lines_of(file.contents)
+}
+
+// A page's lines as a reader sees them, from its main heading on. A nested item is indented.
+pub fn lines_of(page: Str) -> List<Text> {
+  (_, some(body)) = page.cut_text("</header>") else panic("a page has a header")
   var lines = List<Text>(), depth = 0
   for line in body.lines() {
     text = line.split('<').map(part => copy part.cut('>').1 else part).join("")

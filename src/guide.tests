@@ -164,3 +164,15 @@ test "an inferred relationship is on both pages, with the facts behind it" {
     "  Mask is Bo. Book 1, chapter 4",
   ]
 }
+
+test "the chapter that joins two identities lists the join, and so does the one that undoes it" {
+  expect text_of(unmasking("1.2"), "chapters.html").last_items(2)
+    == ["Book 1, chapter 2", "Courier is Al."]
+  expect text_of(unmasking("1.3"), "chapters.html").last_items(5) == [
+    "Book 1, chapter 2",
+    "Courier is Al.",
+    "Book 1, chapter 3",
+    "Courier is Al.",
+    "  Not so. A disguise.",
+  ]
+}

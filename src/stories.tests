@@ -11,17 +11,17 @@ import ./site
 import ./series
 
 // Several of these want the same file name.
-const people = ["Ann Lee", "Ann-Lee", "Bo", "Bó", "Index", "Иван", "Ольга"]
+pub const people = ["Ann Lee", "Ann-Lee", "Bo", "Bó", "Index", "Иван", "Ольга"]
 
 // In a story, a chapter is a position in this list of books and numbers. They'd be out of order if
 // they were sorted as text, or by number alone.
-const chapters = [(1, 0), (1, 2), (1, 10), (2, 1), (2, 2), (10, 0), (10, 1)]
+pub const chapters = [(1, 0), (1, 2), (1, 10), (2, 1), (2, 2), (10, 0), (10, 1)]
 const last_chapter = 6
 
 // `chapter` is the last one that has been read.
-data Point { stop: Text, book: Int, chapter: Int }
+pub data Point { stop: Text, book: Int, chapter: Int }
 
-const points: List<Point> = List.filled_by(chapters.size, at => Point {
+pub const points: List<Point> = List.filled_by(chapters.size, at => Point {
   stop: place(at),
   book: chapters[at].0,
   chapter: at,
@@ -35,19 +35,19 @@ const points: List<Point> = List.filled_by(chapters.size, at => Point {
 fn place(chapter: Int) -> Text { "{chapters[chapter].0}.{chapters[chapter].1}" }
 
 // A phrase without its article, and its two ends. In a rule, those are positions in `letters`.
-type Tie = (Text, Int, Int)
+pub type Tie = (Text, Int, Int)
 
 const letters = ["A", "B", "C", "D"]
 
-data Law { conclusion: Tie, conditions: List<Tie> }
+pub data Law { conclusion: Tie, conditions: List<Tie> }
 
-type Kind = meet | note | same | bond(Text) | rule(Law)
+pub type Kind = meet | note | same | bond(Text) | rule(Law)
 
 // Each verdict is a chapter, and whether it says that the event was right.
-data Event { id: Int, chapter: Int, kind: Kind, a: Int, b: Int, verdicts: List<(Int, Bool)> }
+pub data Event { id: Int, chapter: Int, kind: Kind, a: Int, b: Int, verdicts: List<(Int, Bool)> }
 
 // The events are in the order of their lines, which isn't that of their chapters.
-fn story(seed: u64) -> List<Event> {
+pub fn story(seed: u64) -> List<Event> {
   var rng = random.new(seed), events = List<Event>()
   met = List.filled_by(people.size, _ => rng.below(4))
   phrases = List.filled_by(7, _ => any_phrase(edit rng))
@@ -110,11 +110,11 @@ fn any_law(edit rng: random.Rng, phrases: [Text]) -> Law {
 }
 
 // A phrase as she'd write it.
-fn spelled(phrase: Str) -> Text {
+pub fn spelled(phrase: Str) -> Text {
   if phrase.ends_with(" of") { "is the {phrase.trim_prefix("is ")}" } else { phrase }
 }
 
-fn Law.text(self) -> Text {
+pub fn Law.text(self) -> Text {
   parts = ([@conclusion] + @conditions).map(
     ((phrase, from, to)) => "[{letters[from]}] {spelled(phrase)} [{letters[to]}]"
   )
@@ -134,7 +134,7 @@ fn Event.lines(self) -> Text {
   var text = ""
   for (chapter, is_right) in @verdicts {
     text.add(
-      "{place(chapter)} {if is_right { "right" } else { "wrong" }} #e{@id}: Text {@id} at {chapter}.\n"
+      "{place(chapter)} {if is_right { "right" } else { "wrong" }} #e{@id}: Text {@id} at {chapter}. Ask [{b}].\n"
     )
   }
 
@@ -142,7 +142,7 @@ fn Event.lines(self) -> Text {
   "{text}{place(@chapter)} {label}{statement}\n"
 }
 
-fn series_of(events: [Event], last_book: Int = 10) -> series.Series {
+pub fn series_of(events: [Event], last_book: Int = 10) -> series.Series {
   books = [10, 2, 1, 3].filter(book => book <= last_book).map(book => "book {book}: Title {book}\n")
   series_file.parse(
     "series: S\nstop 1.end\n" + books.join("") + events.map(event => event.lines()).join("")
@@ -150,7 +150,7 @@ fn series_of(events: [Event], last_book: Int = 10) -> series.Series {
 }
 
 // The story as it would be if she had written no more than this, in reading order.
-fn written_by(events: [Event], chapter: Int) -> List<Event> {
+pub fn written_by(events: [Event], chapter: Int) -> List<Event> {
   events
     .filter(event => event.chapter <= chapter)
     .map(event => Event {
@@ -160,7 +160,7 @@ fn written_by(events: [Event], chapter: Int) -> List<Event> {
     .sorted_by(event => event.chapter)
 }
 
-fn Event.is_believed(self) -> Bool {
+pub fn Event.is_believed(self) -> Bool {
   var latest = (0, true)
   for verdict in @verdicts {
     if verdict.0 >= latest.0 { latest = verdict }
@@ -170,9 +170,9 @@ fn Event.is_believed(self) -> Bool {
 }
 
 // What follows from some events. Each person is known by the lowest number among their names.
-data Model { person: List<Int>, ties: Set<Tie> = Set() }
+pub data Model { person: List<Int>, ties: Set<Tie> = Set() }
 
-fn Model.of(events: [Event]) -> Model {
+pub fn Model.of(events: [Event]) -> Model {
   var model = Model { person: List.filled_by(people.size, id => id) }
   for _ in people {
     for event in events.filter(event => event.kind is :same) {

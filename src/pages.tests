@@ -1,0 +1,177 @@
+// Works out every line of a made-up story's pages, with where each link leads and what's struck
+// out.
+import ./cast { Cast }
+import ./examples { lines_of, stop_at }
+import ./guide
+import ./inference { infer }
+import ./layout { File }
+import ./revealed { Revealed }
+import ./stories { Event, Model, chapters, people, points, series_of, spelled, story, written_by }
+
+// A link reads as "Bo(bo.html)", and what's struck out is between tildes.
+fn marked_lines(file: File) -> List<Text> {
+  parts = file.contents
+    .replace("<s>", "~")
+    .replace("</s>", "~")
+    .split_text(`<a href="./`)
+    .list()
+    .map(part => copy part)
+  var page = copy parts[0]
+  for part in parts[1..] {
+    (target, some(rest)) = part.cut_text(`">`) else panic("a link has text")
+    (text, some(after)) = rest.cut_text("</a>") else panic("a link ends")
+    page.add("{text}({target}){after}")
+  }
+
+  lines_of(page)
+}
+
+// `known` is in reading order. `files` has the page that the index gives for each name that's met.
+data Reader { known: List<Event>, files: Map<Int, Text> }
+
+fn Reader.of(known: [Event], index: File) -> Reader {
+  lines = marked_lines(index)
+  var files = Map<Int, Text>()
+  for event in known.filter(event => event.kind is :meet) {
+    name = people[event.a]
+    [line] = lines.filter(line => line.starts_with("{name}(") or line.starts_with("{name}: see "))
+      else panic("{name} isn't in the index just once")
+    files[event.a] = (line.cut('(').1 else "").cut(')').0
+  }
+
+  Reader { known: copy known, files }
+}
+
+fn Reader.link(self, person: Int) -> Text { "{people[person]}({@files[person]})" }
+
+// A note about the name at the top of the page doesn't repeat it.
+fn Reader.sentence(self, event: Event, heading: Int? = none) -> Text {
+  (a, b) = (@link(event.a), @link(event.b))
+  subject = if event.a == heading { "" } else { "{a}: " }
+  sentence = match event.kind {
+    :meet => "{subject}Text {event.id}."
+    :note => "{subject}Text {event.id}. Knows {b}."
+    :same => "{a} is {b}."
+    :bond(phrase) => "{a} {spelled(phrase)} {b}."
+    :rule(law) => "As a rule, {law.text().replace("[", "").replace("]", "")}."
+  }
+
+  if event.is_believed() { sentence } else { "~{sentence}~" }
+}
+
+fn Reader.ruling(self, event: Event, verdict: (Int, Bool)) -> Text {
+  label = if verdict.1 { "True after all." } else { "Not so." }
+  "  {label} Text {event.id} at {verdict.0}. Ask {@link(event.b)}."
+}
+
+fn title(chapter: Int) -> Text { "Book {chapters[chapter].0}, chapter {chapters[chapter].1}" }
+
+fn Reader.chapters_page(self) -> List<Text> {
+  if @known.is_empty() { return ["Chapter by chapter", "Nothing has happened yet."] }
+
+  var page: List<Text> = ["Chapter by chapter"]
+  for chapter, (book, _) in chapters {
+    var lines = @known.filter(event => event.chapter == chapter).map(event => @sentence(event))
+    for event in @known {
+      for verdict in event.verdicts.filter(verdict => verdict.0 == chapter) {
+        lines.extend([@sentence(event), @ruling(event, verdict)])
+      }
+    }
+
+    page.append(headed("{title(chapter)} (Title {book})", lines))
+  }
+
+  page
+}
+
+fn headed(heading: Text, lines: List<Text>) -> List<Text> {
+  if lines.is_empty() { [] } else { [heading] + lines }
+}
+
+// Where the event goes on the page with this file name, if anywhere.
+fn Reader.heading_for(self, event: Event, file_name: Str) -> Str? {
+  (is_a, is_b) = (@files[event.a] == file_name, @files[event.b] == file_name)
+  heading = match event.kind {
+    :meet | :note if is_a => "What you know"
+    :same if is_a or is_b => "One and the same"
+    :bond(_) if is_a or is_b => "Relationships"
+    else => {
+      names_b = event.kind is :note or not event.verdicts.is_empty()
+      return if is_b and names_b { "Mentioned elsewhere" } else { none }
+    }
+  }
+
+  if event.is_believed() { heading } else { "What turned out to be wrong" }
+}
+
+fn Reader.entry_page(self, person: Int, inferred: List<Text>) -> List<Text> {
+  var page: List<Text> = [people[person]]
+  for heading in [
+    "One and the same",
+    "What you know",
+    "Relationships",
+    "What you can work out",
+    "What turned out to be wrong",
+    "Mentioned elsewhere",
+  ] {
+    var lines: List<Text> = if heading == "What you can work out" { inferred } else { [] }
+    for event in @known.filter(event => @heading_for(event, @files[person]) == heading) {
+      lines.push("{@sentence(event, person)} {title(event.chapter)}")
+      for verdict in event.verdicts.sorted_by(verdict => verdict.0) {
+        lines.push("{@ruling(event, verdict)} {title(verdict.0)}")
+      }
+    }
+
+    page.append(headed(heading, lines))
+  }
+
+  page
+}
+
+// stories.tests checks the inferences themselves. This is how those about one person should read.
+fn Reader.inferred(self, revealed: Revealed, person: Int) -> List<Text> {
+  cast = Cast.of(revealed)
+  var lines = List<Text>()
+  for inference in infer(revealed, cast) {
+    from = number_of(cast.names[inference.relation.from].text)
+    to = number_of(cast.names[inference.relation.to].text)
+    if @files[from] != @files[person] and @files[to] != @files[person] { continue }
+
+    lines.push("{@link(from)}{inference.relation.phrase.text}{@link(to)}. Why?")
+    for position in inference.facts {
+      lines.push("  {@sentence(@known[position])} {title(@known[position].chapter)}")
+    }
+  }
+
+  lines
+}
+
+fn number_of(name: Str) -> Int { people.find(name) else panic("not in the story") }
+
+test "each page has just the lines that it should, and each link leads to the right person" (
+  seed: u64,
+) {
+  events = story(seed)
+  whole = series_of(events)
+  for point in points {
+    revealed = Revealed.at(whole, stop_at(point.stop))
+    files = guide.files(revealed)
+    reader = Reader.of(written_by(events, point.chapter), files[0])
+
+    model = Model.of(reader.known.filter(event => event.is_believed()))
+    for a, file in reader.files {
+      for b, other in reader.files {
+        expect (file == other) == (model.person[a] == model.person[b])
+      }
+    }
+
+    expect marked_lines(files[1]) == reader.chapters_page()
+    expect Set.of(files[2..].map(file => copy file.name)) == Set.of(reader.files.values())
+    for file in files[2..] {
+      lines = marked_lines(file)
+      person = number_of(lines[0])
+      expect reader.files[person] == file.name
+      expect lines == reader.entry_page(person, reader.inferred(revealed, person))
+    }
+  }
+}
