@@ -40,3 +40,14 @@ test "the index is in alphabetical order" {
   expect cast.in_index_order().map(id => copy cast.names[id].text)
     == ["“Bo”", "The Courier", "\"Dob\"", "émile", "Fay", "Theo", "Zed"]
 }
+
+test "no file takes a name that a guide or Windows keeps for itself" {
+  stem = each("index", "chapters", "con", "prn", "aux", "nul", "com9", "lpt1")
+  expect file_names([stem, "{stem}!"]) == ["{stem}_1.html", "{stem}_2.html"]
+}
+
+test "two names are shown to be one by the fewest joins" {
+  joins = ["[A] is [B]", "[A] is [C]", "[C] is [D]", "[D] is [E]", "[B] is [E]"]
+  cast = Cast.of(revealed_at("1.1", "A B C D E", ["1.1 " + joins.join("\n1.1 ")]))
+  expect cast.facts_joining(0, 4) == [5, 9]
+}

@@ -176,3 +176,34 @@ test "the chapter that joins two identities lists the join, and so does the one 
     "  Not so. A disguise.",
   ]
 }
+
+test "every page says which stop it's safe after, and leads back to the index" {
+  (stop, expected) = each(
+    ("1.end", "The end of book 1 (One)"),
+    ("2.3", "Book 2, chapter 3 (Two)"),
+    ("3.0", "Book 3, chapter 0"),
+  )
+  pages = files(revealed_at(stop, "Al", ["book 2: Two", "book 1: One", "book 4: Four"]))
+  for at, heading in ["Index", "Chapter by chapter", "Al"] {
+    expect pages[at].contents.contains("<p>S · Safe to read after: {expected}</p>")
+    expect pages[at].contents.contains("<title>{heading} · S</title>")
+    expect pages[at].contents.contains(`<a href="index.html">Index</a>`)
+  }
+}
+
+test "a name that doesn't start with a letter is indexed under #" {
+  expect text_of(revealed_at("1.1", "Al 7th ???", []), "index.html")
+    == ["Index", "#", "???: Someone.", "7th: Someone.", "A", "Al: Someone."]
+}
+
+test "no page or file name has a label, a comment or the part of a name before the bar" {
+  pages = files(revealed_at("1.3", "Al", [
+    "1.1 #secret meet [secret Tom|Tom]: Knows [Al]. // secret",
+    "1.1 meet [secret mask|Mask]: Follows [secret Tom].",
+    "1.2 [secret mask] is [secret Tom]",
+    "1.2 rule [A] fears [B] if [B] hunts [A] // secret",
+    "1.2 [secret mask] hunts [Al]",
+    "1.3 wrong #secret: Says [secret mask]. // secret",
+  ]))
+  expect pages.size == 4 and not pages.any(page => (page.name + page.contents).contains("secret"))
+}

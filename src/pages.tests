@@ -84,6 +84,18 @@ fn Reader.chapters_page(self) -> List<Text> {
   page
 }
 
+// `heads` are the names that pages are under. guide.tests and cast.tests check the order.
+fn Reader.index_items(self, heads: [Int]) -> List<Text> {
+  @known
+    .filter(event => event.kind is :meet)
+    .map(event => {
+      head = heads.first_where(head => @files[head] == @files[event.a]) else panic("no page")
+      if head != event.a { return "{people[event.a]}: see {@link(head)}" }
+      if event.is_believed() { @sentence(event) } else { @link(head) }
+    })
+    .sorted()
+}
+
 fn headed(heading: Text, lines: List<Text>) -> List<Text> {
   if lines.is_empty() { [] } else { [heading] + lines }
 }
@@ -167,6 +179,9 @@ test "each page has just the lines that it should, and each link leads to the ri
 
     expect marked_lines(files[1]) == reader.chapters_page()
     expect Set.of(files[2..].map(file => copy file.name)) == Set.of(reader.files.values())
+    heads = files[2..].map(file => number_of(lines_of(file.contents)[0]))
+    expect marked_lines(files[0]).filter(line => line.contains("(")).sorted()
+      == reader.index_items(heads)
     for file in files[2..] {
       lines = marked_lines(file)
       person = number_of(lines[0])

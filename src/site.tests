@@ -1,4 +1,4 @@
-import ./examples { series_of, stop_at }
+import ./examples { lines_of, series_of, stop_at }
 
 test "the front page links each guide" {
   page = front_page("S", [stop_at("1.4"), stop_at("2.end")]).contents
@@ -17,4 +17,17 @@ test "later lines change no earlier guide, even from the top of the file" {
   ])
   expect guide_at(early, stop_at("1.1")) == guide_at(late, stop_at("1.1"))
   expect guide_at(early, stop_at("1.2")) != guide_at(late, stop_at("1.2"))
+}
+
+test "the front page lists every stop, in reading order" {
+  series = series_of("", ["stop 1.end", "stop 1.10", "stop 1.9", "book 9: The King Returns"])
+  page = front_page(series.title, series.stops).contents
+  expect lines_of(page.replace("</style>", "</header>"))[2..] == [
+    "Book 1",
+    "Book 1, chapter 9",
+    "Book 1, chapter 10",
+    "The end of book 1",
+    "Book 9",
+    "The end of book 9",
+  ]
 }
