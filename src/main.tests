@@ -41,6 +41,26 @@ test "a mistake is reported by its line, and the guides stay as they were" with 
   })
 }
 
+test "a mistake that's on no line is reported by the file's name" with scenarios {
+  with_tool(() => {
+    write_file("bad", "series: S")
+    expect run_command("bad out") == CommandResult {
+      exit_code: 1,
+      stderr: "bad: there's no stopping point: add `stop 1.end`\n",
+    }
+  })
+}
+
+const example: Str = embed "../example/salt-crown.txt"
+
+// It has every kind of line, so the damaged copies that --thorough makes reach all of the program.
+test "the example builds without a warning" with scenarios {
+  scenarios.run(main, autostart: false, files: [("example", example)], () => {
+    expect run_command("example out")
+      == CommandResult { stdout: "Wrote 4 guides. Open index.html in out.\n" }
+  })
+}
+
 test "a warning doesn't stop the build" with scenarios {
   with_tool(() => {
     write_file("slip", second_draft + "1.1 [Ann]: Loves Bo.\n")

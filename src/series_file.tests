@@ -85,3 +85,39 @@ test "a name in plain text before it's met gets a warning" {
     Remark { line: 4, message: "warning: this names Hope, who isn't met until 1.3" },
   ]
 }
+
+// The lines that are warned about, if these come first in the file.
+fn warned_lines(lines: [Str]) -> List<Int> {
+  text = lines.join("\n") + "\nseries: S\nstop 9.9\n1.1 meet [Al]: x\n1.1 meet [Bo]: x"
+  parse(text).warnings.filter_map(warning => warning.line)
+}
+
+test "a name that slips is noticed wherever she has words of her own, once for each line" {
+  expect warned_lines([
+    "1.9 wrong #a: Tom saw Tom.",
+    "1.9 #a [Al] hides Tom from [Bo]",
+    "1.9 rule [A] hides Tom from [B] if [A] fears [B]",
+    "1.9 rule [A] fears [B] if [A] hides Tom from [B]",
+    each("2.1 meet [the traitor|Tom]: x", "2.1 meet [the Tom]: x"),
+    "2.1 [Al]: Tom is safe to name now.",
+  ]) == [1, 2, 3, 4]
+}
+
+test "namesakes may be named once the first is met, whichever is higher in the file" {
+  lines = ["1.5 meet [second Tom|Tom]: x", "1.3 meet [Tom]: x"]
+  first = each(0, 1)
+  expect warned_lines(["1.2 [Al]: Tom.", "1.3 [Al]: Tom.", lines[first], lines[1 - first]]) == [1]
+}
+
+test "a name that's never met is refused wherever it's used" {
+  line = each(
+    "1.1 meet [Bo]: Knows [Nobody].",
+    "1.1 [Nobody]: Tall.",
+    "1.1 [Nobody] is [Al]",
+    "1.1 [Al] is [Nobody]",
+    "1.1 [Nobody] fears [Al]",
+    "1.1 [Al] fears [Nobody]",
+    "1.1 right #a: Says [Nobody].",
+  )
+  expect mistakes_in([line, "1.1 #a meet [Al]: x"]) == ["1: [Nobody] has no `meet` line"]
+}

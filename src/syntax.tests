@@ -52,7 +52,11 @@ test "each mistake in a rule is named" {
   expect parse_rule(
     each("[A] x [Al] if [A] y [Al]", "[A] x [A] if [A] y [B]", "[a] x [B] if [a] y [B]")
   ) fails :bad_placeholder
-  expect parse_rule("[A] x [C] if [A] y [B]") fails :unbound_placeholder
+  expect parse_rule("[A|Al] x [B] if [A] y [B]") fails :bad_placeholder
+  expect parse_rule("[A] [B] if [A] y [B]") fails :bad_rule
+  expect parse_rule(
+    each("[A] x [C] if [A] y [B]", "[C] x [B] if [A] y [B]")
+  ) fails :unbound_placeholder
   expect parse_rule(
     each("[A] is [B] if [A] y [B]", "[A] x [B] if [A] is [B]")
   ) fails :identity_in_rule
@@ -82,6 +86,8 @@ test "a comment never reaches a fact" {
     == :note(name("Odo"), [:plain("Says:")])
   expect statement_of("[Odo]: https://a.example")
     == :note(name("Odo"), [:plain("https://a.example")])
+  expect statement_of("[Odo]: http://a.example // the killer")
+    == :note(name("Odo"), [:plain("http://a.example")])
 }
 
 test "a bracket can be part of the text" {
@@ -90,7 +96,7 @@ test "a bracket can be part of the text" {
 
 test "a later fact can't hide behind an odd line break" {
   expect parse_line(
-    "1.1 [Odo]: Kind.{each("\r", "\u{2028}", "\u{85}", "\u{b}")}9.9 [Odo]: Evil."
+    "1.1 [Odo]: Kind.{each("\r", "\u{2028}", "\u{2029}", "\u{85}", "\u{b}")}9.9 [Odo]: Evil."
   ) fails :control_character
 }
 
