@@ -1,11 +1,15 @@
 #!/bin/sh
 # Builds the example with the real program, rewrites its second book, and compares the guides.
 set -eu
+umask 022
 
 example=$(dirname "$0")/../example/salt-crown.txt
 "$PROGRAM" "$example" first > out 2> err
 [ "$(cat out)" = "Wrote 4 guides. Open index.html in first." ]
 [ ! -s err ]
+
+# A web server that runs as another user can read the pages.
+ls -l first/book-1-end/index.html | grep -q '^-rw-r--r--'
 
 # The courier has an entry, is taken for Odo, and turns out to be Aldous.
 [ -f first/book-1-chapter-3/the-grey-courier.html ]
