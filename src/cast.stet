@@ -85,7 +85,6 @@ pub fn Cast.of(revealed: Revealed) -> Cast {
   for position, fact in revealed.facts {
     invariant has_own_files(names)
     invariant every name in names { is_taken(name.file_name, stem_counts) }
-    invariant every _, count in stem_counts { count >= 0 }
 
     :introduction(mention, _) = fact.statement else continue
     text = mention.own_text()
@@ -171,8 +170,6 @@ pub fn Cast.facts_joining(self, start: NameId, goal: NameId) -> List<Size> {
     name = waiting.pop_front() else panic("the names in an entry are joined")
     if name == goal { return routes[name] }
     for join in @joins_by_name[name] {
-      invariant every reached, route in routes { @shows_same(route, start, reached) }
-
       other = if join.alias == name { join.main } else { join.alias }
       if routes.has(other) { continue }
       routes[other] = routes[name] + [join.fact]

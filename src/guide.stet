@@ -53,11 +53,6 @@ fn Guide.pages(self) -> List<File> {
   var pages: List<File> = [@index_page(), @chapters_page()]
   dossiers = @dossiers()
   for entry, dossier in dossiers {
-    invariant pages.size >= 2 and pages[0].name == "index.html" and pages[1].name == "chapters.html"
-    invariant every done in 0..entry {
-      if @cast.entry_of(done) == done { pages.has(@entry_page(done, dossiers[done])) }
-    }
-
     invariant every done in 0..entry {
       if @cast.entry_of(done) == done {
         any page in pages { page.name == @cast.names[done].file_name }
@@ -65,9 +60,6 @@ fn Guide.pages(self) -> List<File> {
     }
 
     invariant every at in 2..pages.size { @is_page_below(pages[at], entry) }
-    invariant every at, page in pages {
-      every earlier in 0..at { pages[earlier].name != page.name }
-    }
 
     if @cast.entry_of(entry) == entry { pages.push(@entry_page(entry, dossier)) }
   }

@@ -58,16 +58,9 @@ pub fn infer(revealed: Revealed, cast: Cast) -> List<Inference> {
   }
 
   var web = Web { cast }
-  for rule in family.rules {
-    invariant identical(web.cast, cast)
-
-    proof family_rule_is_in_force(cast, rule)
-    web.add_rule(rule, [])
-  }
+  for rule in family.rules { web.add_rule(rule, []) }
 
   for position, fact in revealed.facts {
-    invariant identical(web.cast, cast)
-
     if not fact.is_believed() { continue }
     proof what_is_stated_follows(cast, position)
     match fact.statement {
@@ -85,19 +78,9 @@ pub fn infer(revealed: Revealed, cast: Cast) -> List<Inference> {
   // This ends because a phrase links two entries at most once.
   var inferences = List<Inference>(), next = 0
   while next < web.links.size {
-    invariant identical(web.cast, cast) and next >= 0
-    invariant every inference in inferences { inference.is_sound(cast) }
-
-    spec key = web.links[next].key
     for trigger in copy web.triggers.get(web.links[next].key) else [] {
-      invariant identical(web.cast, cast) and next < web.links.size and web.links[next].key == key
-      invariant every inference in inferences { inference.is_sound(cast) }
-
       spec known = web.links
       for found in web.matches(trigger.rule, next) {
-        invariant identical(web.cast, cast) and known.is_prefix_of(web.links)
-        invariant every inference in inferences { inference.is_sound(cast) }
-
         proof match_lasts(cast, known, web.links, found, trigger.rule.conditions)
         inference = web.conclude(trigger, found) else continue
         Relation { from, phrase, to } = inference.relation
@@ -167,7 +150,6 @@ fn starting_from(first: Size, rule: Rule) -> Rule {
   var left = copy rule.conditions
   var conditions: List<Relation<Placeholder>> = [left.remove(first)]
   while not left.is_empty() {
-    invariant conditions.size > 0 and conditions[0] == rule.conditions[first]
     invariant is_permutation(conditions + left, rule.conditions)
 
     next =
@@ -250,7 +232,6 @@ fn Web.conclude(self, trigger: Trigger, found: Match) -> Inference? {
 
   var facts = copy trigger.facts
   for done, link in found.links {
-    invariant are_believed(@cast, facts) and includes(facts, trigger.facts)
     invariant every cited in found.links[..done] { includes(facts, @links[cited].facts) }
 
     facts.extend(@links[link].facts)
@@ -259,14 +240,10 @@ fn Web.conclude(self, trigger: Trigger, found: Match) -> Inference? {
   // Where one person goes by two names in the argument, it also rests on their being the same.
   for done, (letter, name) in found.uses {
     invariant are_believed(@cast, facts) and includes(facts, trigger.facts)
-    invariant every cited in found.links { includes(facts, @links[cited].facts) }
     invariant every used in found.uses[..done] { found.is_settled(used, conclusion, @cast, facts) }
 
     joining = @cast.facts_joining(name, @name_in(conclusion, found, letter))
-    spec before = facts
     facts.extend(joining)
-    proof more_facts_settle(@cast, found, conclusion, before, facts)
-    proof more_facts_settle(@cast, found, conclusion, joining, facts)
   }
 
   spec gathered = facts

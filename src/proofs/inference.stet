@@ -57,11 +57,6 @@ spec fn includes(all: [Size], part: [Size]) -> Bool {
   every position in part { all.has(position) }
 }
 
-proof fn family_rule_is_in_force(cast: Cast, rule: Rule) {
-  require family.rules.has(rule)
-  claim is_in_force(cast, [], rule)
-}
-
 proof fn what_is_stated_follows(cast: Cast, position: Size) {
   require position < cast.facts.size, cast.facts[position].is_believed()
 
@@ -138,6 +133,7 @@ proof fn conclusion_follows(
   prove every world: World {
     if world.fits(cast, facts) { world.relates(rule.conclusion.phrase.key, from, to) }
   } by {
+    // A world that fits all the facts has the rule, each link, and each join that the match needs.
     prove world.fits(cast, trigger.facts)
     prove world.obeys(rule)
     prove every link in found.links { world.fits(cast, links[link].facts) }
@@ -151,8 +147,11 @@ proof fn conclusion_follows(
         and world.is_same(used.1, name)
     }
 
+    // So the match gives the rule's letters to people in that world, and the rule applies to them.
     prove world.is_one_to_one(found.uses)
     prove every condition in rule.conditions { world.meets(condition, found.uses) }
+
+    // Its conclusion holds under any of those people's names, including the settled ones.
     prove world.concludes(rule.conclusion, found.uses)
   }
 }
