@@ -7,7 +7,7 @@ Builds a spoiler-free reader's guide for each stopping point in a series of nove
 
 Open tmp/guides/index.html to choose a stopping point. Each guide is a folder of HTML, such as book-2-chapter-4/, with an index, a page for each entry and a chapter-by-chapter page. It links to nothing outside itself, so you can publish it alone.
 
-Each build replaces the whole output folder, and refuses one that holds a file that no build wrote. The exit code is 1 for mistakes in the series, which are listed by line, 2 if it can't be read or the command line is wrong, and 3 if the guides can't be saved.
+Each build replaces the whole output folder, and refuses one that holds a file, a link or a folder that no build wrote. The exit code is 1 for mistakes in the series, which are listed by line, 2 if it can't be read or the command line is wrong, and 3 if the guides can't be saved.
 
 ## The series file
 It's UTF-8 text with one fact on each line, in any order. `2.4` means book 2, chapter 4.
@@ -49,14 +49,23 @@ The program can't understand your prose. It warns if a note has someone's whole 
 
 ## What's proved and what's tested
 Proved, for the series once it has been read, whenever a guide is made:
-- Adding, removing or changing later facts, later corrections or later books' titles changes no byte, file name or order in an earlier guide. So no merge or inference can rest on a fact that's still to come, and a false belief looks like a true fact until it's corrected.
-- The facts that are picked for a stop are exactly those up to it. Each is believed unless the latest chapter to rule on it says that it's wrong. Verdicts that disagree within one chapter are only tested.
-- The joins between names are exactly the revealed identities that are still believed, and two names are grouped if and only if a chain of joins leads from one to the other. That the pages follow this grouping is only tested.
+- **No spoilers.** Adding, removing or changing later facts, later corrections or later books' titles changes no byte, file name or order in an earlier guide. So no merge or inference can rest on a fact that's still to come, and a false belief looks like a true fact until it's corrected.
+- **Beliefs.** The facts that are picked for a stop are exactly those up to it. Each is believed unless the latest chapter to rule on it says that it's wrong. Verdicts that disagree within one chapter are only tested.
+- **Identities.** Two names have one entry if and only if a chain of revealed identities, all still believed, leads from one to the other. Which of its names an entry goes under is only tested.
+- **Pages and links.** Each entry has one page, with a file name that no other page of the guide has. The page is made from just the facts that mention one of the entry's names, and a `[Name]` in a fact links to its entry's page. Finding the names in a fact, and turning facts and links into HTML, are only tested.
+- **Inferences.** Every fact that's recorded as a reason for an inference has been revealed and is still believed. The relationship follows from those facts alone, among them each rule of yours and each identity that it needs. That takes for granted the family words, the family rules, and that separate entries are different people. src/entailment.stet says just what "follows" means. That the family words and rules are right, that no inference is missed, and that "Why?" prints those reasons, are only tested.
+
+Proved of saving:
+- The output folder is only replaced after it has been checked, and never if the check saw a symbolic link, a pipe or a folder that isn't named for a stop. No other code writes or deletes a file.
+
+Checked on every build, by code that's only tested:
+- That the output folder, at any depth, holds no file that a build didn't write. A file that another program adds during the build would still be lost.
 
 Only tested:
-- Reading the file, and that editing its later lines changes no earlier guide.
-- That the inferences are all and only those that the rules give, and that the facts listed for each are believed and are enough. Made-up stories are compared with a slow model.
-- That each guide shows all that was revealed, and that its links lead to its own pages.
-- That each guide is saved in its own folder, and that a build is all or nothing through a crash, a power cut or a second build. The output folder is checked for other people's files on every build.
+- Reading the file, that editing its later lines changes no earlier guide, and that a file which is accepted never makes a build crash.
+- Each family word, against a separate dictionary.
+- That the inferences are all those that the rules give. Made-up stories, with several books, any family word and rules of up to three conditions, are compared with a slow model.
+- That each guide shows all that was revealed, and that its links lead to its own pages. For those stories, every line of every entry and of the chapter-by-chapter page, and every name in the index, is compared with a model.
+- That each guide is saved in its own folder, and that a build is all or nothing through a crash, a power cut or a second build.
 
 A series with 3,000 names and 36,000 facts takes about 5 seconds for 70 stopping points, and 45 for all of its 700 chapters, in 120 MB of memory.
