@@ -52,7 +52,7 @@ Proved, for the series once it has been read, whenever a guide is made:
 - **No spoilers.** Adding, removing or changing later facts, later corrections or later books' titles changes no byte, file name or order in an earlier guide. So no merge or inference can rest on a fact that's still to come, and a false belief looks like a true fact until it's corrected.
 - **Beliefs.** The facts that are picked for a stop are exactly those up to it. Each is believed unless the latest chapter to rule on it says that it's wrong. Verdicts that disagree within one chapter are only tested.
 - **Identities.** Two names have one entry if and only if a chain of revealed identities, all still believed, leads from one to the other. Which of its names an entry goes under is only tested.
-- **Pages and links.** Each entry has one page, with a file name that no other page of the guide has. The page is made from just the facts that mention one of the entry's names, and a `[Name]` in a fact links to its entry's page. Finding the names in a fact, and turning facts and links into HTML, are only tested.
+- **Pages and links.** Each entry has one page, with a file name that no other page of the guide has. The facts that are gathered for the page are exactly those that mention one of the entry's names, and a `[Name]` in a fact links to its entry's page. Finding the names in a fact, and turning facts and links into HTML, are only tested.
 - **Inferences.** Every fact that's recorded as a reason for an inference has been revealed and is still believed. The relationship follows from those facts alone, among them each rule of yours and each identity that it needs. That takes for granted the family words, the family rules, and that separate entries are different people. src/entailment.stet says just what "follows" means. That the family words and rules are right, that no inference is missed, and that "Why?" prints those reasons, are only tested.
 
 Proved of saving:
