@@ -41,6 +41,14 @@ test "a file is the build's own only if it starts with the whole signature" {
   expect io.read_text("out/book-9-end/ann.html") == contents
 }
 
+test "a page of hers that began as a copy of a built one is never deleted" {
+  build()
+  hers = io.read_text("out/book-9-end/ann.html") + "<p>About the author</p>"
+  io.save("out/about.html", hers)
+  expect build() fails NotOurs { name: "about.html" }
+  expect io.read_text("out/about.html") == hers
+}
+
 test "a file manager's files are removed, but not others with a name like theirs" {
   build()
   for name in [".DS_Store", "Thumbs.db"] {
