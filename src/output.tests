@@ -49,6 +49,44 @@ test "a page of hers that began as a copy of a built one is never deleted" {
   expect io.read_text("out/about.html") == hers
 }
 
+// What she might do with a page. A position is taken modulo the page's size.
+type Handling =
+  | copy_as_is
+  | add_at(position: u16, byte: u8)
+  | change_at(position: u16, byte: u8)
+  | cut_at(position: u16)
+
+fn Handling.of(self, page: [u8]) -> List<u8> {
+  var hers = copy page
+  match self {
+    :copy_as_is => {}
+    :add_at(position, byte) => hers.insert(position % (page.size + 1), byte)
+    :change_at(position, byte) => hers[position % page.size] = byte
+    :cut_at(position) => hers.truncate(position % page.size)
+  }
+
+  hers
+}
+
+test "a build goes ahead only if every file is as a build left it, and where it left it" (
+  handling: Handling,
+) {
+  series = series_of("Ann", ["stop 1.1"])
+  save(series, "out")
+  source = each("index.html", "book-9-end/ann.html")
+  name = each(source, "book-9-end/hers.html", "book-1-chapter-1/ann.html", "book-2-end/ann.html")
+  built = copy Fs.files
+  Fs.files["out/{name}"] = handling.of(built["out/{source}"])
+  before = copy Fs.files
+  if before == built {
+    save(series, "out")
+  } else {
+    expect save(series, "out") fails NotOurs { name }
+  }
+
+  expect Fs.files == before
+}
+
 test "a file manager's files are removed, but not others with a name like theirs" {
   build()
   for name in [".DS_Store", "Thumbs.db"] {
