@@ -25,5 +25,5 @@
 - The index ignores case, accents, opening punctuation and a leading "The". An alias is listed there, and points to its entry.
 - An entry's file is named with its ASCII letters and digits. If two want the same name, the one who's met later gets a number.
 - The front page shows the series' title and every stopping point's numbers, but no book's title.
-- A build knows its own pages by their first two lines, so it overwrites an edit made further down one. It also removes .DS_Store and Thumbs.db files. It refuses an output folder that holds a symbolic link, or a folder that isn't named just as a guide's is.
+- A build knows its own pages by a checksum in their third line. It refuses to replace a page that has been edited, copied or renamed, or that has no checksum. It removes .DS_Store and Thumbs.db files. It refuses an output folder that holds a symbolic link, or a folder that isn't named just as a guide's is.
 - The output folder can't be a symbolic link or `.`. A build that overlaps another waits for it, or fails as busy.

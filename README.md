@@ -7,7 +7,7 @@ Builds a spoiler-free reader's guide for each stopping point in a series of nove
 
 Open tmp/guides/index.html to choose a stopping point. Each guide is a folder of HTML, such as book-2-chapter-4/, with an index, a page for each entry and a chapter-by-chapter page. It links to nothing outside itself, so you can publish it alone.
 
-Each build replaces the whole output folder, and refuses one that holds a file, a link or a folder that no build wrote. The exit code is 1 for mistakes in the series, which are listed by line, 2 if it can't be read or the command line is wrong, and 3 if the guides can't be saved.
+Each build replaces the whole output folder, and refuses one that holds a file, a link or a folder that no build wrote, or a page that you've edited. The exit code is 1 for mistakes in the series, which are listed by line, 2 if it can't be read or the command line is wrong, and 3 if the guides can't be saved.
 
 ## The series file
 It's UTF-8 text with one fact on each line, in any order. `2.4` means book 2, chapter 4.

@@ -111,6 +111,7 @@ fn Guide.dossiers(self) -> List<Dossier> {
 fn Guide.page(self, file_name: Str, heading: Str, body: Html) -> File {
   stop = @revealed.stop.title()
   layout.page(
+    @revealed.stop.folder_name(),
     file_name,
     "{heading} · {@revealed.title}",
     """

@@ -7,7 +7,8 @@ import ./layout { File }
 import ./series { Series }
 import ./site
 
-// The output folder holds something that no build wrote. `name` is its path inside that folder.
+// The output folder holds something that no build wrote, or a page that has been changed since.
+// `name` is its path inside that folder.
 pub data NotOurs { name: Text }
 
 // Replaces the whole folder in one step. Writing over the old pages would leave behind those of
@@ -75,6 +76,8 @@ fn is_ours(entry: io.WalkEntry) -> Bool {
   // A file manager leaves these in any folder that it shows.
   if entry.name.split('/').last() is some(".DS_Store" | "Thumbs.db") { return true }
 
-  start = io.open(entry.path).read_exact(0, layout.signature.size) else return false
-  start == layout.signature.bytes
+  // A file of hers may be huge, so only one that starts like a page is read whole.
+  file = io.open(entry.path)
+  start = file.read_exact(0, layout.signature.size) else return false
+  start == layout.signature.bytes and layout.is_as_built(entry.name, file.read_all())
 }

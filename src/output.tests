@@ -28,12 +28,14 @@ test "a symbolic link is never taken for the build's own, whatever it's called o
   expect io.walk("out", enter: _ => true).any(entry => entry.name == name)
 }
 
-test "a file is the build's own only if it starts with the whole signature" {
+test "a file isn't the build's own just because it starts as a page does" {
   contents = each(
     "",
     "<!doctype html>\n",
     layout.signature.replace("companion", "someone else"),
     "\n{layout.signature}",
+    layout.signature,
+    "{layout.signature}<meta charset=\"utf-8\">\n",
   )
   build()
   io.save("out/book-9-end/ann.html", contents)

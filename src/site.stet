@@ -16,7 +16,7 @@ pub fn front_page(title: Str, stops: [Stop]) -> File {
     sections.push(layout.section("Book {group[0].book}", group.map(stop_item)))
   }
 
-  layout.page("index.html", title, """
+  layout.page("", "index.html", title, """
     <h1>{title}</h1>
     <p>Choose the last point that you've read to the end of. Its guide tells you nothing that comes later.</p>
     {sections}
