@@ -2,6 +2,7 @@
 import server/scenarios {
   CommandResult, check_all_or_nothing, check_concurrent, read_file, run_command, write_file,
 }
+import sim
 
 const first_draft = "series: S\nstop 1.1\nstop 1.2\n1.1 meet [Ann]: x\n1.1 meet [Bo]: y\n"
 const second_draft = "series: S\nstop 1.1\n1.1 meet [Ann]: z\n1.2 meet [Bo]: y\n"
@@ -80,6 +81,31 @@ test "a file that no build wrote is never deleted" with scenarios {
     expect result.exit_code == 3 and result.stderr.contains(name)
     expect run_command("out/{name} out").exit_code != 0
     expect read_file("out/{name}") == first_draft.repeat(2)
+  })
+}
+
+// Builds `one` over the guides of `two`, and saves a file of hers just before the build's nth file
+// operation. Returns the build's result, and whether its last page had been started by then, which
+// is none if the build ended first.
+fn build_while_she_saves(name: Str, operation: Int) -> (CommandResult, Bool?) {
+  expect run_command("two out").exit_code == 0
+  sim.pause_at_file_operation(
+    operation,
+    1m,
+    () => run_command("one out"),
+    _ => {
+      write_file("out/{name}", "Hers.")
+      scenarios.main_host()
+        .edit_disk(disk => disk.files.any((path, _) => path.ends_with("book-1-chapter-2/bo.html")))
+    },
+  )
+}
+
+test "a file that she saves in the middle of a build isn't lost" with scenarios {
+  with_tool(() => {
+    (result, is_ending) = build_while_she_saves("notes.txt", 60)
+    expect is_ending == false
+    expect read_file("out/notes.txt") == "Hers." and result.exit_code == 3
   })
 }
 
