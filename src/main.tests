@@ -109,6 +109,24 @@ test "a file that she saves in the middle of a build isn't lost" with scenarios 
   })
 }
 
+test "whenever she saves, up to the last page, the build keeps her file and the old guides"
+    with scenarios {
+  set_time_limit(120s)
+  name = each("notes.txt", "book-1-chapter-1/ann.html", ".DS_Store")
+  operation = each(1..=150)
+  with_tool(() => {
+    (result, is_ending) = build_while_she_saves(name, operation)
+    if operation == 150 { expect is_ending != false }  // So no operation was left out.
+
+    if name == ".DS_Store" {
+      expect result.exit_code == 0
+    } else if is_ending == false {
+      expect read_file("out/{name}") == "Hers." and result.exit_code == 3
+      expect read_file("out/book-1-chapter-2/index.html") is none
+    }
+  })
+}
+
 test "the series file isn't replaced by the guides" with scenarios {
   with_tool(() => {
     expect run_command(each("one one", "one .")).exit_code == 3
