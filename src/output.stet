@@ -11,6 +11,9 @@ import ./site
 // `name` is its path inside that folder.
 pub data NotOurs { name: Text }
 
+// The files that have been read and found to be a build's own, as they were at the time.
+type Passed = Map<Text, io.Stat>
+
 // Replaces the whole folder in one step. Writing over the old pages would leave behind those of
 // names that are now met later, and they'd be spoilers.
 pub fn save(series: Series, folder: Path) {
@@ -26,7 +29,8 @@ pub fn save(series: Series, folder: Path) {
   // Another build mustn't replace the folder while this one is looking through it.
   io.make_folders(folder)
   _lock = io.lock("{folder}/")
-  check_is_ours(folder)
+  var passed = Passed()
+  check_is_ours(folder, edit passed)
   options = system.TreeOptions {
     max_total_bytes: Size.largest(),
     max_entries: Size.largest(),
@@ -35,6 +39,11 @@ pub fn save(series: Series, folder: Path) {
   }
 
   file_trees.save_tree_with(folder, options, tree => {
+    // Writing can take minutes, and she may save something in the folder meanwhile.
+    claim if succeeds {
+      after site.guide_at returned _ { check_is_ours(folder) returned _ }
+    }
+
     front = site.front_page(series.title, series.stops)
     tree.add_file(front.name, add => add(front.contents))
     for stop in series.stops {
@@ -42,10 +51,13 @@ pub fn save(series: Series, folder: Path) {
         tree.add_file("{stop.folder_name()}/{file.name}", add => add(file.contents))
       }
     }
+
+    check_is_ours(folder, edit passed)
   })
 }
 
-fn check_is_ours(folder: Path) {
+// A file that's unchanged since it passed isn't read again, which keeps the last check short.
+fn check_is_ours(folder: Path, edit passed: Passed) {
   claim never uses files except [files.read]
 
   // It never passes a folder in which it saw a link, a pipe or a folder that isn't a guide's.
@@ -59,7 +71,7 @@ fn check_is_ours(folder: Path) {
   for at, entry in found {
     invariant every seen in found[..at] { could_be_ours(seen) }
 
-    if not is_ours(entry) { fail NotOurs { name: entry.name } }
+    if not is_ours(entry, edit passed) { fail NotOurs { name: entry.name } }
   }
 }
 
@@ -67,7 +79,7 @@ spec fn could_be_ours(entry: io.WalkEntry) -> Bool {
   entry.stat.kind is :file or (entry.stat.kind is :folder and chapters.is_folder_name(entry.name))
 }
 
-fn is_ours(entry: io.WalkEntry) -> Bool {
+fn is_ours(entry: io.WalkEntry, edit passed: Passed) -> Bool {
   claim if succeeds and result { could_be_ours(entry) }
 
   if entry.stat.kind is :folder { return chapters.is_folder_name(entry.name) }
@@ -76,7 +88,14 @@ fn is_ours(entry: io.WalkEntry) -> Bool {
   // A file manager leaves these in any folder that it shows.
   if entry.name.split('/').last() is some(".DS_Store" | "Thumbs.db") { return true }
 
-  // A file of hers may be huge, so only one that starts like a page is read whole.
+  if passed.get(entry.name) == entry.stat { return true }
+  if not is_built_page(entry) { return false }
+  passed[entry.name] = entry.stat
+  true
+}
+
+// A file of hers may be huge, so only one that starts like a page is read whole.
+fn is_built_page(entry: io.WalkEntry) -> Bool {
   file = io.open(entry.path)
   start = file.read_exact(0, layout.signature.size) else return false
   start == layout.signature.bytes and layout.is_as_built(entry.name, file.read_all())
