@@ -155,3 +155,28 @@ test "a rule about children covers a daughter, and a rule about sons doesn't" {
     "1.2 [Bo] is the daughter of [Al]",
   ]) == ["Bo mourns Al: 1.1 1.2"]
 }
+
+test "a rule about marriage covers both spouses, however she words it" {
+  expect inferred_at("1.2", [
+    "1.1 rule [A] is the queen of [R] if [A] is married to [K] and [K] rules [R]",
+    "1.2 [Al] rules [Cy]",
+    each("1.2 [Al] is married to [Bo]", "1.2 [Bo] is the wife of [Al]"),
+  ]) == ["Bo is the queen of Cy: 1.1 1.2 1.2"]
+}
+
+test "a rule about twins or half-siblings covers both of them, and no other sibling" {
+  (general, stated) = each(("twin", "twin"), ("half-sibling", "half-brother"))
+  expect inferred_at("1.2", [
+    "1.1 rule [A] envies [B] if [A] is the {general} of [B]",
+    "1.2 [Al] is the {stated} of [Bo]",
+    "1.2 [Cy] is the brother of [Di]",
+  ]) == ["Al envies Bo: 1.1 1.2", "Bo envies Al: 1.1 1.2"]
+}
+
+test "a marriage that she has stated in other words isn't inferred" {
+  expect inferred_at("1.2", [
+    "1.1 rule [A] is married to [B] if [A] drinks from the cup of [B]",
+    "1.2 [Al] drinks from the cup of [Bo]",
+    "1.2 [Al] is the husband of [Bo]",
+  ]).is_empty()
+}
