@@ -48,3 +48,82 @@ test "other words say nothing about family" {
     )
   ).is_empty()
 }
+
+// How two people can stand to each other, and how that looks from the other side.
+const bonds = [
+  ("parent", "child"),
+  ("grandparent", "grandchild"),
+  ("aunt", "niece"),
+  ("parent-in-law", "child-in-law"),
+  ("full", "full"),
+  ("twin", "twin"),
+  ("half", "half"),
+  ("spouse", "spouse"),
+  ("cousin", "cousin"),
+  ("sibling-in-law", "sibling-in-law"),
+]
+
+// The bonds that some words cover: one for anybody, one for a man and one for a woman.
+const words_for_bonds = [
+  ("parent", ["parent", "father", "mother"]),
+  ("child", ["child", "son", "daughter"]),
+  ("grandparent", ["grandparent", "grandfather", "grandmother"]),
+  ("grandchild", ["grandchild", "grandson", "granddaughter"]),
+  ("aunt", ["aunt or uncle", "uncle", "aunt"]),
+  ("niece", ["niece or nephew", "nephew", "niece"]),
+  ("parent-in-law", ["parent-in-law", "father-in-law", "mother-in-law"]),
+  ("child-in-law", ["child-in-law", "son-in-law", "daughter-in-law"]),
+  ("full twin half", ["sibling", "", ""]),
+  ("full twin", ["", "brother", "sister"]),
+  ("twin", ["twin", "", ""]),
+  ("half", ["half-sibling", "half-brother", "half-sister"]),
+  ("spouse", ["spouse", "husband", "wife"]),
+  ("spouse", ["married", "", ""]),
+  ("cousin", ["cousin", "", ""]),
+  ("sibling-in-law", ["sibling-in-law", "brother-in-law", "sister-in-law"]),
+]
+
+// A bond, whether the first person is a man, and whether the second is.
+type Situation = (Text, Bool, Bool)
+
+// Each family phrase, and all the situations in which it's true.
+fn situations_by_phrase() -> Map<Text, List<Situation>> {
+  var situations = Map<Text, List<Situation>>()
+  for (covered, [anybody, man, woman]) in words_for_bonds {
+    for (word, is_man) in [(anybody, true), (anybody, false), (man, true), (woman, false)] {
+      if word.is_empty() { continue }
+      phrase = if word == "married" { "is married to" } else { "is {word} of" }
+      for bond in covered.words() {
+        situations.get_or_insert(phrase, []).extend([(bond, is_man, true), (bond, is_man, false)])
+      }
+    }
+  }
+
+  situations
+}
+
+fn from_other_side(situation: Situation) -> Situation {
+  (bond, first, second) = situation
+  (a, b) = bonds.first_where(((a, b)) => a == bond or b == bond) else panic("not a bond")
+  (if a == bond { b } else { a }, second, first)
+}
+
+test "a family phrase meets a rule's condition just when it can't be true without it" {
+  situations = situations_by_phrase()
+  probes = situations.map((phrase, _) => "1.1 rule [A] surely {phrase} [B] if [A] {phrase} [B]")
+  for stated, cases in situations {
+    var expected = List<Text>()
+    for phrase, allowed in situations {
+      if cases.all(it => allowed.has(it)) { expected.push("Al surely {phrase}") }
+      if cases.all(it => allowed.has(from_other_side(it))) { expected.push("Bo surely {phrase}") }
+    }
+
+    revealed = revealed_at("1.1", "Al Bo", [probes.join("\n"), "1.1 [Al] {stated} [Bo]"])
+    cast = Cast.of(revealed)
+    inferred = infer(revealed, cast)
+      .map(it => "{cast.names[it.relation.from].text} {it.relation.phrase.key}")
+    expect (stated, inferred.sorted()) == (stated, expected.sorted())
+  }
+
+  expect dictionary.all(it => it.words.all(word => situations.has("is {word} of")))
+}
