@@ -21,6 +21,7 @@
 - Correcting a `meet` line strikes out its description, and the entry stays.
 - Correcting a stated relationship doesn't stop the same one from being inferred from facts that are still believed.
 - A relationship that's stated, even in other family words, isn't also listed as inferred.
+- A rule's condition is met by any family phrase that implies it, either way round. So "is married to" covers both spouses, and "sibling" covers a twin, but "son" doesn't cover a child, nor "brother" a half-brother.
 - Nobody is inferred to be the parent of a spouse's child, or the sibling of a sibling's sibling.
 - The index ignores case, accents, opening punctuation and a leading "The". An alias is listed there, and points to its entry.
 - An entry's file is named with its ASCII letters and digits. If two want the same name, the one who's met later gets a number.

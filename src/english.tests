@@ -20,4 +20,6 @@ pub const dictionary: List<Meaning> = [
   meaning("parent-in-law", "child-in-law", "father-in-law mother-in-law"),
   meaning("child-in-law", "parent-in-law", "son-in-law daughter-in-law"),
   meaning("sibling-in-law", "sibling-in-law", "brother-in-law sister-in-law"),
+  meaning("twin", "twin", ""),
+  meaning("half-sibling", "half-sibling", "half-brother half-sister"),
 ]

@@ -58,7 +58,7 @@ pub spec fn World.keeps_apart(self, cast: Cast) -> Bool {
 
 pub spec fn World.knows_family_words(self) -> Bool {
   every tie in @ties {
-    if family.rewording(tie.0) is some(words) {
+    every words in family.rewordings(tie.0) {
       @ties.has((words.forward, tie.1, tie.2)) and @ties.has((words.backward, tie.2, tie.1))
     }
   }

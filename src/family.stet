@@ -17,11 +17,13 @@ pub const rules: List<Rule> =
   rule_texts.map(text => syntax.parse_rule(text) catch _ { panic("a family rule is misspelled") })
 
 // `word` is the general word, `converse` is what the other person then is, and `kinds` are
-// narrower.
+// narrower. A word may be in several rows.
 table Kin        | word: Str         | converse: Str     | kinds: Str {
   parent         | "parent"          | "child"           | "father mother"
   child          | "child"           | "parent"          | "son daughter"
   sibling        | "sibling"         | "sibling"         | "brother sister twin half-brother half-sister half-sibling"
+  twin           | "twin"            | "twin"            | ""
+  half_sibling   | "half-sibling"    | "half-sibling"    | "half-brother half-sister"
   spouse         | "spouse"          | "spouse"          | "husband wife"
   grandparent    | "grandparent"     | "grandchild"      | "grandfather grandmother"
   grandchild     | "grandchild"      | "grandparent"     | "grandson granddaughter"
@@ -38,23 +40,35 @@ pub data Rewording { forward: Text, backward: Text }
 
 // "A is the father of B" also says that A is a parent of B, and that B is a child of A. It doesn't
 // go the other way, so a rule about sons never applies to a daughter.
-pub fn rewording(key: Str) -> Rewording? {
-  word = if key == "is married to" {
-    "spouse"
-  } else {
-    try (try key.strip_prefix("is ")).strip_suffix(" of")
+pub fn rewordings(key: Str) -> List<Rewording> {
+  word = family_word(key) else return []
+  var found = List<Rewording>()
+  for kin in Kin.all {
+    if kin.word != word and not kin.kinds.words().has(word) { continue }
+    found.push(Rewording { forward: "is {kin.word} of", backward: "is {kin.converse} of" })
+    if kin is :spouse {
+      found.push(Rewording { forward: married, backward: married })
+    }
   }
 
-  kin = try Kin.all.first_where(kin => kin.word == word or kin.kinds.words().has(word))
-  Rewording { forward: "is {kin.word} of", backward: "is {kin.converse} of" }
+  found
+}
+
+// The one family phrase that isn't of the form "is … of".
+const married = "is married to"
+
+fn family_word(key: Str) -> Str? {
+  if key == married { "spouse" } else { (try key.strip_prefix("is ")).strip_suffix(" of") }
 }
 
 test "each converse leads back" {
   kin = each(Kin.all)
-  expect rewording("is {kin.converse} of")?.backward == "is {kin.word} of"
+  expect rewordings("is {kin.converse} of").any(words => words.backward == "is {kin.word} of")
 }
 
 test "only a whole family word counts" {
-  expect rewording("is mother of") == Rewording { forward: "is parent of", backward: "is child of" }
-  expect rewording(each("is not mother of", "is foster mother of", "is of", "was wife of")) is none
+  expect rewordings("is mother of")
+    == [Rewording { forward: "is parent of", backward: "is child of" }]
+  expect rewordings(each("is not mother of", "is foster mother of", "is of", "was wife of"))
+    .is_empty()
 }

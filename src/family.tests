@@ -16,11 +16,13 @@ fn readings_of(phrase: Str) -> List<Text> {
 }
 
 test "each family word means what it does in English, both ways round" {
-  for Meaning { general, converse, words } in dictionary {
-    for word in words {
-      expect (word, readings_of("is the {word} of"))
-        == (word, ["Al counts as {general}", "Bo counts as {converse}"])
+  for word in dictionary.flat_map(it => it.words) {
+    var expected = List<Text>()
+    for Meaning { general, converse, .. } in dictionary.filter(it => it.words.has(word)) {
+      expected.extend(["Al counts as {general}", "Bo counts as {converse}"])
     }
+
+    expect (word, readings_of("is the {word} of")) == (word, expected.sorted())
   }
 }
 
@@ -30,8 +32,12 @@ test "no family word is known that isn't tried above" {
 }
 
 test "a family word is known in any case, and after any article or none" {
-  expect readings_of(each("IS A Half-Sister OF", "is an half-sister of", "is half-sister of"))
-    == ["Al counts as sibling", "Bo counts as sibling"]
+  expect readings_of(each("IS A Half-Sister OF", "is an half-sister of", "is half-sister of")) == [
+    "Al counts as half-sibling",
+    "Al counts as sibling",
+    "Bo counts as half-sibling",
+    "Bo counts as sibling",
+  ]
   expect readings_of("is married to") == ["Al counts as spouse", "Bo counts as spouse"]
 }
 

@@ -105,7 +105,7 @@ fn Web.add(edit self, link: Link) {
   claim identical(@cast, old @cast) and (old @links).is_prefix_of(@links)
 
   @insert(link)
-  if family.rewording(link.key) is some(words) {
+  for words in family.rewordings(link.key) {
     proof rewording_follows(@cast, link, words)
     @insert(Link { ..link, key: words.forward })
     @insert(Link { ..link, key: words.backward, from: link.to, to: link.from })

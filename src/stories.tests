@@ -200,8 +200,15 @@ fn implied_by(tie: Tie) -> List<Tie> {
     phrase.trim_prefix("is ").trim_suffix(" of")
   }
 
-  meaning = dictionary.first_where(meaning => meaning.words.has(word)) else return [tie]
-  [tie, ("is {meaning.general} of", a, b), ("is {meaning.converse} of", b, a)]
+  var ties: List<Tie> = [tie]
+  for meaning in dictionary.filter(meaning => meaning.words.has(word)) {
+    ties.extend([("is {meaning.general} of", a, b), ("is {meaning.converse} of", b, a)])
+    if meaning.general == "spouse" {
+      ties.extend([("is married to", a, b), ("is married to", b, a)])
+    }
+  }
+
+  ties
 }
 
 fn Model.tie(edit self, key: Str, a: Int, b: Int) {
@@ -363,7 +370,7 @@ test "the stories are tangled enough to try every rule, and every family word" {
   var phrases = Set<Text>()
   var longest_chain = 0
   var most_books = 0
-  for seed in 0..100 {
+  for seed in 0..200 {
     events = written_by(story(u64(seed)), last_chapter)
     phrases.extend(events.filter_map(event => if event.kind is :bond(phrase) {
       phrase

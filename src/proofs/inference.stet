@@ -69,7 +69,7 @@ proof fn what_is_stated_follows(cast: Cast, position: Size) {
 }
 
 proof fn rewording_follows(cast: Cast, link: Link, words: family.Rewording) {
-  require link.is_sound(cast), family.rewording(link.key) == words
+  require link.is_sound(cast), family.rewordings(link.key).has(words)
 
   claim follows(cast, link.facts, words.forward, link.from, link.to)
   claim follows(cast, link.facts, words.backward, link.to, link.from)
