@@ -33,6 +33,11 @@ test "an entry has its own facts, and others that name it" {
   ]
 }
 
+test "a note keeps her other words for its subject, on the subject's own page" {
+  revealed = revealed_at("1.1", "Mara", ["1.1 [Mara|Mara's mother]: Drowned."])
+  expect text_of(revealed, "mara.html").last() == "Mara&#39;s mother: Drowned. Book 1, chapter 1"
+}
+
 test "a page says how far it goes, and links the names in it" {
   page = files(ferry("1.3"))[2].contents
   expect page.contains("Safe to read after: Book 1, chapter 3 (The Bell)")
