@@ -1,4 +1,4 @@
-import ./examples { file_names, revealed_at, text_of }
+import ./examples { file_names, lines_of, revealed_at, text_of }
 
 fn ferry(stop: Str) -> Revealed {
   revealed_at(stop, "", [
@@ -36,6 +36,29 @@ test "an entry has its own facts, and others that name it" {
 test "a note keeps her other words for its subject, on the subject's own page" {
   revealed = revealed_at("1.1", "Mara", ["1.1 [Mara|Mara's mother]: Drowned."])
   expect text_of(revealed, "mara.html").last() == "Mara&#39;s mother: Drowned. Book 1, chapter 1"
+}
+
+test "a page that has a fact shows every word of it, unless that word is its heading" {
+  (a, b) = (each("Al", "Mask", "tom"), each("Al", "Bo"))
+  wording = each("Wording", "Al", "Tom")
+  fact = each(
+    "[{a}|{wording}]: Marker [{b}|Other]",
+    "[{a}|{wording}] Marker [{b}|Other]",
+    "wrong #x: [{a}|{wording}] Marker [{b}|Other]",
+  )
+  pages = files(revealed_at("1.2", "Al Bo Mask", [
+    "1.1 #x meet [tom|Tom]: Someone.",
+    "1.1 [Mask] is [Al]",
+    "1.2 {fact}",
+  ]))
+  for page in pages[1..] {
+    lines = lines_of(page.contents)
+    for line in lines.filter(line => line.contains("Marker")) {
+      expect line.contains("Other") and (line.contains(wording) or lines[0] == wording)
+    }
+  }
+
+  expect pages[2..].any(page => page.contents.contains("Marker"))
 }
 
 test "a page says how far it goes, and links the names in it" {
