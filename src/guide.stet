@@ -253,11 +253,15 @@ fn Guide.marked_sentence(self, fact: Fact, heading: NameId?) -> Html {
   if fact.is_believed() { sentence } else { "<s>{sentence}</s>" }
 }
 
-// `heading` is the name at the top of the page, which a note about it needn't repeat.
+// `heading` is the name at the top of the page, which a note needn't repeat in the same words.
 fn Guide.sentence(self, statement: Statement, heading: NameId?) -> Html {
   match statement {
     :introduction(subject, prose) | :note(subject, prose) => {
-      if @cast.id_of(subject) == heading { return @prose(prose) }
+      id = @cast.id_of(subject)
+      if id == heading and @cast.wording_of(subject) == @cast.names[id].text {
+        return @prose(prose)
+      }
+
       "{@mention(subject)}: {@prose(prose)}"
     }
     :identity(alias, main) => "{@mention(alias)} is {@mention(main)}."
