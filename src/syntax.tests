@@ -90,6 +90,11 @@ test "a comment never reaches a fact" {
     == :note(name("Odo"), [:plain("http://a.example")])
 }
 
+test "a web address isn't cut short, whatever its capitals" {
+  address = "{each("Https", "HTTPS", "Http", "HTTP")}://a.example/map"
+  expect statement_of("[Odo]: {address} // the killer") == :note(name("Odo"), [:plain(address)])
+}
+
 test "a bracket can be part of the text" {
   expect statement_of(`[Odo]: \[sic\] a\b`) == :note(name("Odo"), [:plain(`[sic] a\b`)])
 }
