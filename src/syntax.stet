@@ -56,7 +56,8 @@ fn without_comment(line: Str) -> Str {
   for at in 0..line.size {
     if not line.bytes[at..].starts_with("//") { continue }
     before = line[..at]
-    if not before.ends_with("http:") and not before.ends_with("https:") { return before }
+    folded = before.lower_ascii()
+    if not folded.ends_with("http:") and not folded.ends_with("https:") { return before }
   }
 
   line
