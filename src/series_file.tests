@@ -103,6 +103,12 @@ test "a name that slips is noticed wherever she has words of her own, once for e
   ]) == [1, 2, 3, 4]
 }
 
+test "a name that slips is noticed however its accents were typed" {
+  spellings = ["Jos\u{e9}", "Jose\u{301}"]
+  (used, met) = (spellings[each(0, 1)], spellings[each(0, 1)])
+  expect warned_lines(["1.1 [Al]: Fears {used}.", "2.1 meet [{met}]: x"]) == [1]
+}
+
 test "namesakes may be named once the first is met, whichever is higher in the file" {
   lines = ["1.5 meet [second Tom|Tom]: x", "1.3 meet [Tom]: x"]
   first = each(0, 1)
