@@ -34,7 +34,8 @@ pub fn Watchlist.slips_in(self, text: Str, chapter: Chapter) -> List<Slip> {
   slips
 }
 
-fn words_of(text: Str) -> List<Str> {
-  parts = unicode.split_where(text, c => not unicode.is_letter(c) and not unicode.is_digit(c))
-  parts.filter(part => not part.is_empty())
+fn words_of(text: Str) -> List<Text> {
+  composed = unicode.nfc(text)
+  parts = unicode.split_where(composed, c => not unicode.is_letter(c) and not unicode.is_digit(c))
+  parts.filter(part => not part.is_empty()).map(part => copy part)
 }
