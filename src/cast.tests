@@ -41,6 +41,11 @@ test "the index is in alphabetical order" {
     == ["“Bo”", "The Courier", "\"Dob\"", "émile", "Fay", "Theo", "Zed"]
 }
 
+test "a quoted name after The is indexed by its first letter" {
+  cast = cast_of(["Zed", "The “Rat”", "Al"])
+  expect cast.in_index_order().map(id => copy cast.names[id].text) == ["Al", "The “Rat”", "Zed"]
+}
+
 test "no file takes a name that a guide or Windows keeps for itself" {
   stem = each("index", "chapters", "con", "prn", "aux", "nul", "com9", "lpt1")
   expect file_names([stem, "{stem}!"]) == ["{stem}_1.html", "{stem}_2.html"]
