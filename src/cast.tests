@@ -46,6 +46,13 @@ test "a quoted name after The is indexed by its first letter" {
   expect cast.in_index_order().map(id => copy cast.names[id].text) == ["Al", "The “Rat”", "Zed"]
 }
 
+test "no mix of opening punctuation and The moves a name in the index" {
+  marks = ["", "\"", "“", "‘", "(", "¿", "…"]
+  (outer, inner) = (marks[each(0..marks.size)], marks[each(0..marks.size)])
+  name = each("Rat", "Émile", "Theo", "7th")
+  expect index_key("{outer}{each("", "The ", "the ")}{inner}{name}") == index_key(name)
+}
+
 test "no file takes a name that a guide or Windows keeps for itself" {
   stem = each("index", "chapters", "con", "prn", "aux", "nul", "com9", "lpt1")
   expect file_names([stem, "{stem}!"]) == ["{stem}_1.html", "{stem}_2.html"]
