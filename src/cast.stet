@@ -202,8 +202,11 @@ pub fn Cast.in_index_order(self) -> List<NameId> {
 // An index ignores case, accents, opening punctuation and a leading "The".
 pub fn index_key(name: Str) -> Text {
   folded = text_search.fold(name)
-  (_, rest) = unicode.split_prefix_where(folded, unicode.is_punctuation_or_symbol)
-  rest.trim_prefix("the ")
+  without_opening_marks(without_opening_marks(folded).trim_prefix("the "))
+}
+
+fn without_opening_marks(text: Str) -> Str {
+  unicode.split_prefix_where(text, unicode.is_punctuation_or_symbol).1
 }
 
 // This is well inside every file system's limit, and leaves room for the folders above it.
