@@ -78,6 +78,10 @@ test "a name is the same in any case, spacing or kind of apostrophe" {
   expect statement_of("[ Émile   O’Hara ]: x").mentions()[0].key == "émile o'hara"
 }
 
+test "a name that starts with an apostrophe is the same once a word processor has curled it" {
+  expect statement_of("[‘Arry]: x").mentions()[0].key == "'arry"
+}
+
 test "a comment never reaches a fact" {
   expect parse_line(each("", "  ", "// 1.2 [Mara]: x")) == :blank
   expect statement_of(each("[Odo]: Kind. // the killer", "[Odo]: Kind.//the killer"))
