@@ -82,6 +82,15 @@ test "a name that starts with an apostrophe is the same once a word processor ha
   expect statement_of("[‘Arry]: x").mentions()[0].key == "'arry"
 }
 
+test "every kind of apostrophe matches every other, anywhere in a name or a phrase" {
+  fact = each("['Arry] fears [Al]", "[O'Hara] fears [Jess']", "[Al] can't stand [Bo]")
+  :relationship(plain) = statement_of(fact) else panic("not a relationship")
+  :relationship(curled) =
+    statement_of(fact.replace("'", each("’", "‘", "ʼ"))) else panic("not a relationship")
+  expect (curled.from.key, curled.phrase.key, curled.to.key)
+    == (plain.from.key, plain.phrase.key, plain.to.key)
+}
+
 test "a comment never reaches a fact" {
   expect parse_line(each("", "  ", "// 1.2 [Mara]: x")) == :blank
   expect statement_of(each("[Odo]: Kind. // the killer", "[Odo]: Kind.//the killer"))
