@@ -212,4 +212,6 @@ fn parse_mention(text: Str) -> Mention {
 }
 
 // Word processors curl apostrophes, and text editors don't.
-fn key_of(text: Str) -> Text { unicode.name_key(text).replace("’", "'") }
+fn key_of(text: Str) -> Text {
+  unicode.name_key(text).replace("’", "'").replace("‘", "'").replace("ʼ", "'")
+}
