@@ -22,7 +22,7 @@ pub table SyntaxError | message: Str {
   bad_brackets        | `the brackets don't match (for a bracket in the text, write \[ or \])`
   empty_name          | "expected `[Name]` or `[Name|wording]`"
   bad_introduction    | "expected `meet [Name]: who they seem to be`"
-  bad_label           | "a label is # and then letters, digits or hyphens"
+  bad_label           | "a label is # and then letters, digits, hyphens or apostrophes"
   bad_verdict         | "expected `wrong #label: what really happened`, or the same with `right`"
   bad_rule            | "expected `rule [A] words [C] if [A] words [B] and [B] words [C]`"
   bad_placeholder     | "a rule has letters from [A] to [Z] in place of names, and two different ones in each part"
@@ -94,7 +94,7 @@ fn parse_revelation(chapter: Chapter, text: Str) -> Line {
 
 fn parse_label(text: Str) -> Text {
   label = key_of(text.trim_prefix("#"))
-  is_valid = label.char_list().all(c => unicode.is_letter(c) or c is '0'..='9' | '-')
+  is_valid = label.char_list().all(c => unicode.is_letter(c) or c is '0'..='9' | '-' | '\'')
   if label.is_empty() or not is_valid { fail SyntaxError.bad_label }
   label
 }

@@ -91,6 +91,10 @@ test "every kind of apostrophe matches every other, anywhere in a name or a phra
     == (plain.from.key, plain.phrase.key, plain.to.key)
 }
 
+test "a label may have an apostrophe, of any kind" {
+  expect parse_line("1.2 wrong #al{each("'", "’", "ʼ")}s-death") is :verdict("al's-death", _)
+}
+
 test "a comment never reaches a fact" {
   expect parse_line(each("", "  ", "// 1.2 [Mara]: x")) == :blank
   expect statement_of(each("[Odo]: Kind. // the killer", "[Odo]: Kind.//the killer"))
