@@ -4,6 +4,11 @@
 - SPEC.md gives no format for the facts or the guides. The facts are one text file, with a line for each, and the guides are HTML that opens from a folder. Does the novelist already keep her facts in some other form?
 - SPEC.md doesn't say which relationships can be inferred. Close family is built in, and she can add rules of her own. One shared parent makes two people siblings, so that word covers half-siblings. Is that what she wants?
 - Should a guide keep a belief that has been corrected? It does, struck out and beside its correction, since a reader who remembers it would otherwise think that the guide had missed it.
+- Should `[Aldous] is the [Courier]` merge the two? Only `is` and `is really` do. With "the" it's an ordinary relationship, since the second name may be a title that passes from one person to another, and she gets no warning.
+- Should a correction overrule an inference? If two people share a father and "Bo is the brother of Cy" is marked wrong, Bo's page says "Not so" and also that Bo is a sibling of Cy, until she corrects a fact behind that too. The alternative is to hide the inference, or to warn her.
+- Should `twin sister`, `elder brother`, `half-aunt` and the like count as family words? They're shown as she wrote them, and nothing is inferred from them, with no warning.
+- Should the warning about early names look harder? It misses a name in other capitals ("the courier"), one inside an earlier entry's name (`meet [Morgana's Maid]`), and one in a script that has no spaces. Catching those would also warn about innocent text, and she has no way to silence a warning.
+- Is a `//` further along a web address a comment? It is, so `https://a.example/b//c` is cut short. Otherwise a comment that touched an address would reach the readers.
 
 ## Rules that must always hold
 1. Changing a fact that's revealed later never changes a byte of an earlier guide, or its file names, or its order.
@@ -16,7 +21,7 @@
 ## Other rules
 - A mistake anywhere in the file, even in a later book, stops the build and leaves the old guides as they were.
 - Names and labels match whatever their case, spacing or kind of apostrophe. A name is shown as its `meet` line spells it, unless the mention has other words.
-- Phrases match whatever their case and their "a", "an" or "the". Tense counts, so nothing is inferred from "was the wife of".
+- Phrases match whatever their case and their "a", "an" or "the", apart from the `is` that merges two names. Tense counts, so nothing is inferred from "was the wife of".
 - Facts of one chapter keep their order in the file. Of two verdicts on a fact in one chapter, the lower line decides.
 - Correcting a `meet` line strikes out its description, and the entry stays.
 - Correcting a stated relationship doesn't stop the same one from being inferred from facts that are still believed.

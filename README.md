@@ -7,7 +7,7 @@ Builds a spoiler-free reader's guide for each stopping point in a series of nove
 
 Open tmp/guides/index.html to choose a stopping point. Each guide is a folder of HTML, such as book-2-chapter-4/, with an index, a page for each entry and a chapter-by-chapter page. It links to nothing outside itself, so you can publish it alone.
 
-Each build replaces the whole output folder, and refuses one that holds a file, a link or a folder that no build wrote, or a page that you've edited. The exit code is 1 for mistakes in the series, which are listed by line, 2 if it can't be read or the command line is wrong, and 3 if the guides can't be saved.
+Each build replaces the whole output folder, and refuses one that holds a file, a link or a folder that no build wrote, or a page that you've edited. Don't save anything there while a build is running. The exit code is 1 for mistakes in the series, which are listed by line, 2 if it can't be read or the command line is wrong, and 3 if the guides can't be saved.
 
 ## The series file
 It's UTF-8 text with one fact on each line, in any order. `2.4` means book 2, chapter 4.
@@ -41,11 +41,11 @@ It's UTF-8 text with one fact on each line, in any order. `2.4` means book 2, ch
 | `right #label: text` | restore it |
 | `rule [A] words [B] if … and …` | infer relationships of your own. Different letters stand for different people |
 
-`//` starts a comment, except in a web address, and `\[` and `\]` are plain brackets. Comments and labels never reach a guide. For two people with one name, write `meet [second Tom|Tom]: …`, and readers will only see "Tom".
+`//` starts a comment, except straight after `http:` or `https:`, and `\[` and `\]` are plain brackets. Comments and labels never reach a guide. For two people with one name, write `meet [second Tom|Tom]: …`, and readers will only see "Tom".
 
-Siblings, grandparents, aunts and uncles, cousins and in-laws are inferred without any rule, from phrases of the form `is the mother of`, `is a son of`, `is the sister of`, `is the husband of` and `is married to`. Each inference lists the facts behind it. The family words are parent, father, mother, child, son, daughter, sibling, brother, sister, twin, spouse, husband, wife, aunt, uncle, niece, nephew and cousin, with the usual grand-, half- and -in-law forms.
+Siblings, grandparents, aunts and uncles, cousins and in-laws are inferred without any rule, from phrases of the form `is the mother of`, `is a son of`, `is the sister of`, `is the husband of` and `is married to`. Each inference lists the facts behind it. The family words are parent, father, mother, child, son, daughter, sibling, brother, sister, twin, spouse, husband, wife, aunt, uncle, niece, nephew and cousin. There are also grand- forms of the parent and child words, half- forms of sibling, brother and sister, and -in-law forms such as mother-in-law, son-in-law and sister-in-law. Nothing is inferred from other words, such as `twin sister` or `stepson`, without a rule of yours.
 
-The program can't understand your prose. It warns if a note has someone's whole name before they're met, but any other hint is yours to catch.
+The program can't understand your prose. It warns if a note has someone's whole name, with the same capitals, before they're met, but any other hint is yours to catch.
 
 ## What's proved and what's tested
 Proved, for the series once it has been read, whenever a guide is made:
@@ -56,16 +56,16 @@ Proved, for the series once it has been read, whenever a guide is made:
 - **Inferences.** Every fact that's recorded as a reason for an inference has been revealed and is still believed. The relationship follows from those facts alone, among them each rule of yours and each identity that it needs. That takes for granted the family words, the family rules, and that separate entries are different people. src/entailment.stet says just what "follows" means. That the family words and rules are right, that no inference is missed, and that "Why?" prints those reasons, are only tested.
 
 Proved of saving:
-- The output folder is only replaced after it has been checked, and never if the check saw a symbolic link, a pipe or a folder that isn't named for a stop. No other code writes or deletes a file.
+- The output folder is checked before the guides are made, and again afterward. It's only replaced if both checks pass, and they never do if they see a symbolic link, a pipe or a folder that isn't named for a stop. No other code writes or deletes a file.
 
 Checked on every build, by code that's only tested:
-- That the output folder, at any depth, holds no file that a build didn't write. A file that another program adds during the build would still be lost.
+- That the output folder, at any depth, holds no file that a build didn't write, and no page that has been copied or edited. A file that's saved there after the second check, in the last seconds of a build, would still be lost.
 
 Only tested:
 - Reading the file, that editing its later lines changes no earlier guide, and that a file which is accepted never makes a build crash.
-- Each family word, against a separate dictionary.
+- Each family word, against a separate dictionary, and which family phrases imply which.
 - That the inferences are all those that the rules give. Made-up stories, with several books, any family word and rules of up to three conditions, are compared with a slow model.
 - That each guide shows all that was revealed, and that its links lead to its own pages. For those stories, every line of every entry and of the chapter-by-chapter page, and every name in the index, is compared with a model.
 - That each guide is saved in its own folder, and that a build is all or nothing through a crash, a power cut or a second build.
 
-A series with 3,000 names and 36,000 facts takes about 5 seconds for 70 stopping points, and 45 for all of its 700 chapters, in 120 MB of memory.
+A series with 3,000 names and 36,000 facts takes about 8 seconds for 70 stopping points, and 75 for all of its 700 chapters, in 140 MB of memory. Those 700 guides fill 16 GB, and replacing them takes twice as long, in 440 MB.
