@@ -3,6 +3,7 @@ import server/scenarios {
   CommandResult, check_all_or_nothing, check_concurrent, read_file, run_command, write_file,
 }
 import sim
+import ./examples { lines_of }
 
 const first_draft = "series: S\nstop 1.1\nstop 1.2\n1.1 meet [Ann]: x\n1.1 meet [Bo]: y\n"
 const second_draft = "series: S\nstop 1.1\n1.1 meet [Ann]: z\n1.2 meet [Bo]: y\n"
@@ -157,5 +158,73 @@ test "two builds at once act as if one ran after the other" with scenarios {
 
     // A build that starts while another is removing the old guides is refused, and changes nothing.
     check_concurrent("one out", "two out", busy: ["it's busy"])
+  })
+}
+
+// Builds s.txt into g. The first of these lines is the file's second.
+fn build(lines: [Str]) -> CommandResult {
+  write_file("s.txt", "series: S\n{lines.join("\n")}\n")
+  run_command("s.txt g")
+}
+
+const one_guide = "Wrote 1 guide. Open index.html in g.\n"
+
+fn page_at(path: Str) -> List<Text> { lines_of(read_file("g/{path}") else panic("no such page")) }
+
+// What the page lists under "What you can work out".
+fn worked_out(path: Str) -> List<Text> {
+  page_at(path).filter_map(line => line.strip_suffix(". Why?").map(it => copy it))
+}
+
+test "a younger sister is a sister, and an only child is a child" with scenarios {
+  with_tool(() => {
+    expect build([
+      "stop 1.end",
+      "1.1 meet [Edgar]: The heir of the Grange.",
+      "1.1 meet [Isabella]: A spoiled girl.",
+      "1.1 meet [Heathcliff]: A foundling.",
+      "1.1 meet [Linton]: A sickly boy.",
+      "1.2 [Isabella] is the younger sister of [Edgar]",
+      "1.3 [Isabella] is married to [Heathcliff]",
+      "1.4 [Linton] is the only child of [Isabella]",
+    ]) == CommandResult { stdout: one_guide }
+    expect worked_out("book-1-end/edgar.html").sorted()
+      == ["Edgar is a sibling-in-law of Heathcliff", "Edgar is an aunt or uncle of Linton"]
+    expect page_at("book-1-end/edgar.html")
+      .has("Isabella is the younger sister of Edgar. Book 1, chapter 2")
+  })
+}
+
+test "her rules tell the eldest son from a son, and a twin sister from a twin daughter"
+    with scenarios {
+  with_tool(() => {
+    expect build([
+      "stop 1.end",
+      "1.1 meet [King]: A king.",
+      "1.1 meet [Al]: A prince.",
+      "1.1 meet [Bo]: A prince.",
+      "1.1 meet [Cy]: A princess.",
+      "1.1 meet [Di]: A princess.",
+      "1.1 meet [Ed]: A ward.",
+      "1.2 [Al] is the eldest son of [King]",
+      "1.2 [Bo] is a son of [King]",
+      "1.2 [Cy] is a twin daughter of [King]",
+      "1.2 [Di] is the Younger Twin Sister of [Cy]",
+      "1.2 [Ed] is the foster son of [King]",
+      "1.3 rule [A] is the heir of [B] if [A] is the eldest son of [B]",
+      "1.3 rule [A] serves [B] if [A] is a son of [B]",
+      "1.3 rule [A] trusts [B] if [A] is the twin of [B]",
+    ]) == CommandResult { stdout: one_guide }
+    names = ["king", "al", "bo", "cy", "di", "ed"]
+    expect Set.of(names.flat_map(name => worked_out("book-1-end/{name}.html"))).keys().sorted() == [
+      "Al is a sibling of Bo",
+      "Al is a sibling of Cy",
+      "Al is the heir of King",
+      "Al serves King",
+      "Bo is a sibling of Cy",
+      "Bo serves King",
+      "Cy trusts Di",
+      "Di trusts Cy",
+    ]
   })
 }
