@@ -23,3 +23,11 @@ pub const dictionary: List<Meaning> = [
   meaning("twin", "twin", ""),
   meaning("half-sibling", "half-sibling", "half-brother half-sister"),
 ]
+
+// One of these may come before a family word, or before "twin" and its word.
+pub const adjectives = [
+  "elder", "older", "eldest", "oldest", "younger", "youngest", "big", "little", "only",
+]
+
+// The words that "twin" may come before.
+pub const twinnable = ["brother", "sister", "son", "daughter"]

@@ -1,5 +1,5 @@
 import ./cast { Cast }
-import ./english { Meaning, dictionary }
+import ./english { Meaning, adjectives, dictionary }
 import ./examples { revealed_at }
 import ./inference { infer }
 
@@ -51,6 +51,18 @@ test "other words say nothing about family" {
       "is the great-aunt of",
       "is the half of",
       "is the father figure of",
+      "is the foster father of",
+      "is the half-aunt of",
+      "is the elder of",
+      "is the elder foster son of",
+      "is the foster elder son of",
+      "is the only elder son of",
+      "is the twin elder sister of",
+      "is the twin twin of",
+      "is the twin cousin of",
+      "is the bigson of",
+      "is only married to",
+      "was the elder sister of",
     )
   ).is_empty()
 }
@@ -58,6 +70,7 @@ test "other words say nothing about family" {
 // How two people can stand to each other, and how that looks from the other side.
 const bonds = [
   ("parent", "child"),
+  ("parent-of-twin", "twin-child"),
   ("grandparent", "grandchild"),
   ("aunt", "niece"),
   ("parent-in-law", "child-in-law"),
@@ -71,8 +84,9 @@ const bonds = [
 
 // The bonds that some words cover: one for anybody, one for a man and one for a woman.
 const words_for_bonds = [
-  ("parent", ["parent", "father", "mother"]),
-  ("child", ["child", "son", "daughter"]),
+  ("parent parent-of-twin", ["parent", "father", "mother"]),
+  ("child twin-child", ["child", "son", "daughter"]),
+  ("twin-child", ["", "twin son", "twin daughter"]),
   ("grandparent", ["grandparent", "grandfather", "grandmother"]),
   ("grandchild", ["grandchild", "grandson", "granddaughter"]),
   ("aunt", ["aunt or uncle", "uncle", "aunt"]),
@@ -81,7 +95,7 @@ const words_for_bonds = [
   ("child-in-law", ["child-in-law", "son-in-law", "daughter-in-law"]),
   ("full twin half", ["sibling", "", ""]),
   ("full twin", ["", "brother", "sister"]),
-  ("twin", ["twin", "", ""]),
+  ("twin", ["twin", "twin brother", "twin sister"]),
   ("half", ["half-sibling", "half-brother", "half-sister"]),
   ("spouse", ["spouse", "husband", "wife"]),
   ("spouse", ["married", "", ""]),
@@ -132,4 +146,36 @@ test "a family phrase meets a rule's condition just when it can't be true withou
   }
 
   expect dictionary.all(it => it.words.all(word => situations.has("is {word} of")))
+}
+
+// Which of the `conditions` each of the `stated` phrases meets, and whether it's the same way
+// round.
+fn conditions_met(stated: [Text], conditions: [Text]) -> List<Set<(Text, Bool)>> {
+  names = List.filled_by(stated.size, at => "Al{at} Bo{at}").join(" ")
+  probes = conditions.map(phrase => "1.1 rule [A] surely {phrase} [B] if [A] {phrase} [B]")
+  facts = List.filled_by(stated.size, at => "1.1 [Al{at}] {stated[at]} [Bo{at}]")
+  revealed = revealed_at("1.1", names, [probes.join("\n"), facts.join("\n")])
+  var met = List.filled(stated.size, Set<(Text, Bool)>())
+  for inference in infer(revealed, Cast.of(revealed)) {
+    from = inference.relation.from
+    met[from / 2].add((inference.relation.phrase.key.trim_prefix("surely "), from % 2 == 0))
+  }
+
+  met
+}
+
+test "an adjective loses nothing that a phrase says, and makes nobody else the eldest" {
+  plain = situations_by_phrase().keys().filter(phrase => phrase != "is married to")
+  described =
+    adjectives.flat_map(word => plain.map(phrase => "is {word} {phrase.trim_prefix("is ")}"))
+  met = conditions_met(plain + described, plain + described + ["is married to"])
+  for at, phrase in plain {
+    expect (phrase, met[at].filter(it => described.has(it.0)).size) == (phrase, 0)
+  }
+
+  for at, phrase in described {
+    var expected = copy met[at % plain.size]
+    expected.add((phrase, true))
+    expect (phrase, met[plain.size + at]) == (phrase, expected)
+  }
 }

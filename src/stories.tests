@@ -1,7 +1,7 @@
 // Makes up small, tangled stories, and checks their guides against a slow model of the spec.
 import random
 import ./cast { Cast }
-import ./english { dictionary }
+import ./english { adjectives, dictionary, twinnable }
 import ./examples { stop_at }
 import ./inference { infer }
 import ./layout { File }
@@ -90,7 +90,10 @@ fn any_phrase(edit rng: random.Rng) -> Text {
   }
 
   words = dictionary[meaning].words
-  "is {words[rng.below(words.size)]} of"
+  word = words[rng.below(words.size)]
+  adjective = if rng.below(4) == 0 { "{adjectives[rng.below(adjectives.size)]} " } else { "" }
+  twin = if twinnable.has(word) and rng.below(3) == 0 { "twin " } else { "" }
+  "is {adjective}{twin}{word} of"
 }
 
 // The conditions use the story's own phrases, or what those imply, so that they're often met.
@@ -201,6 +204,14 @@ fn implied_by(tie: Tie) -> List<Tie> {
   }
 
   var ties: List<Tie> = [tie]
+  if word.cut(' ') is (first, some(rest)) {
+    if adjectives.has(first) or (first == "twin" and twinnable.has(rest)) {
+      ties.extend(implied_by(("is {rest} of", a, b)))
+    }
+
+    if word is "twin brother" | "twin sister" { ties.extend(implied_by(("is twin of", a, b))) }
+  }
+
   for meaning in dictionary.filter(meaning => meaning.words.has(word)) {
     ties.extend([("is {meaning.general} of", a, b), ("is {meaning.converse} of", b, a)])
     if meaning.general == "spouse" {
@@ -392,4 +403,6 @@ test "the stories are tangled enough to try every rule, and every family word" {
   expect family_rules.size == 6 and law_sizes == Set.of([1, 2, 3])
   expect longest_chain >= 3 and most_books == 3
   expect dictionary.flat_map(it => it.words).filter(word => not phrases.has("is {word} of")) == []
+  expect adjectives.all(word => phrases.any(phrase => phrase.starts_with("is {word} ")))
+  expect twinnable.all(word => phrases.has("is twin {word} of"))
 }
