@@ -6,7 +6,6 @@
 - Should a guide keep a belief that has been corrected? It does, struck out and beside its correction, since a reader who remembers it would otherwise think that the guide had missed it.
 - Should `[Aldous] is the [Courier]` merge the two? Only `is` and `is really` do. With "the" it's an ordinary relationship, since the second name may be a title that passes from one person to another, and she gets no warning.
 - Should a correction overrule an inference? If two people share a father and "Bo is the brother of Cy" is marked wrong, Bo's page says "Not so" and also that Bo is a sibling of Cy, until she corrects a fact behind that too. The alternative is to hide the inference, or to warn her.
-- Should `twin sister`, `elder brother`, `half-aunt` and the like count as family words? They're shown as she wrote them, and nothing is inferred from them, with no warning.
 - Should the warning about early names look harder? It misses a name in other capitals ("the courier"), one inside an earlier entry's name (`meet [Morgana's Maid]`), and one in a script that has no spaces. Catching those would also warn about innocent text, and she has no way to silence a warning.
 - Is a `//` further along a web address a comment? It is, so `https://a.example/b//c` is cut short. Otherwise a comment that touched an address would reach the readers.
 
@@ -17,6 +16,7 @@
 4. An inferred relationship appears only when every fact behind it has been revealed, and is still believed.
 5. A guide is complete: all that has been revealed is in it, and every link leads to a page of that same guide.
 6. A build replaces all the guides or none, leaves no page of an older build behind, and never deletes a file of mine.
+7. Calling someone elder, only or twin never loses an inference, and never makes anyone the eldest, an only child or a twin when I didn't say so.
 
 ## Other rules
 - A mistake anywhere in the file, even in a later book, stops the build and leaves the old guides as they were.
@@ -27,6 +27,7 @@
 - Correcting a stated relationship doesn't stop the same one from being inferred from facts that are still believed.
 - A relationship that's stated, even in other family words, isn't also listed as inferred.
 - A rule's condition is met by any family phrase that implies it, either way round. So "is married to" covers both spouses, and "sibling" covers a twin, but "son" doesn't cover a child, nor "brother" a half-brother.
+- "Eldest twin son" meets "twin son" and "son", but not "eldest son", and "older" isn't "elder". A condition of "twin brother" isn't met by "twin" and "brother" in separate facts.
 - Nobody is inferred to be the parent of a spouse's child, or the sibling of a sibling's sibling.
 - The index ignores case, accents, opening punctuation and a leading "The". An alias is listed there, and points to its entry.
 - An entry's file is named with its ASCII letters and digits. If two want the same name, the one who's met later gets a number.

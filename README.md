@@ -43,7 +43,9 @@ It's UTF-8 text with one fact on each line, in any order. `2.4` means book 2, ch
 
 `//` starts a comment, except straight after `http:` or `https:`, and `\[` and `\]` are plain brackets. Comments and labels never reach a guide. For two people with one name, write `meet [second Tom|Tom]: …`, and readers will only see "Tom".
 
-Siblings, grandparents, aunts and uncles, cousins and in-laws are inferred without any rule, from phrases of the form `is the mother of`, `is a son of`, `is the sister of`, `is the husband of` and `is married to`. Each inference lists the facts behind it. The family words are parent, father, mother, child, son, daughter, sibling, brother, sister, twin, spouse, husband, wife, aunt, uncle, niece, nephew and cousin. There are also grand- forms of the parent and child words, half- forms of sibling, brother and sister, and -in-law forms such as mother-in-law, son-in-law and sister-in-law. Nothing is inferred from other words, such as `twin sister` or `stepson`, without a rule of yours.
+Siblings, grandparents, aunts and uncles, cousins and in-laws are inferred without any rule, from phrases of the form `is the mother of`, `is a son of`, `is the sister of`, `is the husband of` and `is married to`. Each inference lists the facts behind it. The family words are parent, father, mother, child, son, daughter, sibling, brother, sister, twin, spouse, husband, wife, aunt, uncle, niece, nephew and cousin. There are also grand- forms of the parent and child words, half- forms of sibling, brother and sister, and -in-law forms such as mother-in-law, son-in-law and sister-in-law. Nothing is inferred from other words, such as `foster father`, `half-aunt` or `stepson`, without a rule of yours.
+
+One of elder, older, eldest, oldest, younger, youngest, big, little or only may come before a family word, and the phrase says all that it would without it. `twin brother` and `twin sister` say both twin and brother or sister, and `twin son` and `twin daughter` say just son or daughter. One of the nine words may come before those too. A rule's condition that has one of the nine is met only by that same phrase, that way round, so `eldest son` meets `son`, and `son` doesn't meet `eldest son`. Pages keep your wording.
 
 The program can't understand your prose. It warns if a note has someone's whole name, with the same capitals, before they're met, but any other hint is yours to catch.
 
@@ -63,7 +65,7 @@ Checked on every build, by code that's only tested:
 
 Only tested:
 - Reading the file, that editing its later lines changes no earlier guide, and that a file which is accepted never makes a build crash.
-- Each family word, against a separate dictionary, and which family phrases imply which.
+- Each family word, against a separate dictionary, and which family phrases imply which. That covers every phrase with `twin` or one of the nine words: it loses no inference, and makes nobody else the eldest, an only child or a twin.
 - That the inferences are all those that the rules give. Made-up stories, with several books, any family word and rules of up to three conditions, are compared with a slow model.
 - That each guide shows all that was revealed, and that its links lead to its own pages. For those stories, every line of every entry and of the chapter-by-chapter page, and every name in the index, is compared with a model.
 - That each guide is saved in its own folder, and that a build is all or nothing through a crash, a power cut or a second build.

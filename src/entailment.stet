@@ -59,7 +59,8 @@ pub spec fn World.keeps_apart(self, cast: Cast) -> Bool {
 pub spec fn World.knows_family_words(self) -> Bool {
   every tie in @ties {
     every words in family.rewordings(tie.0) {
-      @ties.has((words.forward, tie.1, tie.2)) and @ties.has((words.backward, tie.2, tie.1))
+      @ties.has((words.forward, tie.1, tie.2))
+        and if words.backward is some(key) { @ties.has((key, tie.2, tie.1)) }
     }
   }
 }

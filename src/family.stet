@@ -35,23 +35,51 @@ table Kin        | word: Str         | converse: Str     | kinds: Str {
   sibling_in_law | "sibling-in-law"  | "sibling-in-law"  | "brother-in-law sister-in-law"
 }
 
+fn Kin.covers(self, word: Str) -> Bool { @word == word or @kinds.words().has(word) }
+
 // The keys of the phrases that say no more than another does, read forward and read backward.
-pub data Rewording { forward: Text, backward: Text }
+pub data Rewording { forward: Text, backward: Text? }
 
 // "A is the father of B" also says that A is a parent of B, and that B is a child of A. It doesn't
 // go the other way, so a rule about sons never applies to a daughter.
 pub fn rewordings(key: Str) -> List<Rewording> {
-  word = family_word(key) else return []
+  written = family_word(key) else return []
   var found = List<Rewording>()
-  for kin in Kin.all {
-    if kin.word != word and not kin.kinds.words().has(word) { continue }
-    found.push(Rewording { forward: "is {kin.word} of", backward: "is {kin.converse} of" })
-    if kin is :spouse {
-      found.push(Rewording { forward: married, backward: married })
+  for word in words_said_by(written) {
+    if word != written {
+      found.push(Rewording { forward: "is {word} of", backward: none })
+    }
+
+    for kin in Kin.all {
+      if not kin.covers(word) { continue }
+      found.push(Rewording { forward: "is {kin.word} of", backward: "is {kin.converse} of" })
+      if kin is :spouse {
+        found.push(Rewording { forward: married, backward: married })
+      }
     }
   }
 
   found
+}
+
+const adjectives = [
+  "elder", "older", "eldest", "oldest", "younger", "youngest", "big", "little", "only",
+]
+
+// The family words that are said by one such as "elder twin sister". None keeps the adjective,
+// since the eldest son, or the eldest twin son, needn't be the eldest child.
+fn words_said_by(written: Str) -> List<Str> {
+  word = if written.cut(' ') is (first, some(rest)) and adjectives.has(first) {
+    rest
+  } else {
+    written
+  }
+
+  match word {
+    "twin brother" | "twin sister" => [word, word.trim_prefix("twin "), "twin"]
+    "twin son" | "twin daughter" => [word, word.trim_prefix("twin ")]
+    else => if Kin.all.any(kin => kin.covers(word)) { [word] } else { [] }
+  }
 }
 
 // The one family phrase that isn't of the form "is … of".
@@ -69,6 +97,7 @@ test "each converse leads back" {
 test "only a whole family word counts" {
   expect rewordings("is mother of")
     == [Rewording { forward: "is parent of", backward: "is child of" }]
-  expect rewordings(each("is not mother of", "is foster mother of", "is of", "was wife of"))
-    .is_empty()
+  expect rewordings(
+    each("is not mother of", "is foster mother of", "is big fan of", "is of", "was wife of")
+  ).is_empty()
 }

@@ -1,5 +1,5 @@
 import ./cast { Cast }
-import ./english { Meaning, adjectives, dictionary }
+import ./english { Meaning, dictionary }
 import ./examples { revealed_at }
 import ./inference { infer }
 
@@ -166,8 +166,9 @@ fn conditions_met(stated: [Text], conditions: [Text]) -> List<Set<(Text, Bool)>>
 
 test "an adjective loses nothing that a phrase says, and makes nobody else the eldest" {
   plain = situations_by_phrase().keys().filter(phrase => phrase != "is married to")
-  described =
-    adjectives.flat_map(word => plain.map(phrase => "is {word} {phrase.trim_prefix("is ")}"))
+  described = english.adjectives.flat_map(
+    word => plain.map(phrase => "is {word} {phrase.trim_prefix("is ")}")
+  )
   met = conditions_met(plain + described, plain + described + ["is married to"])
   for at, phrase in plain {
     expect (phrase, met[at].filter(it => described.has(it.0)).size) == (phrase, 0)

@@ -108,7 +108,7 @@ fn Web.add(edit self, link: Link) {
   for words in family.rewordings(link.key) {
     proof rewording_follows(@cast, link, words)
     @insert(Link { ..link, key: words.forward })
-    @insert(Link { ..link, key: words.backward, from: link.to, to: link.from })
+    if words.backward is some(key) { @insert(Link { ..link, key, from: link.to, to: link.from }) }
   }
 }
 

@@ -72,7 +72,7 @@ proof fn rewording_follows(cast: Cast, link: Link, words: family.Rewording) {
   require link.is_sound(cast), family.rewordings(link.key).has(words)
 
   claim follows(cast, link.facts, words.forward, link.from, link.to)
-  claim follows(cast, link.facts, words.backward, link.to, link.from)
+  claim if words.backward is some(key) { follows(cast, link.facts, key, link.to, link.from) }
 }
 
 proof fn order_is_ignored(cast: Cast, facts: [Size], rule: Rule, reordered: Rule) {
