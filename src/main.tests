@@ -228,3 +228,38 @@ test "her rules tell the eldest son from a son, and a twin sister from a twin da
     ]
   })
 }
+
+test "\"is the\" leaves two entries, and she's told how to merge them" with scenarios {
+  with_tool(() => {
+    expect build([
+      "stop 1.end",
+      "1.1 meet [Aldous]: Once kept the harbor bell.",
+      "1.2 meet [Courier]: A masked man.",
+      "1.3 [Aldous] is the [Courier]",
+    ])
+      == CommandResult {
+        stdout: one_guide,
+        stderr: "s.txt:5: warning: this doesn't merge the two. To merge them, write [Aldous] is [Courier|the Courier]\n",
+      }
+
+    expect page_at("book-1-end/aldous.html")[0] == "Aldous"
+    expect page_at("book-1-end/courier.html")[0] == "Courier"
+  })
+}
+
+test "a merge, \"is a\" and a rule get no warning" with scenarios {
+  with_tool(() => {
+    expect build([
+      "stop 1.end",
+      "1.1 meet [Aldous]: Once kept the harbor bell.",
+      "1.2 meet [Courier]: A masked man.",
+      "1.2 meet [Warden]: One of the harbor guard.",
+      "1.2 [Aldous] is a [Warden]",
+      "1.3 [Aldous] is [Courier|the Courier]",
+      "1.4 rule [A] is the [B] if [A] holds the office of [B]",
+    ]) == CommandResult { stdout: one_guide }
+    expect read_file("g/book-1-end/aldous.html") is none
+    expect page_at("book-1-end/courier.html").has("Aldous is the Courier. Book 1, chapter 3")
+    expect page_at("book-1-end/warden.html")[0] == "Warden"
+  })
+}
