@@ -1,3 +1,5 @@
+import ./examples
+
 // Returns the mistakes in these lines. The title and a stop come after them.
 fn mistakes_in(lines: [Str]) -> List<Text> {
   _ = parse(lines.join("\n") + "\nseries: S\nstop 9.9\n") catch e {
@@ -126,4 +128,52 @@ test "a name that's never met is refused wherever it's used" {
     "1.1 right #a: Says [Nobody].",
   )
   expect mistakes_in([line, "1.1 #a meet [Al]: x"]) == ["1: [Nobody] has no `meet` line"]
+}
+
+// Each of these is a way to write [Bo] or [second Bo], which readers also see as "Bo".
+const mentions = ["[Bo]", "[ BO ]", "[Bo|masked man]", "[second Bo]", `[second Bo|\[sic\] a|b]`]
+const cast_lines = "1.1 meet [Al]: x\n1.1 meet [Bo]: x\n1.1 meet [second Bo|Bo]: x"
+
+fn warnings_for(line: Str) -> List<Remark> {
+  parse("{line}\nseries: S\nstop 1.1\n{cast_lines}").warnings
+}
+
+test "just the facts whose whole phrase is \"is the\" or \"is really the\" get a warning" {
+  words = [each("is", "IS", "was"), each("", "Really", "not"), each("", "the", "THE", "a", "the a")]
+  phrase = words.join(each(" ", " \t "))
+  is_near_miss = words[0] != "was" and words[1] != "not" and words[2] is "the" | "THE"
+  for line in ["1.1 [Al] {phrase} [Bo]", "9.9 #a [Al]{phrase}[Bo]. // the reveal"] {
+    expect warnings_for(line).map(warning => warning.line else 0)
+      == if is_near_miss { [1] } else { [] }
+  }
+
+  expect warnings_for("1.1 [Al] {phrase} heir of [Bo]").is_empty()
+  expect warnings_for("1.1 [Al]: He {phrase} [Bo]").is_empty()
+  if is_near_miss {
+    expect warnings_for("1.1 rule [A] {phrase} [B] if [B] {phrase} [A]").is_empty()
+  }
+}
+
+test "the line that a warning suggests merges those two, and reads as hers did" {
+  (from, to) = (mentions[each(0..5)], mentions[each(0..5)])
+  [warning] = warnings_for("1.2 {from} is the {to}") else panic("expected one warning")
+  (_, some(suggested)) = warning.message.cut_text("write ") else panic("expected a suggestion")
+  expect warnings_for("1.2 {suggested}").is_empty()
+
+  hers = examples.revealed_at("1.2", "", [cast_lines, "1.2 {from} is the {to}"])
+  mended = examples.revealed_at("1.2", "", [cast_lines, "1.2 {suggested}"])
+  expect mended.facts[3].statement is :identity(_, _)
+  expect mended.facts[3].mentions().map(it => copy it.key)
+    == hers.facts[3].mentions().map(it => copy it.key)
+  expect examples.text_of(mended, "chapters.html") == examples.text_of(hers, "chapters.html")
+}
+
+test "warnings of different kinds come in the order of their lines" {
+  expect warned_lines([
+    "1.2 [Al] is the [Bo]",
+    "1.1 [Al]: Fears Tom.",
+    "1.1 [Al|Tom] is really the [Bo]",
+    "1.1 [Bo]: Fears Tom.",
+    "2.1 meet [Tom]: x",
+  ]) == [1, 2, 3, 3, 4]
 }
