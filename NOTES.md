@@ -4,7 +4,6 @@
 - SPEC.md gives no format for the facts or the guides. The facts are one text file, with a line for each, and the guides are HTML that opens from a folder. Does the novelist already keep her facts in some other form?
 - SPEC.md doesn't say which relationships can be inferred. Close family is built in, and she can add rules of her own. One shared parent makes two people siblings, so that word covers half-siblings. Is that what she wants?
 - Should a guide keep a belief that has been corrected? It does, struck out and beside its correction, since a reader who remembers it would otherwise think that the guide had missed it.
-- Should `[Aldous] is the [Courier]` merge the two? Only `is` and `is really` do. With "the" it's an ordinary relationship, since the second name may be a title that passes from one person to another, and she gets no warning.
 - Should a correction overrule an inference? If two people share a father and "Bo is the brother of Cy" is marked wrong, Bo's page says "Not so" and also that Bo is a sibling of Cy, until she corrects a fact behind that too. The alternative is to hide the inference, or to warn her.
 - Should the warning about early names look harder? It misses a name in other capitals ("the courier"), one inside an earlier entry's name (`meet [Morgana's Maid]`), and one in a script that has no spaces. Catching those would also warn about innocent text, and she has no way to silence a warning.
 - Is a `//` further along a web address a comment? It is, so `https://a.example/b//c` is cut short. Otherwise a comment that touched an address would reach the readers.
@@ -17,6 +16,7 @@
 5. A guide is complete: all that has been revealed is in it, and every link leads to a page of that same guide.
 6. A build replaces all the guides or none, leaves no page of an older build behind, and never deletes a file of mine.
 7. Calling someone elder, only or twin never loses an inference, and never makes anyone the eldest, an only child or a twin when I didn't say so.
+8. A warning never changes a byte of any guide.
 
 ## Other rules
 - A mistake anywhere in the file, even in a later book, stops the build and leaves the old guides as they were.

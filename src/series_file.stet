@@ -1,6 +1,6 @@
 // Reads a whole series file, and checks that its lines agree with each other.
 import ./chapters { Chapter, Stop }
-import ./series { Book, Fact, Piece, Prose, Series, Verdict, mentions_in }
+import ./series { Book, Fact, Mention, Piece, Prose, Relation, Series, Verdict, mentions_in }
 import ./slips { Watchlist }
 import ./syntax
 
@@ -49,7 +49,7 @@ pub fn parse(text: Str) -> Reading {
   draft.attach_verdicts()
   draft.stop_at_mistakes()
 
-  warnings = draft.warnings()
+  warnings = in_line_order(draft.slip_warnings() + draft.merge_warnings())
   series = Series {
     title: draft.title else panic("a missing title is a mistake"),
     books: draft.books,
@@ -64,7 +64,11 @@ fn Draft.refuse(edit self, line: Int?, message: Str) { @mistakes.push(Remark { l
 
 fn Draft.stop_at_mistakes(self) {
   if @mistakes.is_empty() { return }
-  fail Mistakes { remarks: @mistakes.sorted_by(mistake => mistake.line else 0) }
+  fail Mistakes { remarks: in_line_order(@mistakes) }
+}
+
+fn in_line_order(remarks: [Remark]) -> List<Remark> {
+  remarks.sorted_by(remark => remark.line else 0)
 }
 
 fn Draft.add(edit self, line: Int, take parsed: syntax.Line) {
@@ -127,17 +131,37 @@ fn Draft.check_names(edit self) {
   }
 }
 
-fn Draft.warnings(self) -> List<Remark> {
+fn Draft.slip_warnings(self) -> List<Remark> {
   var watchlist = Watchlist.new(), warnings = List<Remark>()
   for Numbered { item: fact, .. } in @facts {
     if fact.statement is :introduction(name, _) { watchlist.add(name.own_text(), fact.chapter) }
   }
 
-  for passage in @passages().sorted_by(passage => passage.line) {
+  for passage in @passages() {
     for slip in watchlist.slips_in(plain_text(passage.prose), passage.chapter) {
       message = "warning: this names {slip.name}, who isn't met until {slip.met.short_name()}"
       warnings.push(Remark { line: passage.line, message })
     }
+  }
+
+  warnings
+}
+
+fn Draft.merge_warnings(self) -> List<Remark> {
+  var names = Map<Text, Text>(), warnings = List<Remark>()
+  for Numbered { item: fact, .. } in @facts {
+    if fact.statement is :introduction(name, _) { names[name.key] = name.own_text() }
+  }
+
+  for Numbered { line, item: fact } in @facts {
+    :relationship(Relation { from, phrase, to }) = fact.statement else continue
+    if not syntax.resembles_identity(phrase) { continue }
+
+    // Readers see the wording, so it mustn't be a handle such as "second Tom".
+    main = Mention { ..to, wording: "the {to.wording else names[to.key]}" }
+    merge = "{syntax.bracketed(from)} is {syntax.bracketed(main)}"
+    message = "warning: this doesn't merge the two. To merge them, write {merge}"
+    warnings.push(Remark { line, message })
   }
 
   warnings

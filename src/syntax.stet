@@ -128,6 +128,11 @@ fn parse_relation(pieces: [Piece]) -> Relation<Mention>? {
 // This goes by the text and not the key, since "[Mara] is a [Warden]" mustn't merge the two.
 fn is_identity(phrase: Phrase) -> Bool { key_of(phrase.text) is "is" | "is really" }
 
+// She may have meant this as an identity, or as a title that can pass to someone else.
+pub fn resembles_identity(phrase: Phrase) -> Bool {
+  key_of(phrase.text) is "is the" | "is really the"
+}
+
 pub fn parse_rule(text: Str) -> Rule {
   // Each relation takes three pieces, and the word that joins it to the next is a fourth.
   pieces = parse_prose(text.trim_suffix("."))
@@ -209,6 +214,17 @@ fn parse_mention(text: Str) -> Mention {
   (handle, wording) = text.cut('|')
   if handle.is_blank() or wording?.is_blank() == true { fail SyntaxError.empty_name }
   Mention { handle: handle.trim(), key: key_of(handle), wording: wording.map(it => copy it.trim()) }
+}
+
+// The mention as she would write it.
+pub fn bracketed(mention: Mention) -> Text {
+  text = if mention.wording is some(wording) {
+    "{mention.handle}|{wording}"
+  } else {
+    mention.handle
+  }
+
+  "[{text.replace("[", `\[`).replace("]", `\]`)}]"
 }
 
 // Word processors curl apostrophes, and text editors don't.
