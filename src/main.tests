@@ -263,3 +263,72 @@ test "a merge, \"is a\" and a rule get no warning" with scenarios {
     expect page_at("book-1-end/warden.html")[0] == "Warden"
   })
 }
+
+test "she's told once if guides still work out what she has marked wrong" with scenarios {
+  with_tool(() => {
+    expect build([
+      "stop 1.1",
+      "stop 1.2",
+      "stop 1.end",
+      "1.1 meet [Aldous]: Once kept the harbor bell.",
+      "1.1 meet [Bo]: A boy.",
+      "1.1 meet [Cy]: Another boy.",
+      "1.1 [Aldous] is the father of [Bo]",
+      "1.1 [Aldous] is the father of [Cy]",
+      "1.1 #b [Bo] is the brother of [Cy]",
+      "",
+      "1.2 wrong #b: They are no kin.",
+    ])
+      == CommandResult {
+        stdout: "Wrote 3 guides. Open index.html in g.\n",
+        stderr: "s.txt:12: warning: #b is marked wrong, but book-1-chapter-2 still works out that Bo is a sibling of Cy\n",
+      }
+
+    expect worked_out("book-1-chapter-2/bo.html") == ["Bo is a sibling of Cy"]
+  })
+}
+
+test "what's marked wrong may come back a book later, by an alias and from the other side"
+    with scenarios {
+  with_tool(() => {
+    expect build([
+      "stop 1.end",
+      "stop 2.end",
+      "1.1 meet [Ann]: A weaver.",
+      "1.1 meet [Di]: A nun.",
+      "1.1 meet [The Stranger]: A hooded woman.",
+      "1.1 meet [Bo]: A boy.",
+      "1.1 [Ann] is the mother of [Bo]",
+      "1.1 #aunt [Bo] is the nephew of [Di]",
+      "1.2 wrong #aunt: She says that she has no family.",
+      "1.3 [The Stranger] is the younger twin sister of [Ann]",
+      "2.1 [The Stranger] is [Di]",
+    ])
+      == CommandResult {
+        stdout: "Wrote 2 guides. Open index.html in g.\n",
+        stderr: "s.txt:10: warning: #aunt is marked wrong, but book-2-end still works out that Di is an aunt or uncle of Bo\n",
+      }
+  })
+}
+
+test "there's no warning if the true tie is stated, or the fact is restored before any stop"
+    with scenarios {
+  with_tool(() => {
+    expect build([
+      "stop 1.end",
+      "1.1 meet [Aldous]: Once kept the harbor bell.",
+      "1.1 meet [Bo]: A page.",
+      "1.1 meet [Cy]: A squire.",
+      "1.1 meet [Di]: A nun.",
+      "1.1 [Aldous] is the father of [Bo]",
+      "1.1 [Aldous] is the father of [Cy]",
+      "1.1 [Aldous] is the father of [Di]",
+      "1.1 #b [Bo] is the brother of [Cy]",
+      "1.1 #c [Di] is the sister of [Cy]",
+      "1.2 wrong #b: She was in disguise.",
+      "1.2 [Bo] is the little sister of [Cy]",
+      "1.2 wrong #c: She denies it.",
+      "1.3 right #c: She lied.",
+    ]) == CommandResult { stdout: one_guide }
+  })
+}
