@@ -3,7 +3,9 @@ import server/scenarios {
   CommandResult, check_all_or_nothing, check_concurrent, read_file, run_command, write_file,
 }
 import sim
+import ./denials { Denials }
 import ./examples { lines_of }
+import ./site
 
 const first_draft = "series: S\nstop 1.1\nstop 1.2\n1.1 meet [Ann]: x\n1.1 meet [Bo]: y\n"
 const second_draft = "series: S\nstop 1.1\n1.1 meet [Ann]: z\n1.2 meet [Bo]: y\n"
@@ -330,5 +332,24 @@ test "there's no warning if the true tie is stated, or the fact is restored befo
       "1.2 wrong #c: She denies it.",
       "1.3 right #c: She lied.",
     ]) == CommandResult { stdout: one_guide }
+  })
+}
+
+test "a story gets just the warnings that a model gives, and they change no guide" (seed: u64)
+    with scenarios {
+  story = Denials.of(seed)
+  with_tool(() => {
+    write_file("s.txt", story.text())
+    result = run_command("s.txt g")
+    expect result.exit_code == 0
+    expect result.stderr
+      == story.warnings().map(((line, message)) => "s.txt:{line}: warning: {message}\n").join("")
+
+    series = series_file.parse(story.text()).series
+    for stop in series.stops {
+      for file in site.guide_at(series, stop) {
+        expect read_file("g/{stop.folder_name()}/{file.name}") == file.contents
+      }
+    }
   })
 }

@@ -80,7 +80,7 @@ pub fn story(seed: u64) -> List<Event> {
 }
 
 // Close family is the likeliest, since the family rules start from it.
-fn any_phrase(edit rng: random.Rng) -> Text {
+pub fn any_phrase(edit rng: random.Rng) -> Text {
   meaning = match rng.below(12) {
     0 => return "serves"
     1 => return "fears"
@@ -145,11 +145,13 @@ fn Event.lines(self) -> Text {
   "{text}{place(@chapter)} {label}{statement}\n"
 }
 
-pub fn series_of(events: [Event], last_book: Int = 10) -> series.Series {
+pub fn file_of(events: [Event], last_book: Int = 10) -> Text {
   books = [10, 2, 1, 3].filter(book => book <= last_book).map(book => "book {book}: Title {book}\n")
-  series_file.parse(
-    "series: S\nstop 1.end\n" + books.join("") + events.map(event => event.lines()).join("")
-  ).series
+  "series: S\nstop 1.end\n" + books.join("") + events.map(event => event.lines()).join("")
+}
+
+pub fn series_of(events: [Event], last_book: Int = 10) -> series.Series {
+  series_file.parse(file_of(events, last_book)).series
 }
 
 // The story as it would be if she had written no more than this, in reading order.
@@ -195,7 +197,7 @@ pub fn Model.of(events: [Event]) -> Model {
 }
 
 // The tie itself, and what the dictionary makes of it.
-fn implied_by(tie: Tie) -> List<Tie> {
+pub fn implied_by(tie: Tie) -> List<Tie> {
   (phrase, a, b) = tie
   word = if phrase == "is married to" {
     "spouse"
@@ -248,7 +250,7 @@ fn Law.solutions(self, ties: Set<Tie>) -> List<Map<Int, Int>> {
   solutions
 }
 
-fn Model.closure(events: [Event]) -> Model {
+pub fn Model.closure(events: [Event]) -> Model {
   var model = Model.of(events)
   loop {
     before = copy model.ties
@@ -288,7 +290,7 @@ fn Model.closure(events: [Event]) -> Model {
   }
 }
 
-fn number_of(cast: Cast, id: Size) -> Int {
+pub fn number_of(cast: Cast, id: Size) -> Int {
   people.find_where(name => name == cast.names[id].text) else panic("not in the story")
 }
 

@@ -1,0 +1,100 @@
+// Makes up stories in which she marks wrong much that can still be worked out, and finds the
+// warnings that each should get.
+import random
+import ./cast { Cast }
+import ./examples { stop_at }
+import ./inference { infer }
+import ./revealed { Revealed }
+import ./stories {
+  Event, Model, Point, any_phrase, chapters, file_of, implied_by, number_of, people, points,
+  series_of, story, written_by,
+}
+
+// The stops are in reading order.
+pub data Denials { events: List<Event>, stops: List<Point> }
+
+pub fn Denials.of(seed: u64) -> Denials {
+  var rng = random.new(seed), events = story(seed)
+  believed = events.filter(event => event.is_believed())
+  model = Model.closure(believed)
+  inferred = model.ties.difference(Model.of(believed).ties).keys()
+  for _ in 0..min(inferred.size, 5) {
+    (key, from, to) = inferred[rng.below(inferred.size)]
+    (a, b) = (any_name(edit rng, model, from), any_name(edit rng, model, to))
+
+    // Other words for the tie may say more or less than it does, or see it from the other side.
+    related = List
+      .filled_by(20, _ => any_phrase(edit rng))
+      .first_where(phrase => implied_by((phrase, 0, 1)).any(tie => tie.0 == key))
+    phrase = if rng.below(3) == 0 { key } else { related else key }
+
+    met = events.filter(event => event.kind is :meet and (event.a == a or event.a == b))
+    chapter = met.map(event => event.chapter).max() else panic("everyone is met")
+    verdicts = List.filled_by(
+      1 + rng.below(3),
+      _ => (chapter + rng.below(chapters.size - chapter), rng.below(4) == 0),
+    )
+    events.push(Event { id: events.size, chapter, kind: :bond(phrase), a, b, verdicts })
+  }
+
+  rng.shuffle(edit events)
+  stops = points.filter(point => point.stop == "1.end" or rng.below(2) == 0)
+  Denials { events, stops: stops.sorted_by(point => stop_at(point.stop).limit()) }
+}
+
+fn any_name(edit rng: random.Rng, model: Model, person: Int) -> Int {
+  names = List.filled_by(people.size, name => name).filter(name => model.person[name] == person)
+  names[rng.below(names.size)]
+}
+
+pub fn Denials.text(self) -> Text {
+  others = @stops.reversed().filter(point => point.stop != "1.end")
+  file_of(@events) + others.map(point => "stop {point.stop}\n").join("")
+}
+
+// Each warning's line and message, in the order of the lines. stories.tests checks the inferences
+// themselves, and pages.tests that a guide lists them in this order and these words.
+pub fn Denials.warnings(self) -> List<(Int, Text)> {
+  var warnings = Map<Int, Text>()
+  whole = series_of(@events)
+  for point in @stops {
+    revealed = Revealed.at(whole, stop_at(point.stop))
+    cast = Cast.of(revealed)
+    known = written_by(@events, point.chapter)
+    person = Model.of(known.filter(event => event.is_believed())).person
+    for inference in infer(revealed, cast) {
+      phrase = inference.relation.phrase
+      (a, b) = (number_of(cast, inference.relation.from), number_of(cast, inference.relation.to))
+      for event in known.filter(event => not event.is_believed()) {
+        :bond(struck) = event.kind else continue
+        said = implied_by((struck, person[event.a], person[event.b]))
+        if not said.has((phrase.key, person[a], person[b])) { continue }
+        _ = warnings.get_or_insert(
+          @deciding_line(event),
+          "#e{event.id} is marked wrong, but {revealed.stop.folder_name()} still works out that {people[a]}{phrase.text}{people[b]}",
+        )
+      }
+    }
+  }
+
+  warnings.map((line, message) => (line, copy message)).sorted()
+}
+
+// The lowest line in the latest chapter to rule on the event.
+fn Denials.deciding_line(self, event: Event) -> Int {
+  latest = event.verdicts.map(verdict => verdict.0).max() else panic("it has no verdict")
+  text = @text()
+  at = text.lines().find_last_where(line => line.contains("Text {event.id} at {latest}."))
+  1 + (at else panic("a verdict has a line"))
+}
+
+test "these stories get many warnings, and some facts get more than one" {
+  var count = 0, repeats = 0
+  for seed in 0..30 {
+    labels = Denials.of(u64(seed)).warnings().map(warning => copy warning.1.cut(' ').0)
+    count += labels.size
+    repeats += labels.size - Set.of(labels).size
+  }
+
+  expect count >= 30 and repeats >= 3
+}
