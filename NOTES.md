@@ -4,7 +4,6 @@
 - SPEC.md gives no format for the facts or the guides. The facts are one text file, with a line for each, and the guides are HTML that opens from a folder. Does the novelist already keep her facts in some other form?
 - SPEC.md doesn't say which relationships can be inferred. Close family is built in, and she can add rules of her own. One shared parent makes two people siblings, so that word covers half-siblings. Is that what she wants?
 - Should a guide keep a belief that has been corrected? It does, struck out and beside its correction, since a reader who remembers it would otherwise think that the guide had missed it.
-- Should a correction overrule an inference? If two people share a father and "Bo is the brother of Cy" is marked wrong, Bo's page says "Not so" and also that Bo is a sibling of Cy, until she corrects a fact behind that too. The alternative is to hide the inference, or to warn her.
 - Should the warning about early names look harder? It misses a name in other capitals ("the courier"), one inside an earlier entry's name (`meet [Morgana's Maid]`), and one in a script that has no spaces. Catching those would also warn about innocent text, and she has no way to silence a warning.
 - Is a `//` further along a web address a comment? It is, so `https://a.example/b//c` is cut short. Otherwise a comment that touched an address would reach the readers.
 
@@ -24,7 +23,7 @@
 - Phrases match whatever their case and their "a", "an" or "the", apart from the `is` that merges two names. Tense counts, so nothing is inferred from "was the wife of".
 - Facts of one chapter keep their order in the file. Of two verdicts on a fact in one chapter, the lower line decides.
 - Correcting a `meet` line strikes out its description, and the entry stays.
-- Correcting a stated relationship doesn't stop the same one from being inferred from facts that are still believed.
+- What a struck-out relationship implies goes by its family words, and not by any rule. An inference that says more than it did gets no warning, such as "brother" when "sibling" was struck out.
 - A relationship that's stated, even in other family words, isn't also listed as inferred.
 - A rule's condition is met by any family phrase that implies it, either way round. So "is married to" covers both spouses, and "sibling" covers a twin, but "son" doesn't cover a child, nor "brother" a half-brother.
 - "Eldest twin son" meets "twin son" and "son", but not "eldest son", and "older" isn't "elder". A condition of "twin brother" isn't met by "twin" and "brother" in separate facts.

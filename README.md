@@ -52,6 +52,7 @@ Warnings go to standard error in the order of their lines, and the build still s
 
 - **An early name.** The program can't understand your prose. It warns if a note has someone's whole name, with the same capitals, before they're met, but any other hint is yours to catch.
 - **`is the` or `is really the`.** `[Aldous] is the [Courier]` is a relationship, since a title can pass between people. Each such fact gets a warning with the line that would merge the two, here `[Aldous] is [Courier|the Courier]`. `is a` and rules get none.
+- **A guide that contradicts itself.** A relationship that's marked wrong may still follow from other facts, and the guide keeps that inference, since it may be right. You're warned if a guide works out something that a relationship struck out in it says or implies, under any merged name, and for a family tie from either side. Each `wrong` line gets one warning at most, which names the first guide where it's the deciding verdict and this happens, and the first such inference.
 
 ## What's proved and what's tested
 Proved, for the series once it has been read, whenever a guide is made:
@@ -72,7 +73,7 @@ Only tested:
 - Each family word, against a separate dictionary, and which family phrases imply which. That covers every phrase with `twin` or one of the nine words: it loses no inference, and makes nobody else the eldest, an only child or a twin.
 - That the inferences are all those that the rules give. Made-up stories, with several books, any family word and rules of up to three conditions, are compared with a slow model.
 - That each guide shows all that was revealed, and that its links lead to its own pages. For those stories, every line of every entry and of the chapter-by-chapter page, and every name in the index, is compared with a model.
-- The warnings, and that the line which one suggests merges the two names.
+- The warnings, that they change no guide, and that the line which one suggests merges the two names. Those about contradictions are compared with a model, on made-up stories.
 - That each guide is saved in its own folder, and that a build is all or nothing through a crash, a power cut or a second build.
 
-A series with 3,000 names and 36,000 facts takes about 8 seconds for 70 stopping points, and 75 for all of its 700 chapters, in 140 MB of memory. Those 700 guides fill 16 GB, and replacing them takes twice as long, in 440 MB.
+A series with 3,000 names and 36,000 facts takes about 8 seconds for 70 stopping points, and 75 for all of its 700 chapters, in 140 MB of memory. Those 700 guides fill 16 GB, and replacing them takes twice as long, in 440 MB. If a relationship is marked wrong, looking for contradictions adds up to 15 seconds to the 75.

@@ -1,5 +1,6 @@
 // Reads a whole series file, and checks that its lines agree with each other.
 import ./chapters { Chapter, Stop }
+import ./contradictions { Contradiction, Denial, contradictions_in }
 import ./series { Book, Fact, Mention, Piece, Prose, Relation, Series, Verdict, mentions_in }
 import ./slips { Watchlist }
 import ./syntax
@@ -49,7 +50,8 @@ pub fn parse(text: Str) -> Reading {
   draft.attach_verdicts()
   draft.stop_at_mistakes()
 
-  warnings = in_line_order(draft.slip_warnings() + draft.merge_warnings())
+  warnings = draft.slip_warnings() + draft.merge_warnings()
+  denials = draft.denials()
   series = Series {
     title: draft.title else panic("a missing title is a mistake"),
     books: draft.books,
@@ -57,7 +59,8 @@ pub fn parse(text: Str) -> Reading {
     stops: draft.stops.sorted_by(stop => stop.limit()),
   }
 
-  Reading { series, warnings }
+  contradicted = contradictions_in(series, denials).map(contradiction_warning)
+  Reading { series, warnings: in_line_order(warnings + contradicted) }
 }
 
 fn Draft.refuse(edit self, line: Int?, message: Str) { @mistakes.push(Remark { line, message }) }
@@ -175,6 +178,36 @@ fn plain_text(prose: [Piece]) -> Text {
       :mention(mention) => mention.wording
     })
     .join(" ")
+}
+
+fn Draft.denials(self) -> List<Denial> {
+  var denials = List<Denial>(), next_chapters = Map<Text, Chapter>()
+
+  // This is the order in which a guide takes verdicts, so the lower of two in a chapter decides.
+  in_order = @verdicts.sorted_by(verdict => verdict.item.1.chapter)
+  for Numbered { line, item: (label, Verdict { chapter, is_right, .. }) } in reverse in_order {
+    if not is_right and @facts[@labels[label]].item.statement is :relationship(relation) {
+      denials.push(Denial {
+        line,
+        label,
+        relation,
+        chapter,
+        overruled_in: next_chapters.get(label),
+      })
+    }
+
+    next_chapters[label] = chapter
+  }
+
+  denials
+}
+
+fn contradiction_warning(found: Contradiction) -> Remark {
+  Contradiction { denial, stop, sentence } = found
+  Remark {
+    line: denial.line,
+    message: "warning: #{denial.label} is marked wrong, but {stop.folder_name()} still works out that {sentence}",
+  }
 }
 
 // A line that tells the reader something.

@@ -175,5 +175,23 @@ test "warnings of different kinds come in the order of their lines" {
     "1.1 [Al|Tom] is really the [Bo]",
     "1.1 [Bo]: Fears Tom.",
     "2.1 meet [Tom]: x",
-  ]) == [1, 2, 3, 3, 4]
+    "1.2 wrong #a: Says Tom.",
+    "1.1 #a [Al] fears [Bo]",
+    "1.1 [Bo] is the [Al]",
+    "1.1 rule [A] fears [B] if [A] is the [B]",
+  ]) == [1, 2, 3, 3, 4, 6, 6, 8]
+}
+
+test "a contradiction names the first inference on the page, in plain text and her rule's words" {
+  lines = [
+    "1.1 wrong #a",
+    "1.1 #a [Al|the groom] is the only husband of [O'Hara & Co]",
+    "1.1 meet [O'Hara & Co]: x",
+    "1.1 [Al] wed [O'Hara & Co]",
+    "1.1 rule [B] is Married to [A] if [A] wed [B]",
+    "1.1 rule [A] is the husband of [B] if [A] wed [B]",
+  ]
+  expect warnings_for(lines.join("\n")).map(warning => copy warning.message) == [
+    "warning: #a is marked wrong, but book-1-chapter-1 still works out that O'Hara & Co is Married to Al",
+  ]
 }

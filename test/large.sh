@@ -16,7 +16,16 @@ BEGIN {
   }
 }' > series.txt
 
-"$PROGRAM" series.txt guides > out
+# The first of these is struck out in every guide, and only the last guide contradicts the second.
+cat >> series.txt <<END
+1.1 #wed [Person 0] is the wife of [Person 1]
+1.2 wrong #wed
+14.50 #twin [Person 2972] is the elder twin sister of [Person 2971]
+14.50 wrong #twin
+END
+
+"$PROGRAM" series.txt guides > out 2> err
+[ "$(cat err)" = "series.txt:$(grep -c '' series.txt): warning: #twin is marked wrong, but book-14-end still works out that Person 2971 is a sibling of Person 2972" ]
 [ "$(ls guides | wc -l)" -eq 15 ]
 
 # 100 of the names are aliases, and a guide has two pages of its own.
