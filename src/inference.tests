@@ -180,3 +180,11 @@ test "a marriage that she has stated in other words isn't inferred" {
     "1.2 [Al] is the husband of [Bo]",
   ]).is_empty()
 }
+
+test "someone who is only a son isn't the only son" {
+  expect inferred_at("1.2", [
+    "1.1 rule [A] is the heir of [B] if [A] is the only son of [B]",
+    "1.1 rule [A] serves [B] if [A] is a son of [B]",
+    "1.2 [Bo] is only a son of [Al]",
+  ]) == ["Bo serves Al: 1.1 1.2"]
+}
