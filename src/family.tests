@@ -180,3 +180,18 @@ test "an adjective loses nothing that a phrase says, and makes nobody else the e
     expect (phrase, met[plain.size + at]) == (phrase, expected)
   }
 }
+
+test "\"only\" before an article makes nobody an only child, or an only anything" {
+  words = situations_by_phrase().keys().filter_map(phrase => family_word(phrase).map(it => copy it))
+  article = each("a", "an", "The")
+  only = words.map(word => "is the only {word} of")
+  plain = words.map(word => "is {word} of")
+  met = conditions_met(words.map(word => "is Only {article} {word} of"), plain + only)
+  expect met == conditions_met(plain, plain + only)
+
+  // As a condition, it's met only by the same phrase, though with any article.
+  merely = words.map(word => "is only a {word} of")
+  expect conditions_met(plain + only, merely).all(it => it.is_empty())
+  expect conditions_met(words.map(word => "is only {article} {word} of"), merely)
+    .all(it => it.size == 1)
+}
