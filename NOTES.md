@@ -20,7 +20,7 @@
 ## Other rules
 - A mistake anywhere in the file, even in a later book, stops the build and leaves the old guides as they were.
 - Names and labels match whatever their case, spacing or kind of apostrophe. A name is shown as its `meet` line spells it, unless the mention has other words.
-- Phrases match whatever their case and their "a", "an" or "the", apart from the `is` that merges two names. Tense counts, so nothing is inferred from "was the wife of".
+- Phrases match whatever their case and their "a", "an" or "the", apart from the `is` that merges two names, and "is only a son of" and the like, which say "son" and not "only son". Tense counts, so nothing is inferred from "was the wife of".
 - Facts of one chapter keep their order in the file. Of two verdicts on a fact in one chapter, the lower line decides.
 - Correcting a `meet` line strikes out its description, and the entry stays.
 - What a struck-out relationship implies goes by its family words, and not by any rule. An inference that says more than it did gets no warning, such as "brother" when "sibling" was struck out.

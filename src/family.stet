@@ -70,7 +70,7 @@ const adjectives = [
 // since the eldest son, or the eldest twin son, needn't be the eldest child.
 fn words_said_by(written: Str) -> List<Str> {
   word = if written.cut(' ') is (first, some(rest)) and adjectives.has(first) {
-    rest
+    rest.trim_prefix("a ")  // A key only has an article in "is only a son of" and the like.
   } else {
     written
   }
