@@ -1,11 +1,7 @@
 # Notes
 
 ## Open questions
-- SPEC.md gives no format for the facts or the guides. The facts are one text file, with a line for each, and the guides are HTML that opens from a folder. Does the novelist already keep her facts in some other form?
-- SPEC.md doesn't say which relationships can be inferred. Close family is built in, and she can add rules of her own. One shared parent makes two people siblings, so that word covers half-siblings. Is that what she wants?
-- Should a guide keep a belief that has been corrected? It does, struck out and beside its correction, since a reader who remembers it would otherwise think that the guide had missed it.
-- Should the warning about early names look harder? It misses a name in other capitals ("the courier"), one inside an earlier entry's name (`meet [Morgana's Maid]`), and one in a script that has no spaces. Catching those would also warn about innocent text, and she has no way to silence a warning.
-- Is a `//` further along a web address a comment? It is, so `https://a.example/b//c` is cut short. Otherwise a comment that touched an address would reach the readers.
+- Should "twin" count before other family words, as in "twin child", "twin sibling" or "twin grandson"? Only twin brother, sister, son and daughter were asked for, so the others infer nothing, with no warning, and so do "twin elder sister" and "only little sister". Rule 7 is read as covering the phrases that README.md lists.
 
 ## Rules that must always hold
 1. Changing a fact that's revealed later never changes a byte of an earlier guide, or its file names, or its order.
@@ -13,7 +9,7 @@
 3. Two identities stay separate until the chapter that joins them, and are one entry from then on.
 4. An inferred relationship appears only when every fact behind it has been revealed, and is still believed.
 5. A guide is complete: all that has been revealed is in it, and every link leads to a page of that same guide.
-6. A build replaces all the guides or none, leaves no page of an older build behind, and never deletes a file of mine.
+6. A build replaces all the guides or none, leaves no page of an older build behind, and never deletes a file of mine, unless I save it in the short gap after the build's second check.
 7. Calling someone elder, only or twin never loses an inference, and never makes anyone the eldest, an only child or a twin when I didn't say so.
 8. A warning never changes a byte of any guide.
 
@@ -27,6 +23,7 @@
 - A relationship that's stated, even in other family words, isn't also listed as inferred.
 - A rule's condition is met by any family phrase that implies it, either way round. So "is married to" covers both spouses, and "sibling" covers a twin, but "son" doesn't cover a child, nor "brother" a half-brother.
 - "Eldest twin son" meets "twin son" and "son", but not "eldest son", and "older" isn't "elder". A condition of "twin brother" isn't met by "twin" and "brother" in separate facts.
+- One shared parent makes two people siblings, so "sibling" covers half-siblings.
 - Nobody is inferred to be the parent of a spouse's child, or the sibling of a sibling's sibling.
 - The index ignores case, accents, opening punctuation and a leading "The". An alias is listed there, and points to its entry.
 - An entry's file is named with its ASCII letters and digits. If two want the same name, the one who's met later gets a number.

@@ -41,7 +41,7 @@ It's UTF-8 text with one fact on each line, in any order. `2.4` means book 2, ch
 | `right #label: text` | restore it |
 | `rule [A] words [B] if … and …` | infer relationships of your own. Different letters stand for different people |
 
-`//` starts a comment, except straight after `http:` or `https:`, and `\[` and `\]` are plain brackets. Comments and labels never reach a guide. For two people with one name, write `meet [second Tom|Tom]: …`, and readers will only see "Tom".
+`//` starts a comment, except straight after `http:` or `https:`, so one further along a web address does too, and `https://a.example/b//c` is cut short. `\[` and `\]` are plain brackets. Comments and labels never reach a guide. For two people with one name, write `meet [second Tom|Tom]: …`, and readers will only see "Tom".
 
 Siblings, grandparents, aunts and uncles, cousins and in-laws are inferred without any rule, from phrases of the form `is the mother of`, `is a son of`, `is the sister of`, `is the husband of` and `is married to`. Each inference lists the facts behind it. The family words are parent, father, mother, child, son, daughter, sibling, brother, sister, twin, spouse, husband, wife, aunt, uncle, niece, nephew and cousin. There are also grand- forms of the parent and child words, half- forms of sibling, brother and sister, and -in-law forms such as mother-in-law, son-in-law and sister-in-law. Nothing is inferred from other words, such as `foster father`, `half-aunt` or `stepson`, without a rule of yours.
 
@@ -50,7 +50,7 @@ One of elder, older, eldest, oldest, younger, youngest, big, little or only may 
 ## Warnings
 Warnings go to standard error in the order of their lines, and the build still succeeds.
 
-- **An early name.** The program can't understand your prose. It warns if a note has someone's whole name, with the same capitals, before they're met, but any other hint is yours to catch.
+- **An early name.** The program can't understand your prose. It warns if a note has someone's whole name, with the same capitals, before they're met, but any other hint is yours to catch. It misses a name in other capitals ("the courier"), one inside the name of an entry that's met earlier (`meet [Morgana's Maid]`), and one in a script that has no spaces.
 - **`is the` or `is really the`.** `[Aldous] is the [Courier]` is a relationship, since a title can pass between people. Each such fact gets a warning with the line that would merge the two, here `[Aldous] is [Courier|the Courier]`. `is a` and rules get none.
 - **A guide that contradicts itself.** A relationship that's marked wrong may still follow from other facts, and the guide keeps that inference, since it may be right. You're warned if a guide works out something that a relationship struck out in it says or implies, under any merged name, and for a family tie from either side. Each `wrong` line gets one warning at most, which names the first guide where it's the deciding verdict and this happens, and the first such inference.
 
