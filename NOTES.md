@@ -1,17 +1,20 @@
 # Notes
 
 ## Open questions
-- Should "twin" count before other family words, as in "twin child", "twin sibling" or "twin grandson"? Only twin brother, sister, son and daughter were asked for, so the others infer nothing, with no warning, and so do "twin elder sister" and "only little sister". Rule 7 is read as covering the phrases that README.md lists.
+- Should an in-law through a marriage that a death has ended meet the conditions of my rules? It does, since "a death ends nothing else": a rule about parents-in-law still applies to Heathcliff and Cathy after Linton dies, and its "Why?" lists the marriage. Rule 9 is read as allowing that.
 
 ## Rules that must always hold
 1. Changing a fact that's revealed later never changes a byte of an earlier guide, or its file names, or its order.
 2. A false belief looks just like a true fact until the chapter that corrects it.
 3. Two identities stay separate until the chapter that joins them, and are one entry from then on.
-4. An inferred relationship appears only when every fact behind it has been revealed, and is still believed.
+4. An inferred relationship appears only when every fact behind it has been revealed, and is current.
 5. A guide is complete: all that has been revealed is in it, and every link leads to a page of that same guide.
 6. A build replaces all the guides or none, leaves no page of an older build behind, and never deletes a file of mine, unless I save it in the short gap after the build's second check.
-7. Calling someone elder, only or twin never loses an inference, and never makes anyone the eldest, an only child or a twin when I didn't say so.
+7. Calling someone elder, only or twin never loses an inference, and never makes anyone the eldest, an only child or a twin when I didn't say so. That covers the phrases that README.md lists.
 8. A warning never changes a byte of any guide.
+9. What has ended stays in the guide, never struck out, and nothing is worked out from it except in-laws after a death.
+10. No guide hints at a death, an ending or a description before its chapter, and a faked death looks real until it's corrected.
+11. A series with no `ended`, `dead` or `now` line gives the same bytes as it did before there were such lines.
 
 ## Other rules
 - A mistake anywhere in the file, even in a later book, stops the build and leaves the old guides as they were.
@@ -19,7 +22,13 @@
 - Phrases match whatever their case and their "a", "an" or "the", apart from the `is` that merges two names, and "is only a son of" and the like, which say "son" and not "only son". Tense counts, so nothing is inferred from "was the wife of".
 - Facts of one chapter keep their order in the file. Of two verdicts on a fact in one chapter, the lower line decides.
 - Correcting a `meet` line strikes out its description, and the entry stays.
-- What a struck-out relationship implies goes by its family words, and not by any rule. An inference that says more than it did gets no warning, such as "brother" when "sibling" was struck out.
+- An `ended` line on a `meet` line or a merge is a mistake even if another verdict overrules it.
+- A `dead` line may end at its name or at its colon. Any other text needs the colon, so `dead [Al].` is a mistake.
+- A `now` line that a later one has replaced in the index stays under "What you know".
+- "Only wife" and the like are marriages too. One that's marked wrong or ended gets no "Ended by the death of".
+- "Ended by the death of" comes after a marriage's verdicts, for the spouses in the order that it names them. It's also under a marriage in "Mentioned elsewhere", but not in "Why?" or on the chapter-by-chapter page.
+- Under "No longer so", inferred marriages come after the stated facts, and keep their "Why?". They still count as worked out, for the warning about a marriage that's marked wrong or ended.
+- What a struck-out or ended relationship implies goes by its family words, and not by any rule. An inference that says more than it did gets no warning, such as "brother" when "sibling" was struck out.
 - A relationship that's stated, even in other family words, isn't also listed as inferred.
 - A rule's condition is met by any family phrase that implies it, either way round. So "is married to" covers both spouses, and "sibling" covers a twin, but "son" doesn't cover a child, nor "brother" a half-brother.
 - "Eldest twin son" meets "twin son" and "son", but not "eldest son", and "older" isn't "elder". A condition of "twin brother" isn't met by "twin" and "brother" in separate facts.
