@@ -45,7 +45,7 @@ It's UTF-8 text with one fact on each line, in any order. `2.4` means book 2, ch
 
 Siblings, grandparents, aunts and uncles, cousins and in-laws are inferred without any rule, from phrases of the form `is the mother of`, `is a son of`, `is the sister of`, `is the husband of` and `is married to`. Each inference lists the facts behind it. The family words are parent, father, mother, child, son, daughter, sibling, brother, sister, twin, spouse, husband, wife, aunt, uncle, niece, nephew and cousin. There are also grand- forms of the parent and child words, half- forms of sibling, brother and sister, and -in-law forms such as mother-in-law, son-in-law and sister-in-law. Nothing is inferred from other words, such as `foster father`, `half-aunt` or `stepson`, without a rule of yours.
 
-One of elder, older, eldest, oldest, younger, youngest, big, little or only may come before a family word, and the phrase says all that it would without it. `twin brother` and `twin sister` say both twin and brother or sister, and `twin son` and `twin daughter` say just son or daughter. One of the nine words may come before those too. A rule's condition that has one of the nine is met only by that same phrase, that way round, so `eldest son` meets `son`, and `son` doesn't meet `eldest son`. Pages keep your wording.
+One of elder, older, eldest, oldest, younger, youngest, big, little or only may come before a family word, and the phrase says all that it would without it. `twin brother` and `twin sister` say both twin and brother or sister, and `twin son` and `twin daughter` say just son or daughter. One of the nine words may come before those too, and `twin` counts before no other family word. A rule's condition that has one of the nine is met only by that same phrase, that way round, so `eldest son` meets `son`, and `son` doesn't meet `eldest son`. Pages keep your wording.
 
 ## Warnings
 Warnings go to standard error in the order of their lines, and the build still succeeds.

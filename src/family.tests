@@ -60,6 +60,9 @@ test "other words say nothing about family" {
       "is the twin elder sister of",
       "is the twin twin of",
       "is the twin cousin of",
+      "is the twin child of",
+      "is the twin sibling of",
+      "is the twin grandson of",
       "is the bigson of",
       "is only married to",
       "was the elder sister of",
