@@ -67,7 +67,7 @@ pub fn Cast.of(revealed: Revealed) -> Cast {
 
   // Names that the reader believes to be one person have one entry.
   claim every fact in revealed.facts {
-    if fact.statement is :identity(alias, main) and fact.is_believed() {
+    if fact.statement is :identity(alias, main) and fact.is_current() {
       result.entry_for(alias) == result.entry_for(main)
     }
   }
@@ -76,7 +76,7 @@ pub fn Cast.of(revealed: Revealed) -> Cast {
   // entry does.
   claim every sides: List<Bool> {
     if sides.size == result.names.size
-        and every fact in revealed.facts { not fact.is_believed() or result.agrees(fact, sides) } {
+        and every fact in revealed.facts { not fact.is_current() or result.agrees(fact, sides) } {
       every id in 0..sides.size { sides[result.entry_of(id)] == sides[id] }
     }
   }
@@ -110,14 +110,14 @@ fn joins_in(facts: [Fact], ids: Map<Text, NameId>) -> List<Join> {
   }
 
   claim every position, fact in facts {
-    if fact.statement is :identity(_, _) and fact.is_believed() {
+    if fact.statement is :identity(_, _) and fact.is_current() {
       any join in result { join.fact == position }
     }
   }
 
   var joins = List<Join>()
   for position, fact in facts {
-    if fact.statement is :identity(alias, main) and fact.is_believed() {
+    if fact.statement is :identity(alias, main) and fact.is_current() {
       joins.push(Join { alias: look_up(ids, alias), main: look_up(ids, main), fact: position })
     }
   }
@@ -127,7 +127,7 @@ fn joins_in(facts: [Fact], ids: Map<Text, NameId>) -> List<Join> {
 
 spec fn is_stated(join: Join, fact: Fact, ids: Map<Text, NameId>) -> Bool {
   :identity(alias, main) = fact.statement else return false
-  fact.is_believed() and ids.get(alias.key) == join.alias and ids.get(main.key) == join.main
+  fact.is_current() and ids.get(alias.key) == join.alias and ids.get(main.key) == join.main
 }
 
 fn look_up(ids: Map<Text, NameId>, mention: Mention) -> NameId {
@@ -178,10 +178,10 @@ pub fn Cast.facts_joining(self, start: NameId, goal: NameId) -> List<Size> {
   }
 }
 
-// The facts at these positions are believed, and whoever accepts them has to accept that the two
+// The facts at these positions are current, and whoever accepts them has to accept that the two
 // names are one person.
 pub spec fn Cast.shows_same(self, positions: [Size], a: NameId, b: NameId) -> Bool {
-  (every position in positions { position < @facts.size and @facts[position].is_believed() })
+  (every position in positions { position < @facts.size and @facts[position].is_current() })
     and every people: List<Int> {
       if every position in positions { @agrees(@facts[position], people) } {
         people.get(a) == people.get(b)

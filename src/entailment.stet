@@ -13,11 +13,11 @@ pub data World { people: List<Int>, ties: Set<(Text, Int, Int)> }
 // Which name stands for which of a rule's letters. A letter may be listed with several names.
 pub type Roles = List<(Placeholder, NameId)>
 
-// The facts at these positions are all revealed and believed, and they're enough, with no others,
+// The facts at these positions are all revealed and current, and they're enough, with no others,
 // to show the relationship.
 pub spec fn follows(cast: Cast, cited: [Size], key: Text, from: NameId, to: NameId) -> Bool {
   opaque
-  are_believed(cast, cited) and every world: World {
+  are_current(cast, cited) and every world: World {
     if world.fits(cast, cited) { world.relates(key, from, to) }
   }
 }
@@ -25,14 +25,14 @@ pub spec fn follows(cast: Cast, cited: [Size], key: Text, from: NameId, to: Name
 // The same, for a rule.
 pub spec fn is_in_force(cast: Cast, cited: [Size], rule: Rule) -> Bool {
   opaque
-  are_believed(cast, cited) and every world: World {
+  are_current(cast, cited) and every world: World {
     if world.fits(cast, cited) { world.obeys(rule) }
   }
 }
 
-pub spec fn are_believed(cast: Cast, cited: [Size]) -> Bool {
+pub spec fn are_current(cast: Cast, cited: [Size]) -> Bool {
   every position in cited {
-    position < cast.facts.size and cast.facts[position].is_believed()
+    position < cast.facts.size and cast.facts[position].is_current()
   }
 }
 

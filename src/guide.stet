@@ -159,7 +159,7 @@ fn Guide.index_item(self, id: NameId) -> Html {
 
   fact = @revealed.facts[name.introduction]
   :introduction(_, prose) = fact.statement else panic("a name comes from its introduction")
-  summary: Html = if fact.is_believed() { ": {@prose(prose)}" } else { "" }
+  summary: Html = if fact.is_current() { ": {@prose(prose)}" } else { "" }
   "<li>{@name_link(id)}{summary}</li>\n"
 }
 
@@ -234,7 +234,10 @@ fn Guide.part_for(self, fact: Fact, entry: NameId) -> Part {
   }
 
   if not subjects.any(subject => @cast.entry_for(subject) == entry) { return :mentions }
-  if fact.is_believed() { part } else { :corrected }
+  match fact.ruling() {
+    :right => part
+    :wrong => :corrected
+  }
 }
 
 fn Guide.fact_item(self, position: Size, heading: NameId?) -> Html {
@@ -247,10 +250,10 @@ fn Guide.fact_item(self, position: Size, heading: NameId?) -> Html {
   "<li>{@marked_sentence(fact, heading)} {source(fact.chapter)}{sublist(verdicts)}</li>\n"
 }
 
-// A fact that's no longer believed is struck out wherever it appears.
+// A fact that turned out to be wrong is struck out wherever it appears.
 fn Guide.marked_sentence(self, fact: Fact, heading: NameId?) -> Html {
   sentence = @sentence(fact.statement, heading)
-  if fact.is_believed() { sentence } else { "<s>{sentence}</s>" }
+  if fact.ruling() is :wrong { "<s>{sentence}</s>" } else { sentence }
 }
 
 // `heading` is the name at the top of the page, which a note needn't repeat in the same words.
@@ -271,7 +274,11 @@ fn Guide.sentence(self, statement: Statement, heading: NameId?) -> Html {
 }
 
 fn Guide.verdict(self, verdict: Verdict) -> Html {
-  label = if verdict.is_right { "True after all." } else { "Not so." }
+  label = match verdict.ruling {
+    :wrong => "Not so."
+    :right => "True after all."
+  }
+
   explanation: Html = if verdict.explanation.is_empty() {
     ""
   } else {

@@ -2,7 +2,7 @@
 part proofs/inference
 
 import ./cast { Cast }
-import ./entailment { World, are_believed, follows, is_in_force }
+import ./entailment { World, are_current, follows, is_in_force }
 import ./family
 import ./identities { NameId }
 import ./revealed { Revealed }
@@ -37,7 +37,7 @@ type Web {
     every trigger in triggers { trigger.is_sound(@cast, key) }
   }
 
-// The facts that it lists are revealed and believed, and it follows from them alone.
+// The facts that it lists are revealed and current, and it follows from them alone.
 pub spec fn Inference.is_sound(self, cast: Cast) -> Bool {
   follows(cast, @facts, @relation.phrase.key, @relation.from, @relation.to)
 }
@@ -53,7 +53,7 @@ pub fn infer(revealed: Revealed, cast: Cast) -> List<Inference> {
     every position in inference.facts {
       position < revealed.facts.size
         and revealed.stop.has_read(revealed.facts[position].chapter)
-        and revealed.facts[position].is_believed()
+        and revealed.facts[position].is_current()
     }
   }
 
@@ -61,7 +61,7 @@ pub fn infer(revealed: Revealed, cast: Cast) -> List<Inference> {
   for rule in family.rules { web.add_rule(rule, []) }
 
   for position, fact in revealed.facts {
-    if not fact.is_believed() { continue }
+    if not fact.is_current() { continue }
     proof what_is_stated_follows(cast, position)
     match fact.statement {
       :relationship(Relation { from, phrase, to }) => web.add(Link {
@@ -239,7 +239,7 @@ fn Web.conclude(self, trigger: Trigger, found: Match) -> Inference? {
 
   // Where one person goes by two names in the argument, it also rests on their being the same.
   for done, (letter, name) in found.uses {
-    invariant are_believed(@cast, facts) and includes(facts, trigger.facts)
+    invariant are_current(@cast, facts) and includes(facts, trigger.facts)
     invariant every used in found.uses[..done] { found.is_settled(used, conclusion, @cast, facts) }
 
     joining = @cast.facts_joining(name, @name_in(conclusion, found, letter))

@@ -41,17 +41,17 @@ pub fn Revealed.at(series: Series, stop: Stop) -> Revealed {
 fn as_known(fact: Fact, stop: Stop) -> Fact {
   claim result.chapter == fact.chapter and result.statement == fact.statement
 
-  // It's believed until the reader has been told that it's wrong.
+  // It's current until the reader has been told otherwise.
   claim if every verdict in fact.verdicts {
-    verdict.is_right or not stop.has_read(verdict.chapter)
+    verdict.ruling is :right or not stop.has_read(verdict.chapter)
   } {
-    result.is_believed()
+    result.is_current()
   }
 
   // The latest chapter to give a verdict has the last word.
   claim every latest in fact.verdicts {
     if stop.has_read(latest.chapter) and is_undisputed(latest, fact, stop) {
-      result.is_believed() == latest.is_right
+      result.ruling() == latest.ruling
     }
   }
 
@@ -61,7 +61,7 @@ fn as_known(fact: Fact, stop: Stop) -> Fact {
 
 spec fn is_undisputed(verdict: Verdict, fact: Fact, stop: Stop) -> Bool {
   every other in fact.verdicts {
-    if stop.has_read(other.chapter) and other.is_right != verdict.is_right {
+    if stop.has_read(other.chapter) and other.ruling != verdict.ruling {
       other.chapter < verdict.chapter
     }
   }

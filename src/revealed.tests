@@ -20,11 +20,11 @@ test "a later book's title is a spoiler too" {
 test "a belief is held, corrected and restored, each in its own chapter" {
   lines = ["1.5 right #dead", "1.2 #dead [Al]: Drowned.", "1.3 wrong #dead: He swam."]
   beliefs =
-    ["1.2", "1.3", "1.4", "1.5"].map(stop => revealed_at(stop, "Al", lines).facts[1].is_believed())
+    ["1.2", "1.3", "1.4", "1.5"].map(stop => revealed_at(stop, "Al", lines).facts[1].is_current())
   expect beliefs == [true, false, false, true]
 }
 
 test "of two verdicts in one chapter, the lower line decides" {
   lines = ["1.2 #dead [Al]: Drowned.", "1.2 right #dead", "1.2 wrong #dead"]
-  expect not revealed_at("1.2", "Al", lines).facts[1].is_believed()
+  expect not revealed_at("1.2", "Al", lines).facts[1].is_current()
 }

@@ -9,8 +9,10 @@ pub data Book { number: Int, title: Text }
 // A fact has no label, since she only adds one to a fact that she's going to correct.
 pub data Fact { chapter: Chapter, statement: Statement, verdicts: List<Verdict> = [] }
 
-// A chapter shows that a fact was wrong, or that it was right after all.
-pub data Verdict { chapter: Chapter, is_right: Bool, explanation: Prose }
+pub data Verdict { chapter: Chapter, ruling: Ruling, explanation: Prose }
+
+// A chapter shows that a fact was wrong, or that it was right after all. Each name is her keyword.
+pub type Ruling = wrong | right
 
 pub type Statement =
   | introduction(Mention, Prose)
@@ -67,4 +69,6 @@ pub fn Fact.mentions(self) -> List<Mention> {
 }
 
 // The last verdict decides. This is for a revealed fact, whose verdicts are in reading order.
-pub fn Fact.is_believed(self) -> Bool { @verdicts.last()?.is_right else true }
+pub fn Fact.ruling(self) -> Ruling { @verdicts.last()?.ruling else :right }
+
+pub fn Fact.is_current(self) -> Bool { @ruling() is :right }

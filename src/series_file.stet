@@ -185,8 +185,8 @@ fn Draft.denials(self) -> List<Denial> {
 
   // This is the order in which a guide takes verdicts, so the lower of two in a chapter decides.
   in_order = @verdicts.sorted_by(verdict => verdict.item.1.chapter)
-  for Numbered { line, item: (label, Verdict { chapter, is_right, .. }) } in reverse in_order {
-    if not is_right and @facts[@labels[label]].item.statement is :relationship(relation) {
+  for Numbered { line, item: (label, Verdict { chapter, ruling, .. }) } in reverse in_order {
+    if ruling is not :right and @facts[@labels[label]].item.statement is :relationship(relation) {
       denials.push(Denial {
         line,
         label,

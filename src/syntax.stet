@@ -3,7 +3,8 @@ import unicode
 import ./chapters { Chapter, Stop }
 import ./family
 import ./series {
-  Book, Fact, Mention, Phrase, Piece, Placeholder, Prose, Relation, Rule, Statement, Verdict,
+  Book, Fact, Mention, Phrase, Piece, Placeholder, Prose, Relation, Rule, Ruling, Statement,
+  Verdict,
 }
 
 pub type Line =
@@ -77,15 +78,11 @@ fn parse_book(text: Str) -> Book? {
 
 fn parse_revelation(chapter: Chapter, text: Str) -> Line {
   (first, rest) = cut_word(text)
-  if first is "wrong" | "right" {
+  if Ruling.from_name(first) is some(ruling) {
     (label, after) = rest.cut(':')
     if not label.starts_with("#") { fail SyntaxError.bad_verdict }
     explanation = parse_prose((after else "").trim())
-    :verdict(parse_label(label.trim()), Verdict {
-      chapter,
-      is_right: first == "right",
-      explanation,
-    })
+    :verdict(parse_label(label.trim()), Verdict { chapter, ruling, explanation })
   } else if first.starts_with("#") {
     :fact(parse_label(first), Fact { chapter, statement: parse_statement(rest) })
   } else {

@@ -67,9 +67,9 @@ test "a label, and verdicts on it" {
   expect parse_line("1.2 #Dead [Al]: Drowned.")
     == :fact("dead", Fact { chapter, statement: :note(name("Al"), [:plain("Drowned.")]) })
   expect parse_line("1.2 wrong #dead: He swam.")
-    == :verdict("dead", Verdict { chapter, is_right: false, explanation: [:plain("He swam.")] })
+    == :verdict("dead", Verdict { chapter, ruling: :wrong, explanation: [:plain("He swam.")] })
   expect parse_line("1.2 right #dead")
-    == :verdict("dead", Verdict { chapter, is_right: true, explanation: [] })
+    == :verdict("dead", Verdict { chapter, ruling: :right, explanation: [] })
   expect parse_line(each("1.2 # [Al]: x", "1.2 wrong #dead he swam")) fails :bad_label
   expect parse_line(each("1.2 wrong", "1.2 right dead: x")) fails :bad_verdict
 }

@@ -58,7 +58,7 @@ spec fn includes(all: [Size], part: [Size]) -> Bool {
 }
 
 proof fn what_is_stated_follows(cast: Cast, position: Size) {
-  require position < cast.facts.size, cast.facts[position].is_believed()
+  require position < cast.facts.size, cast.facts[position].is_current()
 
   claim if cast.facts[position].statement is :rule(rule) { is_in_force(cast, [position], rule) }
   claim if cast.facts[position].statement is :relationship(relation)
@@ -100,7 +100,7 @@ proof fn more_facts_settle(
   fewer: [Size],
   more: [Size],
 ) {
-  require includes(more, fewer), are_believed(cast, more)
+  require includes(more, fewer), are_current(cast, more)
 
   claim every used in found.uses {
     if found.is_settled(used, conclusion, cast, fewer) {
@@ -121,7 +121,7 @@ proof fn conclusion_follows(
   require every link in links { link.is_sound(cast) }
   require is_in_force(cast, trigger.facts, trigger.rule),
     found.meets(trigger.rule.conditions, cast, links)
-  require are_believed(cast, facts), includes(facts, trigger.facts)
+  require are_current(cast, facts), includes(facts, trigger.facts)
   require every link in found.links { includes(facts, links[link].facts) }
   require every used in found.uses { found.is_settled(used, trigger.rule.conclusion, cast, facts) }
   require found.settled_name(trigger.rule.conclusion.from, trigger.rule.conclusion, cast) == from
