@@ -36,9 +36,10 @@ It's UTF-8 text with one fact on each line, in any order. `2.4` means book 2, ch
 | `[Name]: text` | add a note. A `[Name]` or `[Name\|other words]` in any text is a link |
 | `[Alias] is [Name]` | merge two entries under the second name. `is really` works too |
 | `[Name] any other words [Name]` | state a relationship |
-| `#label` before any fact | let a later chapter correct it |
+| `#label` before any fact | let a later chapter correct it or end it |
 | `wrong #label: text` | strike the fact out, and undo the merge or the inferences that rested on it |
-| `right #label: text` | restore it |
+| `ended #label: text` | say that it was true, and is over. It moves to "No longer so", and nothing is inferred from it. A `meet` line or a merge can't end |
+| `right #label: text` | restore it. The latest of the three verdicts decides, and a fact is *current* unless that's `wrong` or `ended` |
 | `rule [A] words [B] if … and …` | infer relationships of your own. Different letters stand for different people |
 
 `//` starts a comment, except straight after `http:` or `https:`, so one further along a web address does too, and `https://a.example/b//c` is cut short. `\[` and `\]` are plain brackets. Comments and labels never reach a guide. For two people with one name, write `meet [second Tom|Tom]: …`, and readers will only see "Tom".

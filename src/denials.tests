@@ -15,9 +15,9 @@ pub data Denials { events: List<Event>, stops: List<Point> }
 
 pub fn Denials.of(seed: u64) -> Denials {
   var rng = random.new(seed), events = story(seed)
-  believed = events.filter(event => event.is_believed())
-  model = Model.closure(believed)
-  inferred = model.ties.difference(Model.of(believed).ties).keys()
+  current = events.filter(event => event.is_current())
+  model = Model.closure(current)
+  inferred = model.ties.difference(Model.of(current).ties).keys()
   for _ in 0..min(inferred.size, 5) {
     (key, from, to) = inferred[rng.below(inferred.size)]
     (a, b) = (any_name(edit rng, model, from), any_name(edit rng, model, to))
@@ -30,9 +30,12 @@ pub fn Denials.of(seed: u64) -> Denials {
 
     met = events.filter(event => event.kind is :meet and (event.a == a or event.a == b))
     chapter = met.map(event => event.chapter).max() else panic("everyone is met")
-    verdicts = List.filled_by(
+    verdicts: List<(Int, Text)> = List.filled_by(
       1 + rng.below(3),
-      _ => (chapter + rng.below(chapters.size - chapter), rng.below(4) == 0),
+      _ => (
+        chapter + rng.below(chapters.size - chapter),
+        if rng.below(4) == 0 { "right" } else { "wrong" },
+      ),
     )
     events.push(Event { id: events.size, chapter, kind: :bond(phrase), a, b, verdicts })
   }
@@ -61,11 +64,11 @@ pub fn Denials.warnings(self) -> List<(Int, Text)> {
     revealed = Revealed.at(whole, stop_at(point.stop))
     cast = Cast.of(revealed)
     known = written_by(@events, point.chapter)
-    person = Model.of(known.filter(event => event.is_believed())).person
+    person = Model.of(known.filter(event => event.is_current())).person
     for inference in infer(revealed, cast) {
       phrase = inference.relation.phrase
       (a, b) = (number_of(cast, inference.relation.from), number_of(cast, inference.relation.to))
-      for event in known.filter(event => not event.is_believed()) {
+      for event in known.filter(event => event.ruling() == "wrong") {
         :bond(struck) = event.kind else continue
         said = implied_by((struck, person[event.a], person[event.b]))
         if not said.has((phrase.key, person[a], person[b])) { continue }

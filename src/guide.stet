@@ -19,6 +19,7 @@ table Part      | heading: Str {
   about         | "What you know"
   relationships | "Relationships"
   inferred      | "What you can work out"
+  ended         | "No longer so"
   corrected     | "What turned out to be wrong"
   mentions      | "Mentioned elsewhere"
 }
@@ -236,6 +237,7 @@ fn Guide.part_for(self, fact: Fact, entry: NameId) -> Part {
   if not subjects.any(subject => @cast.entry_for(subject) == entry) { return :mentions }
   match fact.ruling() {
     :right => part
+    :ended => :ended
     :wrong => :corrected
   }
 }
@@ -277,6 +279,7 @@ fn Guide.verdict(self, verdict: Verdict) -> Html {
   label = match verdict.ruling {
     :wrong => "Not so."
     :right => "True after all."
+    :ended => "Ended."
   }
 
   explanation: Html = if verdict.explanation.is_empty() {

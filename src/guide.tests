@@ -235,3 +235,25 @@ test "no page or file name has a label, a comment or the part of a name before t
   ]))
   expect pages.size == 4 and not pages.any(page => (page.name + page.contents).contains("secret"))
 }
+
+test "what has ended is no longer so, just before what was wrong, and isn't struck out" {
+  revealed = revealed_at("1.3", "Al Bo", [
+    "1.1 #lie [Al]: An orphan.",
+    "1.1 #oath [Al] serves [Bo]",
+    "1.2 wrong #lie",
+    "1.2 wrong #oath",
+    "1.3 ended #oath: He rebels.",
+  ])
+  expect text_of(revealed, "al.html")[3..] == [
+    "No longer so",
+    "Al serves Bo. Book 1, chapter 1",
+    "  Not so. Book 1, chapter 2",
+    "  Ended. He rebels. Book 1, chapter 3",
+    "What turned out to be wrong",
+    "An orphan. Book 1, chapter 1",
+    "  Not so. Book 1, chapter 2",
+  ]
+  expect text_of(revealed, "chapters.html").last_items(2)
+    == ["Al serves Bo.", "  Ended. He rebels."]
+  expect not files(revealed)[3].contents.contains("<s>")
+}

@@ -47,8 +47,8 @@ pub fn infer(revealed: Revealed, cast: Cast) -> List<Inference> {
 
   claim every inference in result { inference.is_sound(cast) }
 
-  // Whatever "follows" means, no inference rests on a spoiler or on a belief that has been
-  // corrected.
+  // Whatever "follows" means, no inference rests on a spoiler, or on a fact that has been
+  // corrected or ended.
   claim every inference in result {
     every position in inference.facts {
       position < revealed.facts.size

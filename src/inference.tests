@@ -27,12 +27,12 @@ test "an inference waits for the last fact behind it, which may be its rule" {
   expect inferred_at("1.3", [lines]) == ["Al fears Cy: 1.2 1.2 1.3"]
 }
 
-test "an inference goes when a fact behind it is corrected" {
+test "an inference goes when a fact behind it is corrected or ended" {
   lines = [
     "1.1 #rule rule [A] serves [C] if [A] serves [B] and [B] serves [C]",
     "1.2 #fact [Al] serves [Bo]",
     "1.3 [Bo] serves [Cy]",
-    each("1.4 wrong #fact", "1.4 wrong #rule"),
+    each("1.4 wrong #fact", "1.4 wrong #rule", "1.4 ended #fact", "1.4 ended #rule"),
   ]
   expect inferred_at("1.3", lines) == ["Al serves Cy: 1.1 1.2 1.3"]
   expect inferred_at("1.4", lines).is_empty()

@@ -353,3 +353,46 @@ test "a story gets just the warnings that a model gives, and they change no guid
     }
   })
 }
+
+const three_guides = "Wrote 3 guides. Open index.html in g.\n"
+
+test "a divorce ends the in-laws too, until it's overruled, and strikes nothing out"
+    with scenarios {
+  with_tool(() => {
+    expect build([
+      "stop 1.1",
+      "stop 1.2",
+      "stop 1.3",
+      "1.1 meet [Al]: A clerk.",
+      "1.1 meet [Bo]: A painter.",
+      "1.1 meet [Cy]: A judge.",
+      "1.1 [Cy] is the father of [Al]",
+      "1.1 #m [Al] is married to [Bo]",
+      "1.2 ended #m: They divorce.",
+      "1.3 right #m: The papers were never signed.",
+    ]) == CommandResult { stdout: three_guides }
+    for chapter in 1..=3 {
+      expect worked_out("book-1-chapter-{chapter}/bo.html")
+        == if chapter == 2 { [] } else { ["Cy is a parent-in-law of Bo"] }
+      for name in ["index", "chapters", "al", "bo", "cy"] {
+        expect read_file("g/book-1-chapter-{chapter}/{name}.html")?.contains("<s>") == false
+      }
+    }
+  })
+}
+
+test "ending a merge is a mistake" with scenarios {
+  with_tool(() => {
+    expect build([
+      "stop 1.end",
+      "1.1 meet [Al]: A page.",
+      "1.1 meet [Courier]: A masked rider.",
+      "1.2 #same [Courier] is [Al]",
+      "1.3 ended #same: He hangs up the mask.",
+    ])
+      == CommandResult {
+        exit_code: 1,
+        stderr: "s.txt:6: #same can't end, since it introduces or merges a name\n",
+      }
+  })
+}

@@ -56,11 +56,16 @@ fn Reader.sentence(self, event: Event, heading: Int? = none) -> Text {
     :rule(law) => "As a rule, {law.text().replace("[", "").replace("]", "")}."
   }
 
-  if event.is_believed() { sentence } else { "~{sentence}~" }
+  if event.ruling() == "wrong" { "~{sentence}~" } else { sentence }
 }
 
-fn Reader.ruling(self, event: Event, verdict: (Int, Bool)) -> Text {
-  label = if verdict.1 { "True after all." } else { "Not so." }
+fn Reader.ruling(self, event: Event, verdict: (Int, Text)) -> Text {
+  label = match verdict.1[..] {
+    "right" => "True after all."
+    "ended" => "Ended."
+    else => "Not so."
+  }
+
   "  {label} Text {event.id} at {verdict.0}. Ask {@link(event.b)}."
 }
 
@@ -91,7 +96,7 @@ fn Reader.index_items(self, heads: [Int]) -> List<Text> {
     .map(event => {
       head = heads.first_where(head => @files[head] == @files[event.a]) else panic("no page")
       if head != event.a { return "{people[event.a]}: see {@link(head)}" }
-      if event.is_believed() { @sentence(event) } else { @link(head) }
+      if event.is_current() { @sentence(event) } else { @link(head) }
     })
     .sorted()
 }
@@ -113,7 +118,11 @@ fn Reader.heading_for(self, event: Event, file_name: Str) -> Str? {
     }
   }
 
-  if event.is_believed() { heading } else { "What turned out to be wrong" }
+  match event.ruling()[..] {
+    "right" => heading
+    "ended" => "No longer so"
+    else => "What turned out to be wrong"
+  }
 }
 
 fn Reader.entry_page(self, person: Int, inferred: List<Text>) -> List<Text> {
@@ -123,6 +132,7 @@ fn Reader.entry_page(self, person: Int, inferred: List<Text>) -> List<Text> {
     "What you know",
     "Relationships",
     "What you can work out",
+    "No longer so",
     "What turned out to be wrong",
     "Mentioned elsewhere",
   ] {
@@ -170,7 +180,7 @@ test "each page has just the lines that it should, and each link leads to the ri
     files = guide.files(revealed)
     reader = Reader.of(written_by(events, point.chapter), files[0])
 
-    model = Model.of(reader.known.filter(event => event.is_believed()))
+    model = Model.of(reader.known.filter(event => event.is_current()))
     for a, file in reader.files {
       for b, other in reader.files {
         expect (file == other) == (model.person[a] == model.person[b])

@@ -11,8 +11,9 @@ pub data Fact { chapter: Chapter, statement: Statement, verdicts: List<Verdict> 
 
 pub data Verdict { chapter: Chapter, ruling: Ruling, explanation: Prose }
 
-// A chapter shows that a fact was wrong, or that it was right after all. Each name is her keyword.
-pub type Ruling = wrong | right
+// A chapter shows that a fact was wrong, that it was right after all, or that it was true and is
+// over. Each name is her keyword.
+pub type Ruling = wrong | right | ended
 
 pub type Statement =
   | introduction(Mention, Prose)

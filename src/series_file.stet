@@ -186,7 +186,7 @@ fn Draft.denials(self) -> List<Denial> {
   // This is the order in which a guide takes verdicts, so the lower of two in a chapter decides.
   in_order = @verdicts.sorted_by(verdict => verdict.item.1.chapter)
   for Numbered { line, item: (label, Verdict { chapter, ruling, .. }) } in reverse in_order {
-    if ruling is not :right and @facts[@labels[label]].item.statement is :relationship(relation) {
+    if ruling is :wrong and @facts[@labels[label]].item.statement is :relationship(relation) {
       denials.push(Denial {
         line,
         label,
@@ -236,6 +236,11 @@ fn Draft.attach_verdicts(edit self) {
     revealed_in = @facts[position].item.chapter
     if verdict.chapter < revealed_in {
       @refuse(line, "#{label} isn't revealed until {revealed_in.short_name()}")
+    }
+
+    if verdict.ruling is :ended
+        and @facts[position].item.statement is :introduction(_, _) | :identity(_, _) {
+      @refuse(line, "#{label} can't end, since it introduces or merges a name")
     }
 
     @facts[position].item.verdicts.push(verdict)

@@ -71,6 +71,21 @@ test "a verdict is on one fact, which the reader already has" {
     ]
 }
 
+test "a `meet` line or a merge can't end, even if that's overruled" {
+  expect mistakes_in([
+    "1.1 #a meet [Ann]: A pilot.",
+    "1.1 meet [Bo]: A baker.",
+    "1.1 #b [Bo] is really [Ann]",
+    "1.2 ended #a",
+    "1.2 ended #b",
+    "1.2 right #b",
+  ])
+    == [
+      "4: #a can't end, since it introduces or merges a name",
+      "5: #b can't end, since it introduces or merges a name",
+    ]
+}
+
 test "a name in plain text before it's met gets a warning" {
   lines = [
     "series: S",

@@ -43,8 +43,8 @@ pub data Law { conclusion: Tie, conditions: List<Tie> }
 
 pub type Kind = meet | note | same | bond(Text) | rule(Law)
 
-// Each verdict is a chapter, and whether it says that the event was right.
-pub data Event { id: Int, chapter: Int, kind: Kind, a: Int, b: Int, verdicts: List<(Int, Bool)> }
+// Each verdict is a chapter, and "right", "wrong" or "ended".
+pub data Event { id: Int, chapter: Int, kind: Kind, a: Int, b: Int, verdicts: List<(Int, Text)> }
 
 // The events are in the order of their lines, which isn't that of their chapters.
 pub fn story(seed: u64) -> List<Event> {
@@ -67,9 +67,10 @@ pub fn story(seed: u64) -> List<Event> {
     }
 
     chapter = max(met[a], met[b]) + if is_meet { 0 } else { rng.below(3) }
-    var verdicts = List<(Int, Bool)>()
+    var verdicts = List<(Int, Text)>()
     while rng.below(4) == 0 {
-      verdicts.push((chapter + rng.below(last_chapter + 1 - chapter), rng.below(3) == 0))
+      ruling = if rng.below(3) == 0 { "right" } else { any_denial(edit rng, kind) }
+      verdicts.push((chapter + rng.below(last_chapter + 1 - chapter), ruling))
     }
 
     events.push(Event { id, chapter, kind, a, b, verdicts })
@@ -77,6 +78,10 @@ pub fn story(seed: u64) -> List<Event> {
 
   rng.shuffle(edit events)
   events
+}
+
+pub fn any_denial(edit rng: random.Rng, kind: Kind) -> Text {
+  if kind is :meet | :same or rng.below(2) == 0 { "wrong" } else { "ended" }
 }
 
 // Close family is the likeliest, since the family rules start from it.
@@ -135,10 +140,8 @@ fn Event.lines(self) -> Text {
   }
 
   var text = ""
-  for (chapter, is_right) in @verdicts {
-    text.add(
-      "{place(chapter)} {if is_right { "right" } else { "wrong" }} #e{@id}: Text {@id} at {chapter}. Ask [{b}].\n"
-    )
+  for (chapter, ruling) in @verdicts {
+    text.add("{place(chapter)} {ruling} #e{@id}: Text {@id} at {chapter}. Ask [{b}].\n")
   }
 
   label = if @verdicts.is_empty() { "" } else { "#e{@id} " }
@@ -165,8 +168,10 @@ pub fn written_by(events: [Event], chapter: Int) -> List<Event> {
     .sorted_by(event => event.chapter)
 }
 
-pub fn Event.is_believed(self) -> Bool {
-  var latest = (0, true)
+pub fn Event.is_current(self) -> Bool { @ruling() == "right" }
+
+pub fn Event.ruling(self) -> Text {
+  var latest: (Int, Text) = (0, "right")
   for verdict in @verdicts {
     if verdict.0 >= latest.0 { latest = verdict }
   }
@@ -308,8 +313,8 @@ test "entries and inferences match the model" (seed: u64) {
   whole = series_of(events)
   for Point { stop, chapter, .. } in points {
     known = written_by(events, chapter)
-    believed = known.filter(event => event.is_believed())
-    expected = Model.closure(believed)
+    current = known.filter(event => event.is_current())
+    expected = Model.closure(current)
     revealed = Revealed.at(whole, stop_at(stop))
     cast = Cast.of(revealed)
 
@@ -321,16 +326,16 @@ test "entries and inferences match the model" (seed: u64) {
       }
     }
 
-    var actual = Model.of(believed)
+    var actual = Model.of(current)
     for inference in infer(revealed, cast) {
       key = inference.relation.phrase.key
       (a, b) = (number_of(cast, inference.relation.from), number_of(cast, inference.relation.to))
       expect not actual.ties.has((key, actual.person[a], actual.person[b]))
       actual.tie(key, actual.person[a], actual.person[b])
 
-      // The facts that it cites are believed, and are enough without any others.
+      // The facts that it cites are current, and are enough without any others.
       cited = inference.facts.map(position => copy known[position])
-      expect cited.all(event => event.is_believed())
+      expect cited.all(event => event.is_current())
       argument = Model.closure(cited)
       expect argument.ties.has((key, argument.person[a], argument.person[b]))
     }

@@ -26,6 +26,7 @@ pub table SyntaxError | message: Str {
   bad_introduction    | "expected `meet [Name]: who they seem to be`"
   bad_label           | "a label is # and then letters, digits, hyphens or apostrophes"
   bad_verdict         | "expected `wrong #label: what really happened`, or the same with `right`"
+  bad_ending          | "expected `ended #label: how it ended`"
   bad_rule            | "expected `rule [A] words [C] if [A] words [B] and [B] words [C]`"
   bad_placeholder     | "a rule has letters from [A] to [Z] in place of names, and two different ones in each part"
   unbound_placeholder | "both letters before `if` have to appear after it too"
@@ -80,7 +81,10 @@ fn parse_revelation(chapter: Chapter, text: Str) -> Line {
   (first, rest) = cut_word(text)
   if Ruling.from_name(first) is some(ruling) {
     (label, after) = rest.cut(':')
-    if not label.starts_with("#") { fail SyntaxError.bad_verdict }
+    if not label.starts_with("#") {
+      fail if ruling is :ended { SyntaxError.bad_ending } else { SyntaxError.bad_verdict }
+    }
+
     explanation = parse_prose((after else "").trim())
     :verdict(parse_label(label.trim()), Verdict { chapter, ruling, explanation })
   } else if first.starts_with("#") {

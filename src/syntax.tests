@@ -74,6 +74,17 @@ test "a label, and verdicts on it" {
   expect parse_line(each("1.2 wrong", "1.2 right dead: x")) fails :bad_verdict
 }
 
+test "an ending is written like the other verdicts" {
+  expect parse_line("1.2 ended #Oath: He rebels.") == :verdict("oath", Verdict {
+    chapter: Chapter { book: 1, number: 2 },
+    ruling: :ended,
+    explanation: [:plain("He rebels.")],
+  })
+
+  expect parse_line(each("1.2 ended #oath", "1.2 ended #oath:")) is :verdict("oath", _)
+  expect parse_line(each("1.2 ended", "1.2 ended oath: x")) fails :bad_ending
+}
+
 test "a name is the same in any case, spacing or kind of apostrophe" {
   expect statement_of("[ Émile   O’Hara ]: x").mentions()[0].key == "émile o'hara"
 }
