@@ -53,7 +53,7 @@ Warnings go to standard error in the order of their lines, and the build still s
 
 - **An early name.** The program can't understand your prose. It warns if a note has someone's whole name, with the same capitals, before they're met, but any other hint is yours to catch. It misses a name in other capitals ("the courier"), one inside the name of an entry that's met earlier (`meet [Morgana's Maid]`), and one in a script that has no spaces.
 - **`is the` or `is really the`.** `[Aldous] is the [Courier]` is a relationship, since a title can pass between people. Each such fact gets a warning with the line that would merge the two, here `[Aldous] is [Courier|the Courier]`. `is a` and rules get none.
-- **A guide that contradicts itself.** A relationship that's marked wrong may still follow from other facts, and the guide keeps that inference, since it may be right. You're warned if a guide works out something that a relationship struck out in it says or implies, under any merged name, and for a family tie from either side. Each `wrong` line gets one warning at most, which names the first guide where it's the deciding verdict and this happens, and the first such inference.
+- **A guide that contradicts itself.** A relationship that's marked wrong or ended may still follow from other facts, and the guide keeps that inference, since it may be right. You're warned if a guide works out something that a relationship struck out or ended in it says or implies, under any merged name, and for a family tie from either side. Each `wrong` or `ended` line gets one warning at most, which names the first guide where it's the deciding verdict and this happens, and the first such inference.
 
 ## What's proved and what's tested
 Proved, for the series once it has been read, whenever a guide is made:

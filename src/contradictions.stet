@@ -1,17 +1,19 @@
-// Finds the guides that work out something which they also strike out. That's only worth a warning,
-// since the inference may be right.
+// Finds the guides that work out something which they also strike out, or say has ended. That's
+// only worth a warning, since the inference may be right.
 import ./cast { Cast }
 import ./chapters { Chapter, Stop }
 import ./family
 import ./identities { NameId }
 import ./inference { infer }
 import ./revealed { Revealed }
-import ./series { Mention, Relation, Series }
+import ./series { Mention, Relation, Ruling, Series }
 
-// A `wrong` line about a relationship. `overruled_in` is the chapter of the next verdict on it.
+// A `wrong` or `ended` line about a relationship. `overruled_in` is the chapter of the next verdict
+// on it.
 pub data Denial {
   line: Int,
   label: Text,
+  ruling: Ruling,
   relation: Relation<Mention>,
   chapter: Chapter,
   overruled_in: Chapter?,

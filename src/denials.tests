@@ -1,13 +1,13 @@
-// Makes up stories in which she marks wrong much that can still be worked out, and finds the
-// warnings that each should get.
+// Makes up stories in which she marks wrong, or ends, much that can still be worked out, and finds
+// the warnings that each should get.
 import random
 import ./cast { Cast }
 import ./examples { stop_at }
 import ./inference { infer }
 import ./revealed { Revealed }
 import ./stories {
-  Event, Model, Point, any_phrase, chapters, file_of, implied_by, number_of, people, points,
-  series_of, story, written_by,
+  Event, Model, Point, any_denial, any_phrase, chapters, file_of, implied_by, number_of, people,
+  points, series_of, story, written_by,
 }
 
 // The stops are in reading order.
@@ -34,7 +34,7 @@ pub fn Denials.of(seed: u64) -> Denials {
       1 + rng.below(3),
       _ => (
         chapter + rng.below(chapters.size - chapter),
-        if rng.below(4) == 0 { "right" } else { "wrong" },
+        if rng.below(4) == 0 { "right" } else { any_denial(edit rng, :bond(phrase)) },
       ),
     )
     events.push(Event { id: events.size, chapter, kind: :bond(phrase), a, b, verdicts })
@@ -68,13 +68,14 @@ pub fn Denials.warnings(self) -> List<(Int, Text)> {
     for inference in infer(revealed, cast) {
       phrase = inference.relation.phrase
       (a, b) = (number_of(cast, inference.relation.from), number_of(cast, inference.relation.to))
-      for event in known.filter(event => event.ruling() == "wrong") {
+      for event in known.filter(event => not event.is_current()) {
         :bond(struck) = event.kind else continue
         said = implied_by((struck, person[event.a], person[event.b]))
         if not said.has((phrase.key, person[a], person[b])) { continue }
+        status = if event.ruling() == "ended" { "has ended" } else { "is marked wrong" }
         _ = warnings.get_or_insert(
           @deciding_line(event),
-          "#e{event.id} is marked wrong, but {revealed.stop.folder_name()} still works out that {people[a]}{phrase.text}{people[b]}",
+          "#e{event.id} {status}, but {revealed.stop.folder_name()} still works out that {people[a]}{phrase.text}{people[b]}",
         )
       }
     }
@@ -92,12 +93,15 @@ fn Denials.deciding_line(self, event: Event) -> Int {
 }
 
 test "these stories get many warnings, and some facts get more than one" {
-  var count = 0, repeats = 0
+  var count = 0, repeats = 0, endings = 0
   for seed in 0..30 {
-    labels = Denials.of(u64(seed)).warnings().map(warning => copy warning.1.cut(' ').0)
+    warnings = Denials.of(u64(seed)).warnings()
+    endings += warnings.count(warning => warning.1.contains("has ended"))
+    labels = warnings.map(warning => copy warning.1.cut(' ').0)
     count += labels.size
     repeats += labels.size - Set.of(labels).size
   }
 
   expect count >= 30 and repeats >= 3
+  expect endings >= 10 and count - endings >= 10
 }

@@ -354,6 +354,7 @@ test "a story gets just the warnings that a model gives, and they change no guid
   })
 }
 
+const two_guides = "Wrote 2 guides. Open index.html in g.\n"
 const three_guides = "Wrote 3 guides. Open index.html in g.\n"
 
 test "a divorce ends the in-laws too, until it's overruled, and strikes nothing out"
@@ -393,6 +394,25 @@ test "ending a merge is a mistake" with scenarios {
       == CommandResult {
         exit_code: 1,
         stderr: "s.txt:6: #same can't end, since it introduces or merges a name\n",
+      }
+  })
+}
+
+test "she's told once if guides still work out what has ended" with scenarios {
+  with_tool(() => {
+    expect build([
+      "stop 1.1",
+      "stop 1.end",
+      "1.1 meet [King]: A king.",
+      "1.1 meet [Bo]: A prince.",
+      "1.1 [Bo] is a son of [King]",
+      "1.1 #oath [Bo] serves [King]",
+      "1.1 rule [A] serves [B] if [A] is a child of [B]",
+      "1.2 ended #oath: He joins the rebels.",
+    ])
+      == CommandResult {
+        stdout: two_guides,
+        stderr: "s.txt:9: warning: #oath has ended, but book-1-end still works out that Bo serves King\n",
       }
   })
 }

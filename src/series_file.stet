@@ -186,10 +186,11 @@ fn Draft.denials(self) -> List<Denial> {
   // This is the order in which a guide takes verdicts, so the lower of two in a chapter decides.
   in_order = @verdicts.sorted_by(verdict => verdict.item.1.chapter)
   for Numbered { line, item: (label, Verdict { chapter, ruling, .. }) } in reverse in_order {
-    if ruling is :wrong and @facts[@labels[label]].item.statement is :relationship(relation) {
+    if ruling is not :right and @facts[@labels[label]].item.statement is :relationship(relation) {
       denials.push(Denial {
         line,
         label,
+        ruling,
         relation,
         chapter,
         overruled_in: next_chapters.get(label),
@@ -204,9 +205,10 @@ fn Draft.denials(self) -> List<Denial> {
 
 fn contradiction_warning(found: Contradiction) -> Remark {
   Contradiction { denial, stop, sentence } = found
+  status = if denial.ruling is :ended { "has ended" } else { "is marked wrong" }
   Remark {
     line: denial.line,
-    message: "warning: #{denial.label} is marked wrong, but {stop.folder_name()} still works out that {sentence}",
+    message: "warning: #{denial.label} {status}, but {stop.folder_name()} still works out that {sentence}",
   }
 }
 
