@@ -1,4 +1,5 @@
-// The names that a reader has met: their entries, their files and their order in the index.
+// The names that a reader has met: their entries, their files, their order in the index, and who's
+// dead.
 import text_search
 import unicode
 import ./identities { Join, NameId, main_names }
@@ -15,6 +16,7 @@ pub type Cast {
   ids: Map<Text, NameId>,
   mains: List<NameId>,
   joins_by_name: List<List<Join>>,
+  deaths: Map<NameId, Size>,  // by entry
 }
   claim @mains.size == @names.size and @joins_by_name.size == @names.size
   claim every main in @mains { main < @mains.size and @mains[main] == main }
@@ -100,7 +102,19 @@ pub fn Cast.of(revealed: Revealed) -> Cast {
   }
 
   mains = main_names(names.size, joins)
-  Cast { facts: proof_only(revealed.facts), names, ids, mains, joins_by_name }
+  deaths = deaths_in(revealed.facts, ids, mains)
+  Cast { facts: proof_only(revealed.facts), names, ids, mains, joins_by_name, deaths }
+}
+
+fn deaths_in(facts: [Fact], ids: Map<Text, NameId>, mains: [NameId]) -> Map<NameId, Size> {
+  var deaths = Map<NameId, Size>()
+  for position, fact in facts {
+    if fact.statement is :death(subject, _) and fact.is_current() {
+      _ = deaths.get_or_insert(mains[look_up(ids, subject)], position)
+    }
+  }
+
+  deaths
 }
 
 fn joins_in(facts: [Fact], ids: Map<Text, NameId>) -> List<Join> {
@@ -144,6 +158,11 @@ pub fn Cast.id_of(self, mention: Mention) -> NameId {
 pub fn Cast.entry_of(self, id: NameId) -> NameId { @mains[id] }
 
 pub fn Cast.entry_for(self, mention: Mention) -> NameId { @entry_of(@id_of(mention)) }
+
+// The position of the first current `dead` line under any name of this one's entry.
+pub fn Cast.death_of(self, id: NameId) -> Size? { @deaths.get(@entry_of(id)) }
+
+pub fn Cast.is_dead(self, id: NameId) -> Bool { @death_of(id) is not none }
 
 // The page that a name's facts are on, and that its links lead to.
 pub fn Cast.file_of(self, id: NameId) -> Str {

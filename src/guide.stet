@@ -161,7 +161,8 @@ fn Guide.index_item(self, id: NameId) -> Html {
   fact = @revealed.facts[name.introduction]
   :introduction(_, prose) = fact.statement else panic("a name comes from its introduction")
   summary: Html = if fact.is_current() { ": {@prose(prose)}" } else { "" }
-  "<li>{@name_link(id)}{summary}</li>\n"
+  mark = if @cast.is_dead(id) { " (dead)" } else { "" }
+  "<li>{@name_link(id)}{mark}{summary}</li>\n"
 }
 
 // Everything that has been revealed, under the chapter that revealed it.
@@ -228,7 +229,7 @@ fn Guide.inference_item(self, inference: Inference) -> Html {
 
 fn Guide.part_for(self, fact: Fact, entry: NameId) -> Part {
   (part, subjects): (Part, List<Mention>) = match fact.statement {
-    :introduction(subject, _) | :note(subject, _) => (:about, [subject])
+    :introduction(subject, _) | :note(subject, _) | :death(subject, _) => (:about, [subject])
     :identity(alias, main) => (:names, [alias, main])
     :relationship(relation) => (:relationships, [relation.from, relation.to])
     :rule(_) => (:about, [])
@@ -258,21 +259,21 @@ fn Guide.marked_sentence(self, fact: Fact, heading: NameId?) -> Html {
   if fact.ruling() is :wrong { "<s>{sentence}</s>" } else { sentence }
 }
 
-// `heading` is the name at the top of the page, which a note needn't repeat in the same words.
 fn Guide.sentence(self, statement: Statement, heading: NameId?) -> Html {
   match statement {
-    :introduction(subject, prose) | :note(subject, prose) => {
-      id = @cast.id_of(subject)
-      if id == heading and @cast.wording_of(subject) == @cast.names[id].text {
-        return @prose(prose)
-      }
-
-      "{@mention(subject)}: {@prose(prose)}"
-    }
+    :introduction(subject, prose) | :note(subject, prose) => @note(subject, @prose(prose), heading)
+    :death(subject, prose) => @note(subject, "Dead.{@after_space(prose)}", heading)
     :identity(alias, main) => "{@mention(alias)} is {@mention(main)}."
     :relationship(Relation { from, phrase, to }) => "{@mention(from)}{phrase.text}{@mention(to)}."
     :rule(rule) => "{rule_sentence(rule)}"
   }
+}
+
+// `heading` is the name at the top of the page, which a note needn't repeat in the same words.
+fn Guide.note(self, subject: Mention, text: Html, heading: NameId?) -> Html {
+  id = @cast.id_of(subject)
+  if id == heading and @cast.wording_of(subject) == @cast.names[id].text { return text }
+  "{@mention(subject)}: {text}"
 }
 
 fn Guide.verdict(self, verdict: Verdict) -> Html {
@@ -282,13 +283,11 @@ fn Guide.verdict(self, verdict: Verdict) -> Html {
     :ended => "Ended."
   }
 
-  explanation: Html = if verdict.explanation.is_empty() {
-    ""
-  } else {
-    " {@prose(verdict.explanation)}"
-  }
+  "<b>{label}</b>{@after_space(verdict.explanation)}"
+}
 
-  "<b>{label}</b>{explanation}"
+fn Guide.after_space(self, pieces: [Piece]) -> Html {
+  if pieces.is_empty() { "" } else { " {@prose(pieces)}" }
 }
 
 fn rule_sentence(rule: Rule) -> Text {

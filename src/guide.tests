@@ -257,3 +257,23 @@ test "what has ended is no longer so, just before what was wrong, and isn't stru
     == ["Al serves Bo.", "  Ended. He rebels."]
   expect not files(revealed)[3].contents.contains("<s>")
 }
+
+test "a death is a note, and marks its entry in the index, but not an alias" {
+  revealed = revealed_at("1.2", "Al Mask", [
+    "1.2 dead [Mask]",
+    "1.2 dead [Al]: Of a fever.",
+    "1.1 [Mask] is [Al]",
+  ])
+  expect text_of(revealed, "al.html").last_items(2)
+    == ["Mask: Dead. Book 1, chapter 2", "Dead. Of a fever. Book 1, chapter 2"]
+  expect text_of(revealed, "index.html")
+    == ["Index", "A", "Al (dead): Someone.", "M", "Mask: see Al"]
+}
+
+test "a death looks real until it's corrected or ended" {
+  lines = ["1.2 #fell dead [Al]", each("1.3 wrong #fell", "1.3 ended #fell")]
+  expect files(revealed_at("1.1", "Al", lines)) == files(revealed_at("1.1", "Al", []))
+  expect files(revealed_at("1.2", "Al", lines))
+    == files(revealed_at("1.2", "Al", ["1.2 dead [Al]"]))
+  expect text_of(revealed_at("1.3", "Al", lines), "index.html").last() == "Al: Someone."
+}

@@ -416,3 +416,10 @@ test "she's told once if guides still work out what has ended" with scenarios {
       }
   })
 }
+
+test "nobody dies before they're met" with scenarios {
+  with_tool(() => {
+    expect build(["stop 1.end", "1.2 meet [Al]: A page.", "1.1 dead [Al]: Long ago."])
+      == CommandResult { exit_code: 1, stderr: "s.txt:4: [Al] isn't met until 1.2\n" }
+  })
+}

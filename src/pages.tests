@@ -51,6 +51,7 @@ fn Reader.sentence(self, event: Event, heading: Int? = none) -> Text {
   sentence = match event.kind {
     :meet => "{subject}Text {event.id}."
     :note => "{subject}Text {event.id}. Knows {b}."
+    :dead => "{subject}Dead. Text {event.id}. Knows {b}."
     :same => "{a} is {b}."
     :bond(phrase) => "{a} {spelled(phrase)} {b}."
     :rule(law) => "As a rule, {law.text().replace("[", "").replace("]", "")}."
@@ -96,9 +97,21 @@ fn Reader.index_items(self, heads: [Int]) -> List<Text> {
     .map(event => {
       head = heads.first_where(head => @files[head] == @files[event.a]) else panic("no page")
       if head != event.a { return "{people[event.a]}: see {@link(head)}" }
-      if event.is_current() { @sentence(event) } else { @link(head) }
+      mark = if @death(head) is none { "" } else { " (dead)" }
+      summary = if event.is_current() { ": {@sentence(event, head)}" } else { "" }
+      "{@link(head)}{mark}{summary}"
     })
     .sorted()
+}
+
+// The first chapter in which the person is said to be dead, under any name, by a current line.
+fn Reader.death(self, person: Int) -> Int? {
+  @known
+    .filter(
+      event => event.kind is :dead and event.is_current() and @files[event.a] == @files[person]
+    )
+    .map(event => event.chapter)
+    .min()
 }
 
 fn headed(heading: Text, lines: List<Text>) -> List<Text> {
@@ -109,11 +122,11 @@ fn headed(heading: Text, lines: List<Text>) -> List<Text> {
 fn Reader.heading_for(self, event: Event, file_name: Str) -> Str? {
   (is_a, is_b) = (@files[event.a] == file_name, @files[event.b] == file_name)
   heading = match event.kind {
-    :meet | :note if is_a => "What you know"
+    :meet | :note | :dead if is_a => "What you know"
     :same if is_a or is_b => "One and the same"
     :bond(_) if is_a or is_b => "Relationships"
     else => {
-      names_b = event.kind is :note or not event.verdicts.is_empty()
+      names_b = event.kind is :note | :dead or not event.verdicts.is_empty()
       return if is_b and names_b { "Mentioned elsewhere" } else { none }
     }
   }

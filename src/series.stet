@@ -18,6 +18,7 @@ pub type Ruling = wrong | right | ended
 pub type Statement =
   | introduction(Mention, Prose)
   | note(Mention, Prose)
+  | death(Mention, Prose)  // The prose may be empty.
   | identity(alias: Mention, main: Mention)
   | relationship(Relation<Mention>)
   | rule(Rule)
@@ -51,7 +52,8 @@ pub fn Mention.own_text(self) -> Str { @wording else @handle }
 // The statement's names and the novelist's words, in order.
 pub fn Statement.pieces(self) -> Prose {
   match self {
-    :introduction(subject, prose) | :note(subject, prose) => [Piece.mention(subject)] + prose
+    :introduction(subject, prose) | :note(subject, prose) | :death(subject, prose) =>
+      [Piece.mention(subject)] + prose
     :identity(alias, main) => [:mention(alias), :mention(main)]
     :relationship(Relation { from, phrase, to }) => [
       :mention(from),

@@ -41,7 +41,7 @@ const letters = ["A", "B", "C", "D"]
 
 pub data Law { conclusion: Tie, conditions: List<Tie> }
 
-pub type Kind = meet | note | same | bond(Text) | rule(Law)
+pub type Kind = meet | note | dead | same | bond(Text) | rule(Law)
 
 // Each verdict is a chapter, and "right", "wrong" or "ended".
 pub data Event { id: Int, chapter: Int, kind: Kind, a: Int, b: Int, verdicts: List<(Int, Text)> }
@@ -51,12 +51,14 @@ pub fn story(seed: u64) -> List<Event> {
   var rng = random.new(seed), events = List<Event>()
   met = List.filled_by(people.size, _ => rng.below(4))
   phrases = List.filled_by(7, _ => any_phrase(edit rng))
-  for id in 0..people.size + 18 {
+  for id in 0..people.size + 20 {
     is_meet = id < people.size
     a = if is_meet { id } else { rng.below(people.size) }
     b = if is_meet { id } else { rng.below(people.size) }
     kind: Kind = if is_meet {
       :meet
+    } else if id < people.size + 2 {
+      :dead
     } else {
       match rng.below(16) {
         0 => :note
@@ -134,6 +136,7 @@ fn Event.lines(self) -> Text {
   statement = match @kind {
     :meet => "meet [{a}]: Text {@id}."
     :note => "[{a}]: Text {@id}. Knows [{b}]."
+    :dead => "dead [{a}]: Text {@id}. Knows [{b}]."
     :same => "[{a}] is [{b}]"
     :bond(phrase) => "[{a}] {spelled(phrase)} [{b}]"
     :rule(law) => "rule {law.text()}"
@@ -360,7 +363,7 @@ test "a guide has all that was revealed, and its links stay inside it" (seed: u6
 
     for event in written_by(events, chapter).filter(event => event.kind is not :rule(_)) {
       page = page_of(people[event.a], files)
-      if event.kind is :meet | :note { expect page.contains("Text {event.id}.") }
+      if event.kind is :meet | :note | :dead { expect page.contains("Text {event.id}.") }
       if event.kind is :bond(phrase) {
         expect page.contains("{people[event.a]}</a> {spelled(phrase)} ")
       }

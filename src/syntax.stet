@@ -24,6 +24,7 @@ pub table SyntaxError | message: Str {
   bad_brackets        | `the brackets don't match (for a bracket in the text, write \[ or \])`
   empty_name          | "expected `[Name]` or `[Name|wording]`"
   bad_introduction    | "expected `meet [Name]: who they seem to be`"
+  bad_death           | "expected `dead [Name]` or `dead [Name]: how they died`"
   bad_label           | "a label is # and then letters, digits, hyphens or apostrophes"
   bad_verdict         | "expected `wrong #label: what really happened`, or the same with `right`"
   bad_ending          | "expected `ended #label: how it ended`"
@@ -107,6 +108,11 @@ fn parse_statement(text: Str) -> Statement {
   if keyword == "meet" {
     (subject, prose) = subject_and_text(parse_prose(rest)) else fail SyntaxError.bad_introduction
     return :introduction(subject, prose)
+  }
+
+  if keyword == "dead" {
+    (subject, prose) = subject_and_optional_text(parse_prose(rest)) else fail SyntaxError.bad_death
+    return :death(subject, prose)
   }
 
   pieces = parse_prose(text)
@@ -193,11 +199,18 @@ fn parse_placeholder(mention: Mention) -> Placeholder {
 
 // Takes "[Name]: text" apart.
 fn subject_and_text(pieces: [Piece]) -> (Mention, Prose)? {
+  (subject, prose) = try subject_and_optional_text(pieces)
+  if prose.is_empty() { none } else { (subject, prose) }
+}
+
+// The same, but it may end at the name or at the colon.
+fn subject_and_optional_text(pieces: [Piece]) -> (Mention, Prose)? {
+  if pieces is [:mention(alone)] { return (alone, []) }
   [:mention(subject), :plain(after), ..] = pieces else return none
   opening = (try after.trim_start().strip_prefix(":")).trim_start()
   var prose = copy pieces[2..]
   if not opening.is_empty() { prose.insert(0, :plain(opening)) }
-  if prose.is_empty() { none } else { (subject, prose) }
+  (subject, prose)
 }
 
 // Splits text into its names and what's between them. No plain piece is empty or follows another.

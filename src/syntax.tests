@@ -21,6 +21,17 @@ test "an introduction and a note, with names in their text" {
   ])
 }
 
+test "a death, with or without its colon and text" {
+  expect statement_of("dead [Al]: Of a fever.") == :death(name("Al"), [:plain("Of a fever.")])
+  expect statement_of(each("dead [Al]", "dead [Al]:", "dead [Al] : // faked"))
+    == :death(name("Al"), [])
+  expect parse_line(
+    "1.1 dead"
+      + each("", " Al", " [Al].", " [Al] of a fever", " [Al] [Bo]", " [Al] is the son of [Bo]")
+  ) fails :bad_death
+  expect parse_line(each("1.1 [Al]", "1.1 [Al]:")) fails :bad_fact
+}
+
 test "two names for one person" {
   expect statement_of(each("[Courier] is [Al]", "[Courier] is really [Al]."))
     == :identity(name("Courier"), name("Al"))
@@ -145,7 +156,9 @@ test "each mistake is named" {
 }
 
 test "no text makes the parser panic" (text: Text) {
-  _ = parse_line(each("", "1.1 ", "1.1 [A]: ", "1.1 rule [A] x [B] if ") + text) catch _ {
+  _ = parse_line(
+    each("", "1.1 ", "1.1 [A]: ", "1.1 dead [A]", "1.1 rule [A] x [B] if ") + text
+  ) catch _ {
     Line.blank
   }
 }
