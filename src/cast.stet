@@ -2,6 +2,7 @@
 // dead.
 import text_search
 import unicode
+import ./family
 import ./identities { Join, NameId, main_names }
 import ./revealed { Revealed }
 import ./series { Fact, Mention }
@@ -163,6 +164,16 @@ pub fn Cast.entry_for(self, mention: Mention) -> NameId { @entry_of(@id_of(menti
 pub fn Cast.death_of(self, id: NameId) -> Size? { @deaths.get(@entry_of(id)) }
 
 pub fn Cast.is_dead(self, id: NameId) -> Bool { @death_of(id) is not none }
+
+// The entries whose deaths have ended a relationship with this key. A death only ends a marriage.
+pub fn Cast.dead_spouses(self, key: Str, from: NameId, to: NameId) -> List<NameId> {
+  var dead = List<NameId>()
+  for id in [from, to] {
+    if @is_dead(id) and family.is_marriage(key) { dead.push_unique(@entry_of(id)) }
+  }
+
+  dead
+}
 
 // The page that a name's facts are on, and that its links lead to.
 pub fn Cast.file_of(self, id: NameId) -> Str {

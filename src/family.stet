@@ -85,6 +85,8 @@ fn words_said_by(written: Str) -> List<Str> {
 // The one family phrase that isn't of the form "is … of".
 const married = "is married to"
 
+pub fn is_marriage(key: Str) -> Bool { rewordings(key).any(words => words.forward == married) }
+
 fn family_word(key: Str) -> Str? {
   if key == married { "spouse" } else { (try key.strip_prefix("is ")).strip_suffix(" of") }
 }

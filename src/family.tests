@@ -41,6 +41,17 @@ test "a family word is known in any case, and after any article or none" {
   expect readings_of("is married to") == ["Al counts as spouse", "Bo counts as spouse"]
 }
 
+test "just a spouse, a husband, a wife and \"is married to\" are marriages, after any adjective" {
+  for word in dictionary.flat_map(it => it.words) {
+    for before in english.adjectives.map(it => "{it} ") + ["", "only a "] {
+      expect is_marriage("is {before}{word} of") == (word is "spouse" | "husband" | "wife")
+    }
+  }
+
+  expect is_marriage("is married to")
+  expect not is_marriage(each("was married to", "is late wife of", "is engaged to"))
+}
+
 test "other words say nothing about family" {
   expect readings_of(
     each(

@@ -197,25 +197,26 @@ fn Guide.chapters_page(self) -> File {
 fn Guide.entry_page(self, entry: NameId, dossier: Dossier) -> File {
   claim result.name == @cast.names[entry].file_name
 
-  var sections = List<Html>()
-  for part in Part.all {
-    items = if part is :inferred {
-      dossier.inferences.map(position => @inference_item(@inferences[position]))
-    } else {
-      dossier.facts
-        .filter(position => @part_for(@revealed.facts[position], entry) == part)
-        .map(position => @fact_item(position, entry))
-    }
-
-    sections.push(section(part.heading, items))
+  var items = List.filled(Part.all.size, List<Html>())
+  for position in dossier.facts {
+    part = @part_for(@revealed.facts[position], entry)
+    items[Int(part)].push(@fact_item(position, entry))
   }
 
+  for position in dossier.inferences {
+    Relation { from, phrase, to } = @inferences[position].relation
+    dead = @cast.dead_spouses(phrase.key, from, to)
+    part: Part = if dead.is_empty() { :inferred } else { :ended }
+    items[Int(part)].push(@inference_item(@inferences[position], dead))
+  }
+
+  sections = Part.all.map(part => section(part.heading, items[Int(part)]))
   name = @cast.names[entry]
   @page(name.file_name, name.text, "{sections}")
 }
 
 // The facts behind it are folded away, since they'd swamp the page of someone with many relatives.
-fn Guide.inference_item(self, inference: Inference) -> Html {
+fn Guide.inference_item(self, inference: Inference, dead_spouses: [NameId]) -> Html {
   var reasons = List<Html>()
   for position in inference.facts {
     fact = @revealed.facts[position]
@@ -224,7 +225,20 @@ fn Guide.inference_item(self, inference: Inference) -> Html {
 
   Relation { from, phrase, to } = inference.relation
   sentence: Html = "{@name_link(from)}{phrase.text}{@name_link(to)}."
-  "<li><details><summary>{sentence} <small>Why?</small></summary>{sublist(reasons)}</details></li>\n"
+  deaths = sublist(dead_spouses.map(entry => @death_item(entry)))
+  "<li><details><summary>{sentence} <small>Why?</small></summary>{sublist(reasons)}</details>{deaths}</li>\n"
+}
+
+fn Guide.death_item(self, entry: NameId) -> Html {
+  death = @revealed.facts[@cast.death_of(entry) else panic("the spouse is dead")]
+  "<li>Ended by the death of {@name_link(entry)}. {source(death.chapter)}</li>\n"
+}
+
+// A marriage that's marked wrong or ended wasn't ended by a death.
+fn Guide.dead_spouses(self, fact: Fact) -> List<NameId> {
+  :relationship(Relation { from, phrase, to }) = fact.statement else return []
+  if not fact.is_current() { return [] }
+  @cast.dead_spouses(phrase.key, @cast.id_of(from), @cast.id_of(to))
 }
 
 fn Guide.part_for(self, fact: Fact, entry: NameId) -> Part {
@@ -237,7 +251,7 @@ fn Guide.part_for(self, fact: Fact, entry: NameId) -> Part {
 
   if not subjects.any(subject => @cast.entry_for(subject) == entry) { return :mentions }
   match fact.ruling() {
-    :right => part
+    :right => if @dead_spouses(fact).is_empty() { part } else { :ended }
     :ended => :ended
     :wrong => :corrected
   }
@@ -245,12 +259,14 @@ fn Guide.part_for(self, fact: Fact, entry: NameId) -> Part {
 
 fn Guide.fact_item(self, position: Size, heading: NameId?) -> Html {
   fact = @revealed.facts[position]
-  var verdicts = List<Html>()
+  var below = List<Html>()
   for verdict in fact.verdicts {
-    verdicts.push("<li>{@verdict(verdict)} {source(verdict.chapter)}</li>\n")
+    below.push("<li>{@verdict(verdict)} {source(verdict.chapter)}</li>\n")
   }
 
-  "<li>{@marked_sentence(fact, heading)} {source(fact.chapter)}{sublist(verdicts)}</li>\n"
+  for entry in @dead_spouses(fact) { below.push(@death_item(entry)) }
+
+  "<li>{@marked_sentence(fact, heading)} {source(fact.chapter)}{sublist(below)}</li>\n"
 }
 
 // A fact that turned out to be wrong is struck out wherever it appears.

@@ -277,3 +277,50 @@ test "a death looks real until it's corrected or ended" {
     == files(revealed_at("1.2", "Al", ["1.2 dead [Al]"]))
   expect text_of(revealed_at("1.3", "Al", lines), "index.html").last() == "Al: Someone."
 }
+
+test "a marriage is over for each dead spouse, whichever came first, and nothing else is" {
+  revealed = revealed_at("1.5", "Al Bo Mask", [
+    "1.{each(1, 5)} [Al] is the husband of [Bo]",
+    "1.1 [Al] loves [Bo]",
+    "1.1 #faked dead [Al]",
+    "1.2 wrong #faked",
+    "1.4 dead [Al]",
+    "1.3 dead [Mask]",
+    "1.4 [Mask] is [Al]",
+    "1.2 dead [Bo]",
+  ])
+  page = text_of(revealed, each("al.html", "bo.html"))
+  at = page.find("No longer so") else panic("no such heading")
+  expect page[at - 2..at] == ["Relationships", "Al loves Bo. Book 1, chapter 1"]
+  expect page[at + 1].starts_with("Al is the husband of Bo.")
+  expect page[at + 2..at + 4] == [
+    "  Ended by the death of Al. Book 1, chapter 3",
+    "  Ended by the death of Bo. Book 1, chapter 2",
+  ]
+}
+
+test "an inferred marriage is over too, and the death isn't folded away with its reasons" {
+  revealed = revealed_at("1.2", "Al Bo", [
+    "1.1 rule [A] is the wife of [B] if [A] wed [B]",
+    "1.1 [Al] wed [Bo]",
+    "1.2 dead [Bo]",
+  ])
+  expect text_of(revealed, each("al.html", "bo.html")).last_items(5) == [
+    "No longer so",
+    "Al is the wife of Bo. Why?",
+    "  As a rule, A is the wife of B if A wed B. Book 1, chapter 1",
+    "  Al wed Bo. Book 1, chapter 1",
+    "  Ended by the death of Bo. Book 1, chapter 2",
+  ]
+  expect files(revealed)[2].contents
+    .contains("</details><ul>\n<li>Ended by the death of <a href=\"./bo.html\">Bo</a>.")
+}
+
+test "a death doesn't end a marriage that's marked wrong or ended" {
+  revealed = revealed_at("1.3", "Al Bo", [
+    "1.1 #m [Al] is married to [Bo]",
+    each("1.2 wrong #m", "1.2 ended #m"),
+    "1.3 dead [Bo]",
+  ])
+  expect not files(revealed).any(file => file.contents.contains("Ended by"))
+}

@@ -423,3 +423,29 @@ test "nobody dies before they're met" with scenarios {
       == CommandResult { exit_code: 1, stderr: "s.txt:4: [Al] isn't met until 1.2\n" }
   })
 }
+
+test "a body that's taken for Al ends his marriage, until that's corrected" with scenarios {
+  with_tool(() => {
+    expect build([
+      "stop 1.1",
+      "stop 1.2",
+      "stop 1.3",
+      "1.1 meet [Al]: A missing sailor.",
+      "1.1 meet [Bo]: A net mender.",
+      "1.1 meet [The Body]: Washed up at dawn.",
+      "1.1 [Bo] is the wife of [Al]",
+      "1.1 dead [The Body]",
+      "1.2 #id [The Body] is [Al]",
+      "1.3 wrong #id: The coat was stolen.",
+    ]) == CommandResult { stdout: three_guides }
+    marriage = "Bo is the wife of Al. Book 1, chapter 1"
+    for chapter in [1, 3] {
+      expect page_at("book-1-chapter-{chapter}/index.html").has("Al: A missing sailor.")
+      expect page_at("book-1-chapter-{chapter}/bo.html")[3..] == ["Relationships", marriage]
+    }
+
+    expect page_at("book-1-chapter-2/index.html").has("Al (dead): A missing sailor.")
+    expect page_at("book-1-chapter-2/bo.html")[3..]
+      == ["No longer so", marriage, "  Ended by the death of Al. Book 1, chapter 1"]
+  })
+}

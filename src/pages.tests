@@ -6,7 +6,9 @@ import ./guide
 import ./inference { infer }
 import ./layout { File }
 import ./revealed { Revealed }
-import ./stories { Event, Model, chapters, people, points, series_of, spelled, story, written_by }
+import ./stories {
+  Event, Model, chapters, is_marriage, people, points, series_of, spelled, story, written_by,
+}
 
 // A link reads as "Bo(bo.html)", and what's struck out is between tildes.
 fn marked_lines(file: File) -> List<Text> {
@@ -26,11 +28,12 @@ fn marked_lines(file: File) -> List<Text> {
   lines_of(page)
 }
 
-// `known` is in reading order. `files` has the page that the index gives for each name that's met.
-data Reader { known: List<Event>, files: Map<Int, Text> }
+// `known` is in reading order. `files` has the page that the index gives for each name that's met,
+// and `heads` are the names that pages are under.
+data Reader { known: List<Event>, files: Map<Int, Text>, heads: List<Int> }
 
-fn Reader.of(known: [Event], index: File) -> Reader {
-  lines = marked_lines(index)
+fn Reader.of(known: [Event], pages: [File]) -> Reader {
+  lines = marked_lines(pages[0])
   var files = Map<Int, Text>()
   for event in known.filter(event => event.kind is :meet) {
     name = people[event.a]
@@ -39,7 +42,12 @@ fn Reader.of(known: [Event], index: File) -> Reader {
     files[event.a] = (line.cut('(').1 else "").cut(')').0
   }
 
-  Reader { known: copy known, files }
+  heads = pages[2..].map(page => number_of(lines_of(page.contents)[0]))
+  Reader { known: copy known, files, heads }
+}
+
+fn Reader.head(self, person: Int) -> Int {
+  @heads.first_where(head => @files[head] == @files[person]) else panic("no page")
 }
 
 fn Reader.link(self, person: Int) -> Text { "{people[person]}({@files[person]})" }
@@ -90,12 +98,12 @@ fn Reader.chapters_page(self) -> List<Text> {
   page
 }
 
-// `heads` are the names that pages are under. guide.tests and cast.tests check the order.
-fn Reader.index_items(self, heads: [Int]) -> List<Text> {
+// guide.tests and cast.tests check the order.
+fn Reader.index_items(self) -> List<Text> {
   @known
     .filter(event => event.kind is :meet)
     .map(event => {
-      head = heads.first_where(head => @files[head] == @files[event.a]) else panic("no page")
+      head = @head(event.a)
       if head != event.a { return "{people[event.a]}: see {@link(head)}" }
       mark = if @death(head) is none { "" } else { " (dead)" }
       summary = if event.is_current() { ": {@sentence(event, head)}" } else { "" }
@@ -112,6 +120,24 @@ fn Reader.death(self, person: Int) -> Int? {
     )
     .map(event => event.chapter)
     .min()
+}
+
+// What stands under a current or inferred relationship, if it's a marriage that a death has ended.
+fn Reader.deaths(self, phrase: Str, a: Int, b: Int) -> List<Text> {
+  if not is_marriage(phrase) { return [] }
+  Set.of([@head(a), @head(b)])
+    .keys()
+    .filter_map(
+      head => @death(head).map(chapter => "  Ended by the death of {@link(head)}. {title(chapter)}")
+    )
+}
+
+fn Reader.deaths_under(self, event: Event) -> List<Text> {
+  if event.kind is :bond(phrase) and event.is_current() {
+    @deaths(phrase, event.a, event.b)
+  } else {
+    []
+  }
 }
 
 fn headed(heading: Text, lines: List<Text>) -> List<Text> {
@@ -132,13 +158,13 @@ fn Reader.heading_for(self, event: Event, file_name: Str) -> Str? {
   }
 
   match event.ruling()[..] {
-    "right" => heading
+    "right" => if @deaths_under(event).is_empty() { heading } else { "No longer so" }
     "ended" => "No longer so"
     else => "What turned out to be wrong"
   }
 }
 
-fn Reader.entry_page(self, person: Int, inferred: List<Text>) -> List<Text> {
+fn Reader.entry_page(self, person: Int, inferred: Map<Text, List<Text>>) -> List<Text> {
   var page: List<Text> = [people[person]]
   for heading in [
     "One and the same",
@@ -149,36 +175,44 @@ fn Reader.entry_page(self, person: Int, inferred: List<Text>) -> List<Text> {
     "What turned out to be wrong",
     "Mentioned elsewhere",
   ] {
-    var lines: List<Text> = if heading == "What you can work out" { inferred } else { [] }
+    var lines = List<Text>()
     for event in @known.filter(event => @heading_for(event, @files[person]) == heading) {
       lines.push("{@sentence(event, person)} {title(event.chapter)}")
       for verdict in event.verdicts.sorted_by(verdict => verdict.0) {
         lines.push("{@ruling(event, verdict)} {title(verdict.0)}")
       }
+
+      lines.append(@deaths_under(event))
     }
 
-    page.append(headed(heading, lines))
+    page.append(headed(heading, lines + (inferred.get(heading) else [])))
   }
 
   page
 }
 
-// stories.tests checks the inferences themselves. This is how those about one person should read.
-fn Reader.inferred(self, revealed: Revealed, person: Int) -> List<Text> {
+// stories.tests checks the inferences themselves. This is how those about one person should read,
+// by their headings.
+fn Reader.inferred(self, revealed: Revealed, person: Int) -> Map<Text, List<Text>> {
   cast = Cast.of(revealed)
-  var lines = List<Text>()
+  var by_heading = Map<Text, List<Text>>()
   for inference in infer(revealed, cast) {
     from = number_of(cast.names[inference.relation.from].text)
     to = number_of(cast.names[inference.relation.to].text)
     if @files[from] != @files[person] and @files[to] != @files[person] { continue }
 
+    deaths = @deaths(inference.relation.phrase.key, from, to)
+    heading = if deaths.is_empty() { "What you can work out" } else { "No longer so" }
+    edit lines = by_heading.get_or_insert(heading, [])
     lines.push("{@link(from)}{inference.relation.phrase.text}{@link(to)}. Why?")
     for position in inference.facts {
       lines.push("  {@sentence(@known[position])} {title(@known[position].chapter)}")
     }
+
+    lines.append(deaths)
   }
 
-  lines
+  by_heading
 }
 
 fn number_of(name: Str) -> Int { people.find(name) else panic("not in the story") }
@@ -191,7 +225,7 @@ test "each page has just the lines that it should, and each link leads to the ri
   for point in points {
     revealed = Revealed.at(whole, stop_at(point.stop))
     files = guide.files(revealed)
-    reader = Reader.of(written_by(events, point.chapter), files[0])
+    reader = Reader.of(written_by(events, point.chapter), files)
 
     model = Model.of(reader.known.filter(event => event.is_current()))
     for a, file in reader.files {
@@ -202,9 +236,8 @@ test "each page has just the lines that it should, and each link leads to the ri
 
     expect marked_lines(files[1]) == reader.chapters_page()
     expect Set.of(files[2..].map(file => copy file.name)) == Set.of(reader.files.values())
-    heads = files[2..].map(file => number_of(lines_of(file.contents)[0]))
     expect marked_lines(files[0]).filter(line => line.contains("(")).sorted()
-      == reader.index_items(heads)
+      == reader.index_items()
     for file in files[2..] {
       lines = marked_lines(file)
       person = number_of(lines[0])

@@ -232,6 +232,10 @@ pub fn implied_by(tie: Tie) -> List<Tie> {
   ties
 }
 
+pub fn is_marriage(phrase: Str) -> Bool {
+  phrase == "is married to" or phrase.words().any(word => word is "spouse" | "husband" | "wife")
+}
+
 fn Model.tie(edit self, key: Str, a: Int, b: Int) {
   if not @ties.has((key, a, b)) { @ties.extend(implied_by((key, a, b))) }
 }
