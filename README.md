@@ -49,7 +49,7 @@ Siblings, grandparents, aunts and uncles, cousins and in-laws are inferred witho
 
 One of elder, older, eldest, oldest, younger, youngest, big, little or only may come before a family word, and the phrase says all that it would without it. `twin brother` and `twin sister` say both twin and brother or sister, and `twin son` and `twin daughter` say just son or daughter. One of the nine words may come before those too, and `twin` counts before no other family word. A rule's condition that has one of the nine is met only by that same phrase, that way round, so `eldest son` meets `son`, and `son` doesn't meet `eldest son`. Pages keep your wording.
 
-A marriage (spouse, husband, wife or `is married to`), whether current or inferred, is over while either spouse is dead. It moves to "No longer so" on both pages, above "Ended by the death of Linton." A death ends nothing else.
+A marriage (spouse, husband, wife or `is married to`), whether current or inferred, is over while either spouse is dead. It moves to "No longer so" on both pages, above "Ended by the death of Linton." It still makes in-laws, but meets no condition in your rules. A death ends nothing else.
 
 ## Warnings
 Warnings go to standard error in the order of their lines, and the build still succeeds.

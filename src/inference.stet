@@ -19,6 +19,8 @@ data Link { key: Text, from: NameId, to: NameId, facts: List<Size> }
 // unless it's a family rule.
 data Trigger { rule: Rule, facts: List<Size> }
 
+fn Trigger.is_hers(self) -> Bool { not @facts.is_empty() }
+
 // The links that meet some of a rule's conditions, and the name that each gave to each placeholder.
 data Match { links: List<Size> = [], uses: List<(Placeholder, NameId)> = [] }
 
@@ -97,6 +99,10 @@ pub fn infer(revealed: Revealed, cast: Cast) -> List<Inference> {
 
 fn Web.has(self, key: Str, from: NameId, to: NameId) -> Bool {
   @index.has((key, @cast.entry_of(from), @cast.entry_of(to)))
+}
+
+fn Web.is_ended_by_death(self, link: Link) -> Bool {
+  not @cast.dead_spouses(link.key, link.from, link.to).is_empty()
 }
 
 // A rewording is known at once, so it's never presented as something that had to be worked out.
@@ -219,7 +225,8 @@ fn Web.extend(self, found: Match, condition: Relation<Placeholder>, link: Size) 
   longer
 }
 
-// Returns none if the conclusion is already known.
+// Returns none if the conclusion is already known, or if her rule is met by a marriage that a death
+// has ended. The family rules still use such a marriage, to make in-laws.
 fn Web.conclude(self, trigger: Trigger, found: Match) -> Inference? {
   proved require is_in_force(@cast, trigger.facts, trigger.rule)
   proved require found.meets(trigger.rule.conditions, @cast, @links)
@@ -229,6 +236,7 @@ fn Web.conclude(self, trigger: Trigger, found: Match) -> Inference? {
   from = @name_in(conclusion, found, conclusion.from)
   to = @name_in(conclusion, found, conclusion.to)
   if @has(conclusion.phrase.key, from, to) { return none }
+  if trigger.is_hers() and found.links.any(link => @is_ended_by_death(@links[link])) { return none }
 
   var facts = copy trigger.facts
   for done, link in found.links {

@@ -188,3 +188,46 @@ test "someone who is only a son isn't the only son" {
     "1.2 [Bo] is only a son of [Al]",
   ]) == ["Bo serves Al: 1.1 1.2"]
 }
+
+test "a marriage meets no condition while a spouse is dead, however either is worded" {
+  (stated, condition) = each(
+    ("is married to", "is married to"),
+    ("is the wife of", "is the wife of"),
+    ("is the only wife of", "is the only wife of"),
+    ("is the only wife of", "is the spouse of"),
+    ("wed", "is married to"),
+  )
+  lines = [
+    "1.1 rule [A] is the wife of [B] if [A] wed [B]",
+    "1.1 rule [A] is the queen of [R] if [K] rules [R] and [A] {condition} [K]",
+    "1.1 [Al] rules [Cy]",
+    "1.1 [Bo] {stated} [Al]",
+    "1.1 [Mask] is [Al]",
+    "1.2 #fell dead [{each("Al", "Bo", "Mask")}]",
+    each("1.3 wrong #fell", "1.3 ended #fell"),
+  ]
+  expect ["1.1", "1.2", "1.3"].map(stop => inferred_at(stop, lines).any(it => it.contains("queen")))
+    == [true, false, true]
+}
+
+test "a death ends no in-law and no other tie, and those still meet her rules" {
+  lines = [
+    "1.1 rule [A] is married to [B] if [A] wed [B]",
+    "1.1 rule [A] houses [B] if [A] is a parent-in-law of [B]",
+    "1.1 rule [A] is the heir of [B] if [A] is a child of [B]",
+    "1.1 [Al] is the father of [Bo]",
+    "1.1 [Di] is the sister of [Bo]",
+    each("1.1 [Cy] is the wife of [Bo]", "1.1 [Cy] wed [Bo]"),
+    "1.2 dead [{each("Al", "Bo", "Cy")}]",
+  ]
+  expect inferred_at("1.2", lines) == inferred_at("1.1", lines)
+  expect inferred_at("1.2", lines)
+      .map(it => copy it.cut(':').0)
+      .filter(it => not it.contains("married"))
+    == [
+      "Al houses Cy",
+      "Al is a parent-in-law of Cy",
+      "Bo is the heir of Al",
+      "Di is a sibling-in-law of Cy",
+    ]
+}

@@ -449,3 +449,40 @@ test "a body that's taken for Al ends his marriage, until that's corrected" with
       == ["No longer so", marriage, "  Ended by the death of Al. Book 1, chapter 1"]
   })
 }
+
+test "a remarried widow has one consort, and keeps her father-in-law" with scenarios {
+  with_tool(() => {
+    expect build([
+      "stop 1.2",
+      "stop 1.end",
+      "1.1 meet [Cathy]: A scornful young woman.",
+      "1.1 meet [Linton]: A sickly boy.",
+      "1.1 meet [Heathcliff]: A landlord.",
+      "1.1 meet [Hareton]: A rough young man.",
+      "1.1 [Heathcliff] is the father of [Linton]",
+      "1.1 rule [A] is the consort of [B] if [A] is married to [B]",
+      "1.2 [Cathy] is the wife of [Linton]",
+      "1.3 dead [Linton]: Of a fever.",
+      "1.4 [Hareton] is married to [Cathy]",
+    ]) == CommandResult { stdout: two_guides }
+    expect worked_out("book-1-chapter-2/cathy.html").sorted() == [
+      "Cathy is the consort of Linton",
+      "Heathcliff is a parent-in-law of Cathy",
+      "Linton is the consort of Cathy",
+    ]
+    expect worked_out("book-1-end/cathy.html").sorted() == [
+      "Cathy is the consort of Hareton",
+      "Hareton is the consort of Cathy",
+      "Heathcliff is a parent-in-law of Cathy",
+    ]
+    for name in ["cathy", "linton"] {
+      expect page_at("book-1-end/{name}.html").last_items(3) == [
+        "No longer so",
+        "Cathy is the wife of Linton. Book 1, chapter 2",
+        "  Ended by the death of Linton. Book 1, chapter 3",
+      ]
+    }
+
+    expect page_at("book-1-end/index.html").has("Linton (dead): A sickly boy.")
+  })
+}

@@ -183,7 +183,7 @@ pub fn Event.ruling(self) -> Text {
 }
 
 // What follows from some events. Each person is known by the lowest number among their names.
-pub data Model { person: List<Int>, ties: Set<Tie> = Set() }
+pub data Model { person: List<Int>, dead: Set<Int> = Set(), ties: Set<Tie> = Set() }
 
 pub fn Model.of(events: [Event]) -> Model {
   var model = Model { person: List.filled_by(people.size, id => id) }
@@ -196,6 +196,7 @@ pub fn Model.of(events: [Event]) -> Model {
   }
 
   for event in events {
+    if event.kind is :dead { model.dead.add(model.person[event.a]) }
     if event.kind is :bond(phrase) {
       model.tie(phrase, model.person[event.a], model.person[event.b])
     }
@@ -236,6 +237,10 @@ pub fn is_marriage(phrase: Str) -> Bool {
   phrase == "is married to" or phrase.words().any(word => word is "spouse" | "husband" | "wife")
 }
 
+fn Model.is_over(self, tie: Tie) -> Bool {
+  (@dead.has(tie.1) or @dead.has(tie.2)) and is_marriage(tie.0)
+}
+
 fn Model.tie(edit self, key: Str, a: Int, b: Int) {
   if not @ties.has((key, a, b)) { @ties.extend(implied_by((key, a, b))) }
 }
@@ -266,10 +271,11 @@ pub fn Model.closure(events: [Event]) -> Model {
   var model = Model.of(events)
   loop {
     before = copy model.ties
+    lasting = Set.of(before.keys().filter(tie => not model.is_over(tie)))
     for event in events {
       :rule(law) = event.kind else continue
       (phrase, from, to) = law.conclusion
-      for solution in law.solutions(before) { model.tie(phrase, solution[from], solution[to]) }
+      for solution in law.solutions(lasting) { model.tie(phrase, solution[from], solution[to]) }
     }
 
     for (first, a, b) in before {
@@ -333,6 +339,10 @@ test "entries and inferences match the model" (seed: u64) {
       }
     }
 
+    // An argument needn't cite who's alive, but it has to hold given who's dead.
+    deaths = known
+      .filter(event => event.kind is :meet and expected.dead.has(expected.person[event.a]))
+      .map(event => Event { ..event, kind: :dead })
     var actual = Model.of(current)
     for inference in infer(revealed, cast) {
       key = inference.relation.phrase.key
@@ -343,7 +353,7 @@ test "entries and inferences match the model" (seed: u64) {
       // The facts that it cites are current, and are enough without any others.
       cited = inference.facts.map(position => copy known[position])
       expect cited.all(event => event.is_current())
-      argument = Model.closure(cited)
+      argument = Model.closure(cited + deaths)
       expect argument.ties.has((key, argument.person[a], argument.person[b]))
     }
 
@@ -419,4 +429,25 @@ test "the stories are tangled enough to try every rule, and every family word" {
   expect dictionary.flat_map(it => it.words).filter(word => not phrases.has("is {word} of")) == []
   expect adjectives.all(word => phrases.any(phrase => phrase.starts_with("is {word} ")))
   expect twinnable.all(word => phrases.has("is twin {word} of"))
+}
+
+test "in these stories, deaths often end marriages that her rules would use, or that make in-laws" {
+  var stopped = 0, in_laws = 0, inferred = 0
+  for seed in 0..200 {
+    current = story(u64(seed)).filter(event => event.is_current())
+    model = Model.closure(current)
+    if model.ties != Model.closure(current.filter(event => event.kind is not :dead)).ties {
+      stopped += 1
+    }
+
+    over = model.ties.keys().filter(tie => model.is_over(tie))
+    if over.any(tie => not Model.of(current).ties.has(tie)) { inferred += 1 }
+    if over.any(
+      ((_, a, b)) => model.ties.any(it => it.0 == "is parent of" and it.2 == a and it.1 != b)
+    ) {
+      in_laws += 1
+    }
+  }
+
+  expect stopped >= 10 and in_laws >= 10 and inferred >= 10
 }
