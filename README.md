@@ -35,6 +35,7 @@ It's UTF-8 text with one fact on each line, in any order. `2.4` means book 2, ch
 | `meet [Name]: text` | start an entry. Using the name in an earlier chapter is a mistake |
 | `[Name]: text` | add a note. A `[Name]` or `[Name\|other words]` in any text is a link |
 | `dead [Name]: text` | add a note that starts "Dead.", with or without the colon and text. The index marks an entry "(dead)" while any of its names has a current `dead` line, so `wrong` undoes a faked death, and `ended` is a resurrection |
+| `now [Name]: text` | add a note that also replaces the entry's description in the index. The latest current one under any of its names wins, and within a chapter the lower line |
 | `[Alias] is [Name]` | merge two entries under the second name. `is really` works too |
 | `[Name] any other words [Name]` | state a relationship |
 | `#label` before any fact | let a later chapter correct it or end it |

@@ -72,7 +72,7 @@ pub spec fn World.bears_out(self, fact: Fact, cast: Cast) -> Bool {
       and cast.named(relation.to) is some(to)
       and @relates(relation.phrase.key, from, to)
     :rule(rule) => @obeys(rule)
-    :introduction(_, _) | :note(_, _) | :death(_, _) => true
+    :introduction(_, _) | :note(_, _) | :death(_, _) | :description(_, _) => true
   }
 }
 

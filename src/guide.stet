@@ -51,8 +51,8 @@ fn Guide.pages(self) -> List<File> {
     every earlier in 0..at { result[earlier].name != page.name }
   }
 
-  var pages: List<File> = [@index_page(), @chapters_page()]
   dossiers = @dossiers()
+  var pages: List<File> = [@index_page(dossiers), @chapters_page()]
   for entry, dossier in dossiers {
     invariant every done in 0..entry {
       if @cast.entry_of(done) == done {
@@ -131,7 +131,7 @@ fn Guide.book_title(self, number: Int) -> Text {
   " ({book.title})"
 }
 
-fn Guide.index_page(self) -> File {
+fn Guide.index_page(self, dossiers: [Dossier]) -> File {
   claim result.name == "index.html"
 
   if @cast.names.is_empty() {
@@ -140,7 +140,8 @@ fn Guide.index_page(self) -> File {
 
   var sections = List<Html>()
   for names in @cast.in_index_order().chunks_by(id => initial(@cast.names[id].text)) {
-    sections.push(section(initial(@cast.names[names[0]].text), names.map(id => @index_item(id))))
+    items = names.map(id => @index_item(id, dossiers[id]))
+    sections.push(section(initial(@cast.names[names[0]].text), items))
   }
 
   @page("index.html", "Index", "{sections}")
@@ -151,18 +152,33 @@ fn initial(name: Str) -> Text {
   if unicode.is_letter(first) { "{unicode.upper_char(first)}" } else { "#" }
 }
 
-fn Guide.index_item(self, id: NameId) -> Html {
+fn Guide.index_item(self, id: NameId, dossier: Dossier) -> Html {
   name = @cast.names[id]
   entry = @cast.entry_of(id)
   if entry != id {
     return "<li>{name.text}: <i>see</i> {@name_link(entry)}</li>\n"
   }
 
-  fact = @revealed.facts[name.introduction]
-  :introduction(_, prose) = fact.statement else panic("a name comes from its introduction")
+  fact = @revealed.facts[@latest_description(entry, dossier) else name.introduction]
+  :introduction(_, prose) | :description(_, prose) =
+    fact.statement else panic("it describes the entry")
   summary: Html = if fact.is_current() { ": {@prose(prose)}" } else { "" }
   mark = if @cast.is_dead(id) { " (dead)" } else { "" }
   "<li>{@name_link(id)}{mark}{summary}</li>\n"
+}
+
+// The position of the last current `now` line under any of the entry's names.
+fn Guide.latest_description(self, entry: NameId, dossier: Dossier) -> Size? {
+  for position in reverse dossier.facts {
+    fact = @revealed.facts[position]
+    if fact.statement is :description(subject, _)
+        and fact.is_current()
+        and @cast.entry_for(subject) == entry {
+      return position
+    }
+  }
+
+  none
 }
 
 // Everything that has been revealed, under the chapter that revealed it.
@@ -243,7 +259,8 @@ fn Guide.dead_spouses(self, fact: Fact) -> List<NameId> {
 
 fn Guide.part_for(self, fact: Fact, entry: NameId) -> Part {
   (part, subjects): (Part, List<Mention>) = match fact.statement {
-    :introduction(subject, _) | :note(subject, _) | :death(subject, _) => (:about, [subject])
+    :introduction(subject, _) | :note(subject, _) | :death(subject, _) | :description(subject, _) =>
+      (:about, [subject])
     :identity(alias, main) => (:names, [alias, main])
     :relationship(relation) => (:relationships, [relation.from, relation.to])
     :rule(_) => (:about, [])
@@ -277,7 +294,8 @@ fn Guide.marked_sentence(self, fact: Fact, heading: NameId?) -> Html {
 
 fn Guide.sentence(self, statement: Statement, heading: NameId?) -> Html {
   match statement {
-    :introduction(subject, prose) | :note(subject, prose) => @note(subject, @prose(prose), heading)
+    :introduction(subject, prose) | :note(subject, prose) | :description(subject, prose) =>
+      @note(subject, @prose(prose), heading)
     :death(subject, prose) => @note(subject, "Dead.{@after_space(prose)}", heading)
     :identity(alias, main) => "{@mention(alias)} is {@mention(main)}."
     :relationship(Relation { from, phrase, to }) => "{@mention(from)}{phrase.text}{@mention(to)}."

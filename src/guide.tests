@@ -324,3 +324,24 @@ test "a death doesn't end a marriage that's marked wrong or ended" {
   ])
   expect not files(revealed).any(file => file.contents.contains("Ended by"))
 }
+
+test "a new description is a note, and only describes its subject, even if its `meet` was wrong" {
+  revealed = revealed_at("1.3", "Bo", [
+    "1.1 #page meet [Al]: A page.",
+    "1.2 now [Al]: Squire to [Bo].",
+    "1.3 wrong #page",
+  ])
+  expect text_of(revealed, "index.html") == ["Index", "A", "Al: Squire to Bo.", "B", "Bo: Someone."]
+  expect text_of(revealed, "al.html")[1..3] == ["What you know", "Squire to Bo. Book 1, chapter 2"]
+}
+
+test "when a description is corrected or ended, the one before it comes back" {
+  lines = [
+    "1.2 now [Al]: A squire.",
+    "1.3 #k now [Al]: A knight.",
+    each("1.4 wrong #k", "1.4 ended #k"),
+  ]
+  expect ["1.1", "1.2", "1.3", "1.4"].map(
+    stop => text_of(revealed_at(stop, "Al", lines), "index.html")[2]
+  ) == ["Al: Someone.", "Al: A squire.", "Al: A knight.", "Al: A squire."]
+}

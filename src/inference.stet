@@ -73,7 +73,7 @@ pub fn infer(revealed: Revealed, cast: Cast) -> List<Inference> {
         facts: [position],
       })
       :rule(rule) => web.add_rule(rule, [position])
-      :introduction(_, _) | :note(_, _) | :death(_, _) | :identity(_, _) => {}
+      :introduction(_, _) | :note(_, _) | :death(_, _) | :description(_, _) | :identity(_, _) => {}
     }
   }
 

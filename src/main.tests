@@ -486,3 +486,39 @@ test "a remarried widow has one consort, and keeps her father-in-law" with scena
     expect page_at("book-1-end/index.html").has("Linton (dead): A sickly boy.")
   })
 }
+
+test "the index follows a page who's knighted, killed and raised" with scenarios {
+  with_tool(() => {
+    expect build([
+      "stop 1.1",
+      "stop 1.2",
+      "stop 1.3",
+      "stop 1.4",
+      "1.1 meet [Al]: A page.",
+      "1.2 #knight now [Al]: A knight.",
+      "1.3 #fell dead [Al]: Falls at the ford.",
+      "1.4 ended #fell: A witch raises him.",
+      "1.4 ended #knight",
+    ]) == CommandResult { stdout: "Wrote 4 guides. Open index.html in g.\n" }
+    expect [1, 2, 3, 4].map(chapter => page_at("book-1-chapter-{chapter}/index.html")[2])
+      == ["Al: A page.", "Al: A knight.", "Al (dead): A knight.", "Al: A page."]
+  })
+}
+
+test "the latest description under any name wins, and within a chapter the lower line"
+    with scenarios {
+  with_tool(() => {
+    expect build([
+      "stop 1.3",
+      "stop 1.4",
+      "1.1 meet [Al]: A page.",
+      "1.1 meet [Courier]: A masked rider.",
+      "1.3 now [Courier]: A thief.",
+      "1.3 now [Courier]: A spy.",
+      "1.2 now [Al]: A knight.",
+      "1.4 [Courier] is [Al]",
+    ]) == CommandResult { stdout: two_guides }
+    expect page_at("book-1-chapter-3/index.html")[2..] == ["Al: A knight.", "C", "Courier: A spy."]
+    expect page_at("book-1-chapter-4/index.html")[2..] == ["Al: A spy.", "C", "Courier: see Al"]
+  })
+}

@@ -58,7 +58,7 @@ fn Reader.sentence(self, event: Event, heading: Int? = none) -> Text {
   subject = if event.a == heading { "" } else { "{a}: " }
   sentence = match event.kind {
     :meet => "{subject}Text {event.id}."
-    :note => "{subject}Text {event.id}. Knows {b}."
+    :note | :now => "{subject}Text {event.id}. Knows {b}."
     :dead => "{subject}Dead. Text {event.id}. Knows {b}."
     :same => "{a} is {b}."
     :bond(phrase) => "{a} {spelled(phrase)} {b}."
@@ -106,7 +106,17 @@ fn Reader.index_items(self) -> List<Text> {
       head = @head(event.a)
       if head != event.a { return "{people[event.a]}: see {@link(head)}" }
       mark = if @death(head) is none { "" } else { " (dead)" }
-      summary = if event.is_current() { ": {@sentence(event, head)}" } else { "" }
+      latest = @known.last_where(
+        other => other.kind is :now and other.is_current() and @head(other.a) == head
+      )
+      summary = if latest is some(now) {
+        ": {@sentence(now, now.a)}"
+      } else if event.is_current() {
+        ": {@sentence(event, head)}"
+      } else {
+        ""
+      }
+
       "{@link(head)}{mark}{summary}"
     })
     .sorted()
@@ -148,11 +158,11 @@ fn headed(heading: Text, lines: List<Text>) -> List<Text> {
 fn Reader.heading_for(self, event: Event, file_name: Str) -> Str? {
   (is_a, is_b) = (@files[event.a] == file_name, @files[event.b] == file_name)
   heading = match event.kind {
-    :meet | :note | :dead if is_a => "What you know"
+    :meet | :note | :dead | :now if is_a => "What you know"
     :same if is_a or is_b => "One and the same"
     :bond(_) if is_a or is_b => "Relationships"
     else => {
-      names_b = event.kind is :note | :dead or not event.verdicts.is_empty()
+      names_b = event.kind is :note | :dead | :now or not event.verdicts.is_empty()
       return if is_b and names_b { "Mentioned elsewhere" } else { none }
     }
   }

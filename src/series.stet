@@ -19,6 +19,7 @@ pub type Statement =
   | introduction(Mention, Prose)
   | note(Mention, Prose)
   | death(Mention, Prose)  // The prose may be empty.
+  | description(Mention, Prose)
   | identity(alias: Mention, main: Mention)
   | relationship(Relation<Mention>)
   | rule(Rule)
@@ -52,8 +53,10 @@ pub fn Mention.own_text(self) -> Str { @wording else @handle }
 // The statement's names and the novelist's words, in order.
 pub fn Statement.pieces(self) -> Prose {
   match self {
-    :introduction(subject, prose) | :note(subject, prose) | :death(subject, prose) =>
-      [Piece.mention(subject)] + prose
+    :introduction(subject, prose)
+      | :note(subject, prose)
+      | :death(subject, prose)
+      | :description(subject, prose) => [Piece.mention(subject)] + prose
     :identity(alias, main) => [:mention(alias), :mention(main)]
     :relationship(Relation { from, phrase, to }) => [
       :mention(from),

@@ -120,13 +120,14 @@ test "a name that slips is noticed wherever she has words of her own, once for e
   ]) == [1, 2, 3, 4]
 }
 
-test "a name that slips into a death is noticed, but the guide's own \"Dead.\" isn't one" {
+test "a name that slips into a death or a description is noticed, but the guide's own \"Dead.\" isn't one" {
   expect warned_lines([
     "1.9 dead [Al]: Killed by Tom.",
     "1.9 dead [Bo]",
+    "1.9 now [Bo]: Haunts Tom.",
     "2.1 meet [Tom]: x",
     "2.1 meet [The Dead]: x",
-  ]) == [1]
+  ]) == [1, 3]
 }
 
 test "a name that slips is noticed however its accents were typed" {
@@ -147,6 +148,8 @@ test "a name that's never met is refused wherever it's used" {
     "1.1 [Nobody]: Tall.",
     "1.1 dead [Nobody]",
     "1.1 dead [Al]: Killed by [Nobody].",
+    "1.1 now [Nobody]: Tall.",
+    "1.1 now [Al]: Serves [Nobody].",
     "1.1 [Nobody] is [Al]",
     "1.1 [Al] is [Nobody]",
     "1.1 [Nobody] fears [Al]",

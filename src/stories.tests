@@ -41,7 +41,7 @@ const letters = ["A", "B", "C", "D"]
 
 pub data Law { conclusion: Tie, conditions: List<Tie> }
 
-pub type Kind = meet | note | dead | same | bond(Text) | rule(Law)
+pub type Kind = meet | note | dead | now | same | bond(Text) | rule(Law)
 
 // Each verdict is a chapter, and "right", "wrong" or "ended".
 pub data Event { id: Int, chapter: Int, kind: Kind, a: Int, b: Int, verdicts: List<(Int, Text)> }
@@ -51,7 +51,7 @@ pub fn story(seed: u64) -> List<Event> {
   var rng = random.new(seed), events = List<Event>()
   met = List.filled_by(people.size, _ => rng.below(4))
   phrases = List.filled_by(7, _ => any_phrase(edit rng))
-  for id in 0..people.size + 20 {
+  for id in 0..people.size + 23 {
     is_meet = id < people.size
     a = if is_meet { id } else { rng.below(people.size) }
     b = if is_meet { id } else { rng.below(people.size) }
@@ -59,6 +59,8 @@ pub fn story(seed: u64) -> List<Event> {
       :meet
     } else if id < people.size + 2 {
       :dead
+    } else if id < people.size + 5 {
+      :now
     } else {
       match rng.below(16) {
         0 => :note
@@ -137,6 +139,7 @@ fn Event.lines(self) -> Text {
     :meet => "meet [{a}]: Text {@id}."
     :note => "[{a}]: Text {@id}. Knows [{b}]."
     :dead => "dead [{a}]: Text {@id}. Knows [{b}]."
+    :now => "now [{a}]: Text {@id}. Knows [{b}]."
     :same => "[{a}] is [{b}]"
     :bond(phrase) => "[{a}] {spelled(phrase)} [{b}]"
     :rule(law) => "rule {law.text()}"
@@ -377,7 +380,7 @@ test "a guide has all that was revealed, and its links stay inside it" (seed: u6
 
     for event in written_by(events, chapter).filter(event => event.kind is not :rule(_)) {
       page = page_of(people[event.a], files)
-      if event.kind is :meet | :note | :dead { expect page.contains("Text {event.id}.") }
+      if event.kind is :meet | :note | :dead | :now { expect page.contains("Text {event.id}.") }
       if event.kind is :bond(phrase) {
         expect page.contains("{people[event.a]}</a> {spelled(phrase)} ")
       }
@@ -388,14 +391,14 @@ test "a guide has all that was revealed, and its links stay inside it" (seed: u6
   }
 }
 
-// Follows the link in the index's line for this name.
+// Follows the first link in the index's line for this name.
 fn page_of(name: Str, files: [File]) -> Text {
   line = files[0].contents.lines().first_where(
     line => line.starts_with("<li>{name}: ")
       or (line.starts_with("<li><a") and line.split('>').get(2) == "{name}</a")
   ) else panic("{name} isn't in the index")
-  file =
-    files.first_where(file => line.contains("./{file.name}\"")) else panic("the link is broken")
+  target = line.split('"').get(1) else panic("{name} has no link")
+  file = files.first_where(file => target == "./{file.name}") else panic("the link is broken")
   file.contents
 }
 

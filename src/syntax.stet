@@ -25,6 +25,7 @@ pub table SyntaxError | message: Str {
   empty_name          | "expected `[Name]` or `[Name|wording]`"
   bad_introduction    | "expected `meet [Name]: who they seem to be`"
   bad_death           | "expected `dead [Name]` or `dead [Name]: how they died`"
+  bad_description     | "expected `now [Name]: who they are now`"
   bad_label           | "a label is # and then letters, digits, hyphens or apostrophes"
   bad_verdict         | "expected `wrong #label: what really happened`, or the same with `right`"
   bad_ending          | "expected `ended #label: how it ended`"
@@ -113,6 +114,11 @@ fn parse_statement(text: Str) -> Statement {
   if keyword == "dead" {
     (subject, prose) = subject_and_optional_text(parse_prose(rest)) else fail SyntaxError.bad_death
     return :death(subject, prose)
+  }
+
+  if keyword == "now" {
+    (subject, prose) = subject_and_text(parse_prose(rest)) else fail SyntaxError.bad_description
+    return :description(subject, prose)
   }
 
   pieces = parse_prose(text)

@@ -32,6 +32,13 @@ test "a death, with or without its colon and text" {
   expect parse_line(each("1.1 [Al]", "1.1 [Al]:")) fails :bad_fact
 }
 
+test "a new description needs its text" {
+  expect statement_of("now [Al]: A knight.") == :description(name("Al"), [:plain("A knight.")])
+  expect parse_line(
+    "1.1 now" + each("", " [Al]", " [Al]:", " [Al] serves [Bo]")
+  ) fails :bad_description
+}
+
 test "two names for one person" {
   expect statement_of(each("[Courier] is [Al]", "[Courier] is really [Al]."))
     == :identity(name("Courier"), name("Al"))
