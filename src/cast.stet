@@ -30,6 +30,7 @@ pub type Cast {
         and is_stated(join, @facts[join.fact], @ids)
     }
   }
+  claim are_first_deaths(@deaths, @facts, @ids, @mains)
 
 // No page would be saved over another.
 pub spec fn has_own_files(names: [Name]) -> Bool {
@@ -108,6 +109,8 @@ pub fn Cast.of(revealed: Revealed) -> Cast {
 }
 
 fn deaths_in(facts: [Fact], ids: Map<Text, NameId>, mains: [NameId]) -> Map<NameId, Size> {
+  claim are_first_deaths(result, facts, ids, mains)
+
   var deaths = Map<NameId, Size>()
   for position, fact in facts {
     if fact.statement is :death(subject, _) and fact.is_current() {
@@ -140,6 +143,27 @@ fn joins_in(facts: [Fact], ids: Map<Text, NameId>) -> List<Join> {
   joins
 }
 
+spec fn are_first_deaths(
+  deaths: Map<NameId, Size>,
+  facts: [Fact],
+  ids: Map<Text, NameId>,
+  mains: [NameId],
+) -> Bool {
+  (every entry, first in deaths {
+    first < facts.size and who_dies(facts[first], ids, mains) == entry
+  })
+    and every position, fact in facts {
+      if who_dies(fact, ids, mains) is some(entry) {
+        deaths.get(entry) is some(first) and first <= position
+      }
+    }
+}
+
+spec fn who_dies(fact: Fact, ids: Map<Text, NameId>, mains: [NameId]) -> NameId? {
+  :death(subject, _) = fact.statement else return none
+  if fact.is_current() { mains.get(try ids.get(subject.key)) } else { none }
+}
+
 spec fn is_stated(join: Join, fact: Fact, ids: Map<Text, NameId>) -> Bool {
   :identity(alias, main) = fact.statement else return false
   fact.is_current() and ids.get(alias.key) == join.alias and ids.get(main.key) == join.main
@@ -161,7 +185,22 @@ pub fn Cast.entry_of(self, id: NameId) -> NameId { @mains[id] }
 pub fn Cast.entry_for(self, mention: Mention) -> NameId { @entry_of(@id_of(mention)) }
 
 // The position of the first current `dead` line under any name of this one's entry.
-pub fn Cast.death_of(self, id: NameId) -> Size? { @deaths.get(@entry_of(id)) }
+pub fn Cast.death_of(self, id: NameId) -> Size? {
+  // Nobody is dead without such a line, and no such line is missed.
+  claim if result is some(first) { first < @facts.size and @says_is_dead(@facts[first], id) }
+  claim every position, fact in @facts {
+    if @says_is_dead(fact, id) { result is some(first) and first <= position }
+  }
+
+  @deaths.get(@entry_of(id))
+}
+
+spec fn Cast.says_is_dead(self, fact: Fact, id: NameId) -> Bool {
+  fact.is_current()
+    and fact.statement is :death(subject, _)
+    and @named(subject) is some(name)
+    and @mains.get(name) == @mains.get(id)
+}
 
 pub fn Cast.is_dead(self, id: NameId) -> Bool { @death_of(id) is not none }
 

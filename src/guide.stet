@@ -94,6 +94,12 @@ fn Guide.dossiers(self) -> List<Dossier> {
 
   var dossiers = List.filled(@cast.names.size, Dossier {})
   for position, fact in @revealed.facts {
+    invariant every done in 0..position {
+      every mention in @revealed.facts[done].mentions() {
+        dossiers[@cast.entry_for(mention)].facts.has(done)
+      }
+    }
+
     for mention in fact.mentions() {
       edit facts = dossiers[@cast.entry_for(mention)].facts
       if facts.last() != position { facts.push(position) }
