@@ -51,8 +51,8 @@ fn Guide.pages(self) -> List<File> {
     every earlier in 0..at { result[earlier].name != page.name }
   }
 
+  var pages: List<File> = [@index_page(), @chapters_page()]
   dossiers = @dossiers()
-  var pages: List<File> = [@index_page(dossiers), @chapters_page()]
   for entry, dossier in dossiers {
     invariant every done in 0..entry {
       if @cast.entry_of(done) == done {
@@ -137,16 +137,17 @@ fn Guide.book_title(self, number: Int) -> Text {
   " ({book.title})"
 }
 
-fn Guide.index_page(self, dossiers: [Dossier]) -> File {
+fn Guide.index_page(self) -> File {
   claim result.name == "index.html"
 
   if @cast.names.is_empty() {
     return @page("index.html", "Index", "<p>You haven't met anyone yet.</p>")
   }
 
+  descriptions = @descriptions()
   var sections = List<Html>()
   for names in @cast.in_index_order().chunks_by(id => initial(@cast.names[id].text)) {
-    items = names.map(id => @index_item(id, dossiers[id]))
+    items = names.map(id => @index_item(id, descriptions.get(id)))
     sections.push(section(initial(@cast.names[names[0]].text), items))
   }
 
@@ -158,14 +159,14 @@ fn initial(name: Str) -> Text {
   if unicode.is_letter(first) { "{unicode.upper_char(first)}" } else { "#" }
 }
 
-fn Guide.index_item(self, id: NameId, dossier: Dossier) -> Html {
+fn Guide.index_item(self, id: NameId, description: Size?) -> Html {
   name = @cast.names[id]
   entry = @cast.entry_of(id)
   if entry != id {
     return "<li>{name.text}: <i>see</i> {@name_link(entry)}</li>\n"
   }
 
-  fact = @revealed.facts[@latest_description(entry, dossier) else name.introduction]
+  fact = @revealed.facts[description else name.introduction]
   :introduction(_, prose) | :description(_, prose) =
     fact.statement else panic("it describes the entry")
   summary: Html = if fact.is_current() { ": {@prose(prose)}" } else { "" }
@@ -173,18 +174,32 @@ fn Guide.index_item(self, id: NameId, dossier: Dossier) -> Html {
   "<li>{@name_link(id)}{mark}{summary}</li>\n"
 }
 
-// The position of the last current `now` line under any of the entry's names.
-fn Guide.latest_description(self, entry: NameId, dossier: Dossier) -> Size? {
-  for position in reverse dossier.facts {
-    fact = @revealed.facts[position]
-    if fact.statement is :description(subject, _)
-        and fact.is_current()
-        and @cast.entry_for(subject) == entry {
-      return position
+// For each entry that has any, the position of the last current `now` line under one of its names.
+fn Guide.descriptions(self) -> Map<NameId, Size> {
+  claim every entry, latest in result {
+    latest < @revealed.facts.size and @described_by(@revealed.facts[latest]) == entry
+  }
+
+  claim every position, fact in @revealed.facts {
+    if @described_by(fact) is some(entry) {
+      result.get(entry) is some(latest) and position <= latest
     }
   }
 
-  none
+  var descriptions = Map<NameId, Size>()
+  for position, fact in @revealed.facts {
+    if fact.statement is :description(subject, _) and fact.is_current() {
+      descriptions[@cast.entry_for(subject)] = position
+    }
+  }
+
+  descriptions
+}
+
+spec fn Guide.described_by(self, fact: Fact) -> NameId? {
+  :description(subject, _) = fact.statement else return none
+  name = try @cast.named(subject)
+  if fact.is_current() and name < @cast.names.size { @cast.entry_of(name) } else { none }
 }
 
 // Everything that has been revealed, under the chapter that revealed it.
