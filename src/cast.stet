@@ -206,12 +206,20 @@ pub fn Cast.is_dead(self, id: NameId) -> Bool { @death_of(id) is not none }
 
 // The entries whose deaths have ended a relationship with this key. A death only ends a marriage.
 pub fn Cast.dead_spouses(self, key: Str, from: NameId, to: NameId) -> List<NameId> {
+  claim result.is_empty() == not @is_ended_by_death(key, from, to)
+
   var dead = List<NameId>()
   for id in [from, to] {
     if @is_dead(id) and family.is_marriage(key) { dead.push_unique(@entry_of(id)) }
   }
 
   dead
+}
+
+pub spec fn Cast.is_ended_by_death(self, key: Str, from: NameId, to: NameId) -> Bool {
+  opaque
+  family.is_marriage(key)
+    and any fact in @facts { @says_is_dead(fact, from) or @says_is_dead(fact, to) }
 }
 
 // The page that a name's facts are on, and that its links lead to.

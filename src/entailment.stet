@@ -22,11 +22,11 @@ pub spec fn follows(cast: Cast, cited: [Size], key: Text, from: NameId, to: Name
   }
 }
 
-// The same, for a rule.
+// The same, for a rule. A family rule cites no fact.
 pub spec fn is_in_force(cast: Cast, cited: [Size], rule: Rule) -> Bool {
   opaque
   are_current(cast, cited) and every world: World {
-    if world.fits(cast, cited) { world.obeys(rule) }
+    if world.fits(cast, cited) { world.obeys(rule, cast, is_hers: not cited.is_empty()) }
   }
 }
 
@@ -45,7 +45,9 @@ pub spec fn World.fits(self, cast: Cast, cited: [Size]) -> Bool {
 // All that a reader takes for granted: separate entries are different people, family words mean
 // what they say, and the family rules hold.
 pub spec fn World.is_possible(self, cast: Cast) -> Bool {
-  @keeps_apart(cast) and @knows_family_words() and every rule in family.rules { @obeys(rule) }
+  @keeps_apart(cast)
+    and @knows_family_words()
+    and every rule in family.rules { @obeys(rule, cast, is_hers: false) }
 }
 
 pub spec fn World.keeps_apart(self, cast: Cast) -> Bool {
@@ -71,15 +73,16 @@ pub spec fn World.bears_out(self, fact: Fact, cast: Cast) -> Bool {
     :relationship(relation) => cast.named(relation.from) is some(from)
       and cast.named(relation.to) is some(to)
       and @relates(relation.phrase.key, from, to)
-    :rule(rule) => @obeys(rule)
+    :rule(rule) => @obeys(rule, cast, is_hers: true)
     :introduction(_, _) | :note(_, _) | :death(_, _) | :description(_, _) => true
   }
 }
 
 // Whoever its letters stand for, if the conditions hold, then so does the conclusion.
-pub spec fn World.obeys(self, rule: Rule) -> Bool {
+pub spec fn World.obeys(self, rule: Rule, cast: Cast, is_hers: Bool) -> Bool {
   every roles: Roles {
-    if @is_one_to_one(roles) and (every condition in rule.conditions { @meets(condition, roles) }) {
+    if @is_one_to_one(roles)
+        and (every condition in rule.conditions { @meets(condition, roles, cast, is_hers) }) {
       @concludes(rule.conclusion, roles)
     }
   }
@@ -92,14 +95,20 @@ pub spec fn World.is_one_to_one(self, roles: [(Placeholder, NameId)]) -> Bool {
   }
 }
 
+// A marriage that a death has ended meets a family rule's condition, but not one of hers.
 pub spec fn World.meets(
   self,
   pattern: Relation<Placeholder>,
   roles: [(Placeholder, NameId)],
+  cast: Cast,
+  is_hers: Bool,
 ) -> Bool {
   any a in roles {
     any b in roles {
-      a.0 == pattern.from and b.0 == pattern.to and @relates(pattern.phrase.key, a.1, b.1)
+      a.0 == pattern.from
+        and b.0 == pattern.to
+        and @relates(pattern.phrase.key, a.1, b.1)
+        and not (is_hers and cast.is_ended_by_death(pattern.phrase.key, a.1, b.1))
     }
   }
 }

@@ -121,6 +121,10 @@ proof fn conclusion_follows(
   require every link in links { link.is_sound(cast) }
   require is_in_force(cast, trigger.facts, trigger.rule),
     found.meets(trigger.rule.conditions, cast, links)
+  require not trigger.is_hers() or every link in found.links {
+    not cast.is_ended_by_death(links[link].key, links[link].from, links[link].to)
+  }
+
   require are_current(cast, facts), includes(facts, trigger.facts)
   require every link in found.links { includes(facts, links[link].facts) }
   require every used in found.uses { found.is_settled(used, trigger.rule.conclusion, cast, facts) }
@@ -130,12 +134,13 @@ proof fn conclusion_follows(
   claim follows(cast, facts, trigger.rule.conclusion.phrase.key, from, to)
 
   spec rule = trigger.rule
+  spec is_hers = not trigger.facts.is_empty()
   prove every world: World {
     if world.fits(cast, facts) { world.relates(rule.conclusion.phrase.key, from, to) }
   } by {
     // A world that fits all the facts has the rule, each link, and each join that the match needs.
     prove world.fits(cast, trigger.facts)
-    prove world.obeys(rule)
+    prove world.obeys(rule, cast, is_hers)
     prove every link in found.links { world.fits(cast, links[link].facts) }
     prove every link in found.links {
       world.relates(links[link].key, links[link].from, links[link].to)
@@ -149,7 +154,7 @@ proof fn conclusion_follows(
 
     // So the match gives the rule's letters to people in that world, and the rule applies to them.
     prove world.is_one_to_one(found.uses)
-    prove every condition in rule.conditions { world.meets(condition, found.uses) }
+    prove every condition in rule.conditions { world.meets(condition, found.uses, cast, is_hers) }
 
     // Its conclusion holds under any of those people's names, including the settled ones.
     prove world.concludes(rule.conclusion, found.uses)
