@@ -23,12 +23,15 @@ stop 2.end
 1.8 [The Grey Courier] is the father of [Pip]
 2.4 [The Grey Courier] is [Aldous Venn]
 2.4 wrong #drowned: He rang the bell, and swam for the far bank.
+2.4 now [Aldous Venn]: The father of [Mara Venn|Mara], back from the flood.
 
 // The red herring
 1.2 meet [Odo Finch]: A moneylender with a limp.
-1.2 [Mara Venn] owes money to [Odo Finch]
+1.2 #debt [Mara Venn] owes money to [Odo Finch]
 1.9 #odo-masked [The Grey Courier] is [Odo Finch]
 2.1 wrong #odo-masked: [Odo Finch|Odo] had only borrowed the cloak.
+2.3 ended #debt: She pays him in the old coins.
+2.6 dead [Odo Finch]: Found under the pier.
 
 // The court
 2.2 meet [Queen Isolde]: Rules from a barge, and hasn't touched land since the flood.

@@ -1,5 +1,5 @@
 #!/bin/sh
-# Builds a series as large as the longest epics: 14 books, 3,000 names and some 36,000 facts.
+# Builds a series as large as the longest epics: 14 books, 3,000 names and some 40,000 facts.
 set -eu
 
 awk 'function at(person) { c = int(person * 700 / 3000); return (int(c / 50) + 1) "." (c % 50 + 1) }
@@ -13,7 +13,16 @@ BEGIN {
     # There are 100 families of 30, in which each parent has up to three children.
     if (i % 30) print at(i), "[Person " i - i % 30 + int((i % 30 - 1) / 3) "] is a parent of [Person " i "]"
     if (i % 30 == 29) print at(i), "[Person " i "] is [Person " int(i / 60) * 30 "]"
+    print at(i), "now [Person " int(i / 2) "]: Knows [Person " i "]."
+    # In each family, one marriage is ended by a death, and another by a divorce.
+    if (i % 30 == 20) {
+      print at(i), "[Person " i "] is the wife of [Person " i - 10 "]"
+      print at(i + 1), "dead [Person " i - 10 "]"
+      print at(i), "#m" i " [Person " i "] is married to [Person " i - 7 "]"
+      print at(i + 2), "ended #m" i
+    }
   }
+  print "1.1 rule [A] is the consort of [B] if [A] is married to [B]"
 }' > series.txt
 
 # The first of these is struck out in every guide, and only the last guide contradicts the second.
@@ -31,3 +40,10 @@ END
 # 100 of the names are aliases, and a guide has two pages of its own.
 [ "$(ls guides/book-14-end | wc -l)" -eq 2902 ]
 grep -q 'is a cousin of' guides/book-14-end/person-2974.html
+
+[ "$(grep -c '(dead)' guides/book-14-end/index.html)" -eq 100 ]
+grep -q 'Person 1498</a>: Knows .*Person 2997' guides/book-14-end/index.html
+widow=guides/book-14-end/person-2990.html
+grep -q 'Ended by the death of .*Person 2980' $widow
+[ "$(grep -c 'is a parent-in-law of' $widow)" -eq 1 ]
+[ "$(grep -c 'is the consort of' $widow)" -eq 0 ]

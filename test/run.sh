@@ -16,7 +16,10 @@ ls -l first/book-1-end/index.html | grep -q '^-rw-r--r--'
 grep -q 'masked rider' first/book-1-end/odo-finch.html
 grep -q 'masked rider' first/book-2-chapter-4/aldous-venn.html
 grep -q 'is a sibling of' first/book-2-chapter-4/pip.html
-if grep -rE "sibling|Isolde|Not so|Pilot&#39;s Father" first/book-1-* first/index.html; then
+grep -q 'back from the flood' first/book-2-chapter-4/index.html
+grep -q 'No longer so' first/book-2-chapter-4/mara-venn.html
+grep -q 'Odo Finch</a> (dead)' first/book-2-end/index.html
+if grep -rE "sibling|Isolde|Not so|No longer|Ended|[Dd]ead|back from|Pilot&#39;s Father" first/book-1-* first/index.html; then
   echo "the first book's guides give away the second"
   exit 1
 fi
