@@ -87,6 +87,7 @@ pub fn Cast.of(revealed: Revealed) -> Cast {
 
   var names = List<Name>(), ids = Map<Text, NameId>(), stem_counts = Map<Text, Int>()
   for position, fact in revealed.facts {
+    // Each new file name is unused, since all the earlier ones count as taken.
     invariant has_own_files(names)
     invariant every name in names { is_taken(name.file_name, stem_counts) }
 

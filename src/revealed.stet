@@ -51,7 +51,7 @@ fn as_known(fact: Fact, stop: Stop) -> Fact {
   // The latest chapter to give a verdict has the last word.
   claim every latest in fact.verdicts {
     if stop.has_read(latest.chapter) and is_undisputed(latest, fact, stop) {
-      result.ruling() == latest.ruling
+      result.ruling() == latest.ruling and result.is_current() == (latest.ruling is :right)
     }
   }
 
