@@ -1,6 +1,6 @@
 # Companion
 
-Builds a spoiler-free reader's guide for each stopping point in a series of novels. You record each fact with the chapter that reveals it. Every guide then has the entries, merged identities, corrections and inferred relationships that a reader knows by that point, and no others.
+Builds a spoiler-free reader's guide for each stopping point in a series of novels. You record each fact with the chapter that reveals it. Every guide then has the entries, merged identities, corrections, endings, deaths and inferred relationships that a reader knows by that point, and no others.
 
     stet build
     tmp/main example/salt-crown.txt tmp/guides
@@ -26,6 +26,7 @@ It's UTF-8 text with one fact on each line, in any order. `2.4` means book 2, ch
     1.8 [The Courier] is the father of [Pip]
     2.4 [The Courier] is [Aldous]                  // so Mara and Pip are siblings
     2.4 wrong #drowned: He swam for the far bank.
+    2.4 now [Aldous]: Back from the flood.
     2.7 rule [A] is the heir of [B] if [A] is a child of [B]
 
 | Write | To |
@@ -44,7 +45,7 @@ It's UTF-8 text with one fact on each line, in any order. `2.4` means book 2, ch
 | `right #label: text` | restore it. The latest of the three verdicts decides, and a fact is *current* unless that's `wrong` or `ended` |
 | `rule [A] words [B] if … and …` | infer relationships of your own. Different letters stand for different people |
 
-`//` starts a comment, except straight after `http:` or `https:`, so one further along a web address does too, and `https://a.example/b//c` is cut short. `\[` and `\]` are plain brackets. Comments and labels never reach a guide. For two people with one name, write `meet [second Tom|Tom]: …`, and readers will only see "Tom".
+`dead` and `now` lines take labels and links as notes do. `//` starts a comment, except straight after `http:` or `https:`, so one further along a web address does too, and `https://a.example/b//c` is cut short. `\[` and `\]` are plain brackets. Comments and labels never reach a guide. For two people with one name, write `meet [second Tom|Tom]: …`, and readers will only see "Tom".
 
 Siblings, grandparents, aunts and uncles, cousins and in-laws are inferred without any rule, from phrases of the form `is the mother of`, `is a son of`, `is the sister of`, `is the husband of` and `is married to`. Each inference lists the facts behind it. The family words are parent, father, mother, child, son, daughter, sibling, brother, sister, twin, spouse, husband, wife, aunt, uncle, niece, nephew and cousin. There are also grand- forms of the parent and child words, half- forms of sibling, brother and sister, and -in-law forms such as mother-in-law, son-in-law and sister-in-law. Nothing is inferred from other words, such as `foster father`, `half-aunt` or `stepson`, without a rule of yours.
 
@@ -61,11 +62,12 @@ Warnings go to standard error in the order of their lines, and the build still s
 
 ## What's proved and what's tested
 Proved, for the series once it has been read, whenever a guide is made:
-- **No spoilers.** Adding, removing or changing later facts, later corrections or later books' titles changes no byte, file name or order in an earlier guide. So no merge or inference can rest on a fact that's still to come, and a false belief looks like a true fact until it's corrected.
-- **Beliefs.** The facts that are picked for a stop are exactly those up to it. Each is believed unless the latest chapter to rule on it says that it's wrong. Verdicts that disagree within one chapter are only tested.
-- **Identities.** Two names have one entry if and only if a chain of revealed identities, all still believed, leads from one to the other. Which of its names an entry goes under is only tested.
+- **No spoilers.** Adding, removing or changing later facts (deaths and descriptions among them), later verdicts or later books' titles changes no byte, file name or order in an earlier guide. So no merge or inference can rest on a fact that's still to come, and a false belief or a faked death looks like a true fact until it's corrected.
+- **Beliefs.** The facts that are picked for a stop are exactly those up to it. Each is current unless the latest chapter to rule on it says that it's wrong or has ended. Verdicts that disagree within one chapter are only tested.
+- **Identities.** Two names have one entry if and only if a chain of revealed identities, all current, leads from one to the other. Which of its names an entry goes under is only tested.
+- **Deaths and descriptions.** An entry counts as dead if and only if one of its names has a current `dead` line, and the first of those among the revealed facts is the one that dates it. The `now` line that's picked for an entry is the last current one under any of its names. That those facts are in reading order, and how the index and pages show all this, are only tested.
 - **Pages and links.** Each entry has one page, with a file name that no other page of the guide has. The facts that are gathered for the page are exactly those that mention one of the entry's names, and a `[Name]` in a fact links to its entry's page. Finding the names in a fact, and turning facts and links into HTML, are only tested.
-- **Inferences.** Every fact that's recorded as a reason for an inference has been revealed and is still believed. The relationship follows from those facts alone, among them each rule of yours and each identity that it needs. That takes for granted the family words, the family rules, and that separate entries are different people. src/entailment.stet says just what "follows" means. That the family words and rules are right, that no inference is missed, and that "Why?" prints those reasons, are only tested.
+- **Inferences.** Every fact that's recorded as a reason for an inference has been revealed and is current, so none is marked wrong or ended. The relationship follows from those facts alone, among them each rule of yours and each identity that it needs. No condition of yours is met on the way by a marriage in which a spouse is dead. That takes for granted the family words, the family rules, and that separate entries are different people. src/entailment.stet says just what "follows" means. That the family words and rules are right, which phrases are marriages, that no inference is missed (such as an in-law after a death), and that "Why?" prints those reasons, are only tested.
 
 Proved of saving:
 - The output folder is checked before the guides are made, and again afterward. It's only replaced if both checks pass, and they never do if they see a symbolic link, a pipe or a folder that isn't named for a stop. No other code writes or deletes a file.
@@ -76,9 +78,9 @@ Checked on every build, by code that's only tested:
 Only tested:
 - Reading the file, that editing its later lines changes no earlier guide, and that a file which is accepted never makes a build crash.
 - Each family word, against a separate dictionary, and which family phrases imply which. That covers every phrase with `twin` or one of the nine words: it loses no inference, and makes nobody else the eldest, an only child or a twin.
-- That the inferences are all those that the rules give. Made-up stories, with several books, any family word and rules of up to three conditions, are compared with a slow model.
-- That each guide shows all that was revealed, and that its links lead to its own pages. For those stories, every line of every entry and of the chapter-by-chapter page, and every name in the index, is compared with a model.
+- That the inferences are all those that the rules give. Made-up stories, with several books, any family word, endings, deaths and rules of up to three conditions, are compared with a slow model.
+- That each guide shows all that was revealed, and that its links lead to its own pages. For those stories, every line of every entry and of the chapter-by-chapter page, and every line of the index, is compared with a model. That covers what moves to "No longer so", and that it isn't struck out.
 - The warnings, that they change no guide, and that the line which one suggests merges the two names. Those about contradictions are compared with a model, on made-up stories.
 - That each guide is saved in its own folder, and that a build is all or nothing through a crash, a power cut or a second build.
 
-A series with 3,000 names and 36,000 facts takes about 8 seconds for 70 stopping points, and 75 for all of its 700 chapters, in 140 MB of memory. Those 700 guides fill 16 GB, and replacing them takes twice as long, in 440 MB. If a relationship is marked wrong, looking for contradictions adds up to 15 seconds to the 75.
+A series with 3,000 names and 36,000 facts takes about 8 seconds for 70 stopping points, and 75 for all of its 700 chapters, in 140 MB of memory. Those 700 guides fill 16 GB, and replacing them takes twice as long, in 440 MB. If a relationship is marked wrong or ended, looking for contradictions adds up to 15 seconds to the 75. Another 3,400 lines of descriptions, marriages, deaths and endings add about a tenth.
