@@ -1,7 +1,7 @@
 # Notes
 
 ## Open questions
-- Should an in-law through a marriage that a death has ended meet the conditions of my rules? It does, since "a death ends nothing else": a rule about parents-in-law still applies to Heathcliff and Cathy after Linton dies, and its "Why?" lists the marriage. Rule 9 is read as allowing that.
+None.
 
 ## Rules that must always hold
 1. Changing a fact that's revealed later never changes a byte of an earlier guide, or its file names, or its order.
@@ -14,7 +14,6 @@
 8. A warning never changes a byte of any guide.
 9. What has ended stays in the guide, never struck out, and nothing is worked out from it except in-laws after a death.
 10. No guide hints at a death, an ending or a description before its chapter, and a faked death looks real until it's corrected.
-11. A series with no `ended`, `dead` or `now` line gives the same bytes as it did before there were such lines.
 
 ## Other rules
 - A mistake anywhere in the file, even in a later book, stops the build and leaves the old guides as they were.
@@ -28,6 +27,7 @@
 - "Only wife" and the like are marriages too. One that's marked wrong or ended gets no "Ended by the death of".
 - "Ended by the death of" comes after a marriage's verdicts, for the spouses in the order that it names them. It's also under a marriage in "Mentioned elsewhere", but not in "Why?" or on the chapter-by-chapter page.
 - Under "No longer so", inferred marriages come after the stated facts, and keep their "Why?". They still count as worked out, for the warning about a marriage that's marked wrong or ended.
+- An in-law through a marriage that a death has ended meets the conditions of my rules, and their "Why?" lists the marriage.
 - What a struck-out or ended relationship implies goes by its family words, and not by any rule. An inference that says more than it did gets no warning, such as "brother" when "sibling" was struck out.
 - A relationship that's stated, even in other family words, isn't also listed as inferred.
 - A rule's condition is met by any family phrase that implies it, either way round. So "is married to" covers both spouses, and "sibling" covers a twin, but "son" doesn't cover a child, nor "brother" a half-brother.
