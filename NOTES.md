@@ -1,7 +1,8 @@
 # Notes
 
 ## Open questions
-None.
+- Should "uncle" really go by what I call someone *anywhere* in the series? It doesn't, since that would break rules 1 and 3: a "sister" in book 3 would change the guide to book 1, and could give away a disguise. Each guide goes by the relationships and merges that it has revealed, so an early one may still say "aunt or uncle".
+- Should a relationship that's marked wrong or ended still make someone a man or a woman? From that verdict on it counts for neither, by rules 4 and 9. So a struck-out "brother" and a current "sister" make a woman, but a divorced man whom I only called a husband is an "aunt or uncle" again. A marriage that a death has ended does count, since its line is still current and "a death ends nothing else". Rule 9 is read as allowing that.
 
 ## Rules that must always hold
 1. Changing a fact that's revealed later never changes a byte of an earlier guide, or its file names, or its order.
@@ -14,6 +15,8 @@ None.
 8. A warning never changes a byte of any guide.
 9. What has ended stays in the guide, never struck out, and nothing is worked out from it except in-laws after a death.
 10. No guide hints at a death, an ending or a description before its chapter, and a faked death looks real until it's corrected.
+11. Saying "uncle" for "aunt or uncle", and the like, changes only the word. The same inferences appear, in the same order, with the same "Why?", and the same lines are warned of. Someone who's only worded as an uncle doesn't meet a rule's condition of "is the uncle of".
+12. Nobody is called a man or a woman by a guess.
 
 ## Other rules
 - A mistake anywhere in the file, even in a later book, stops the build and leaves the old guides as they were.
@@ -32,6 +35,8 @@ None.
 - A relationship that's stated, even in other family words, isn't also listed as inferred.
 - A rule's condition is met by any family phrase that implies it, either way round. So "is married to" covers both spouses, and "sibling" covers a twin, but "son" doesn't cover a child, nor "brother" a half-brother.
 - "Eldest twin son" meets "twin son" and "son", but not "eldest son", and "older" isn't "elder". A condition of "twin brother" isn't met by "twin" and "brother" in separate facts.
+- "Aunt or uncle" and "niece or nephew" are words of neither kind, so they don't cancel a "father" elsewhere.
+- A family inference gets the natural word even if one of my rules supplied a step of it. If one of my rules and a family rule both give the same inference, it's worded by the one that its "Why?" shows.
 - One shared parent makes two people siblings, so "sibling" covers half-siblings.
 - Nobody is inferred to be the parent of a spouse's child, or the sibling of a sibling's sibling.
 - The index ignores case, accents, opening punctuation and a leading "The". An alias is listed there, and points to its entry.
