@@ -31,3 +31,18 @@ pub const adjectives = [
 
 // The words that "twin" may come before.
 pub const twinnable = ["brother", "sister", "son", "daughter"]
+
+// "man", "woman" or none, for a phrase that's understood. Each form ends with its root, or with
+// that and "-in-law".
+pub fn gender_in(phrase: Str) -> Text? {
+  if phrase.contains(" or ") { return none }
+  word = phrase.trim_suffix(" of").trim_suffix("-in-law")
+  for (gender, roots) in [
+    ("man", "father son brother husband uncle nephew"),
+    ("woman", "mother daughter sister wife aunt niece"),
+  ] {
+    if roots.words().any(root => word.ends_with(root)) { return gender }
+  }
+
+  none
+}

@@ -16,26 +16,28 @@ const rule_texts = [
 pub const rules: List<Rule> =
   rule_texts.map(text => syntax.parse_rule(text) catch _ { panic("a family rule is misspelled") })
 
-// `word` is the general word, `converse` is what the other person then is, and `kinds` are
+// `word` is the general word, `converse` is what the other person then is, and the rest are
 // narrower. A word may be in several rows.
-table Kin        | word: Str         | converse: Str     | kinds: Str {
-  parent         | "parent"          | "child"           | "father mother"
-  child          | "child"           | "parent"          | "son daughter"
-  sibling        | "sibling"         | "sibling"         | "brother sister twin half-brother half-sister half-sibling"
-  twin           | "twin"            | "twin"            | ""
-  half_sibling   | "half-sibling"    | "half-sibling"    | "half-brother half-sister"
-  spouse         | "spouse"          | "spouse"          | "husband wife"
-  grandparent    | "grandparent"     | "grandchild"      | "grandfather grandmother"
-  grandchild     | "grandchild"      | "grandparent"     | "grandson granddaughter"
-  aunt           | "aunt or uncle"   | "niece or nephew" | "aunt uncle"
-  niece          | "niece or nephew" | "aunt or uncle"   | "niece nephew"
-  cousin         | "cousin"          | "cousin"          | ""
-  parent_in_law  | "parent-in-law"   | "child-in-law"    | "father-in-law mother-in-law"
-  child_in_law   | "child-in-law"    | "parent-in-law"   | "son-in-law daughter-in-law"
-  sibling_in_law | "sibling-in-law"  | "sibling-in-law"  | "brother-in-law sister-in-law"
+table Kin        | word: Str         | converse: Str     | man: Str?        | woman: Str?       | others: Str {
+  parent         | "parent"          | "child"           | "father"         | "mother"          | ""
+  child          | "child"           | "parent"          | "son"            | "daughter"        | ""
+  sibling        | "sibling"         | "sibling"         | "brother"        | "sister"          | "twin half-brother half-sister half-sibling"
+  twin           | "twin"            | "twin"            | none             | none              | ""
+  half_sibling   | "half-sibling"    | "half-sibling"    | "half-brother"   | "half-sister"     | ""
+  spouse         | "spouse"          | "spouse"          | "husband"        | "wife"            | ""
+  grandparent    | "grandparent"     | "grandchild"      | "grandfather"    | "grandmother"     | ""
+  grandchild     | "grandchild"      | "grandparent"     | "grandson"       | "granddaughter"   | ""
+  aunt           | "aunt or uncle"   | "niece or nephew" | "uncle"          | "aunt"            | ""
+  niece          | "niece or nephew" | "aunt or uncle"   | "nephew"         | "niece"           | ""
+  cousin         | "cousin"          | "cousin"          | none             | none              | ""
+  parent_in_law  | "parent-in-law"   | "child-in-law"    | "father-in-law"  | "mother-in-law"   | ""
+  child_in_law   | "child-in-law"    | "parent-in-law"   | "son-in-law"     | "daughter-in-law" | ""
+  sibling_in_law | "sibling-in-law"  | "sibling-in-law"  | "brother-in-law" | "sister-in-law"   | ""
 }
 
-fn Kin.covers(self, word: Str) -> Bool { @word == word or @kinds.words().has(word) }
+fn Kin.covers(self, word: Str) -> Bool {
+  @word == word or @man == word or @woman == word or @others.words().has(word)
+}
 
 // The keys of the phrases that say no more than another does, read forward and read backward.
 pub data Rewording { forward: Text, backward: Text? }
@@ -86,6 +88,18 @@ fn words_said_by(written: Str) -> List<Str> {
 const married = "is married to"
 
 pub fn is_marriage(key: Str) -> Bool { rewordings(key).any(words => words.forward == married) }
+
+pub type Gender = man | woman
+
+// What a phrase calls the person who comes before it. "Aunt or uncle" doesn't say which.
+pub fn gender_said_by(key: Str) -> Gender? {
+  for word in words_said_by(try family_word(key)) {
+    if Kin.all.any(kin => kin.man == word) { return :man }
+    if Kin.all.any(kin => kin.woman == word) { return :woman }
+  }
+
+  none
+}
 
 fn family_word(key: Str) -> Str? {
   if key == married { "spouse" } else { (try key.strip_prefix("is ")).strip_suffix(" of") }

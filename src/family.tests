@@ -27,7 +27,12 @@ test "each family word means what it does in English, both ways round" {
 }
 
 test "no family word is known that isn't tried above" {
-  known = Kin.all.flat_map(kin => kin.kinds.words().map(word => copy word) + [kin.word])
+  var known = List<Text>()
+  for kin in Kin.all {
+    known.extend(kin.others.words().map(word => copy word) + [kin.word])
+    known.extend([kin.man, kin.woman].filter_map(word => word.map(it => copy it)))
+  }
+
   expect known.sorted() == dictionary.flat_map(it => it.words).sorted()
 }
 
@@ -79,6 +84,37 @@ test "other words say nothing about family" {
       "was the elder sister of",
     )
   ).is_empty()
+}
+
+test "each form of a man's or a woman's word says which, and no other family word does" {
+  words = dictionary.flat_map(it => it.words) + english.twinnable.map(word => "twin {word}")
+  for word in words {
+    for before in english.adjectives.map(it => "{it} ") + ["", "only a "] {
+      key = "is {before}{word} of"
+      expect (key, gender_said_by(key).map(it => "{it.name}")) == (key, english.gender_in(key))
+    }
+  }
+
+  expect gender_said_by(each("is grandson of", "is elder twin brother of")) == :man
+  expect gender_said_by(each("is half-sister of", "is daughter-in-law of")) == :woman
+}
+
+test "a phrase that isn't understood calls nobody a man or a woman" {
+  expect gender_said_by(
+    each(
+      "is foster mother of",
+      "was wife of",
+      "is not son of",
+      "is stepson of",
+      "is great-aunt of",
+      "is half-aunt of",
+      "is twin grandson of",
+      "is father figure of",
+      "is queen of",
+      "is married to",
+      "loves sister of",
+    )
+  ) is none
 }
 
 // How two people can stand to each other, and how that looks from the other side.
