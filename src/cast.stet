@@ -1,8 +1,8 @@
-// The names that a reader has met: their entries, their files, their order in the index, and who's
-// dead.
+// The names that a reader has met: their entries, their files, their order in the index, who's
+// dead, and who has been called a man or a woman.
 import text_search
 import unicode
-import ./family
+import ./family { Gender }
 import ./identities { Join, NameId, main_names }
 import ./revealed { Revealed }
 import ./series { Fact, Mention }
@@ -17,7 +17,8 @@ pub type Cast {
   ids: Map<Text, NameId>,
   mains: List<NameId>,
   joins_by_name: List<List<Join>>,
-  deaths: Map<NameId, Size>,  // by entry
+  deaths: Map<NameId, Size>,       // by entry
+  genders: Set<(NameId, Gender)>,  // by entry, which may have been called both
 }
   claim @mains.size == @names.size and @joins_by_name.size == @names.size
   claim every main in @mains { main < @mains.size and @mains[main] == main }
@@ -106,7 +107,8 @@ pub fn Cast.of(revealed: Revealed) -> Cast {
 
   mains = main_names(names.size, joins)
   deaths = deaths_in(revealed.facts, ids, mains)
-  Cast { facts: proof_only(revealed.facts), names, ids, mains, joins_by_name, deaths }
+  genders = genders_in(revealed.facts, ids, mains)
+  Cast { facts: proof_only(revealed.facts), names, ids, mains, joins_by_name, deaths, genders }
 }
 
 fn deaths_in(facts: [Fact], ids: Map<Text, NameId>, mains: [NameId]) -> Map<NameId, Size> {
@@ -120,6 +122,19 @@ fn deaths_in(facts: [Fact], ids: Map<Text, NameId>, mains: [NameId]) -> Map<Name
   }
 
   deaths
+}
+
+fn genders_in(facts: [Fact], ids: Map<Text, NameId>, mains: [NameId]) -> Set<(NameId, Gender)> {
+  var genders = Set<(NameId, Gender)>()
+  for fact in facts {
+    if fact.statement is :relationship(relation)
+        and fact.is_current()
+        and family.gender_said_by(relation.phrase.key) is some(gender) {
+      genders.add((mains[look_up(ids, relation.from)], gender))
+    }
+  }
+
+  genders
 }
 
 fn joins_in(facts: [Fact], ids: Map<Text, NameId>) -> List<Join> {
@@ -221,6 +236,17 @@ pub spec fn Cast.is_ended_by_death(self, key: Str, from: NameId, to: NameId) -> 
   opaque
   family.is_marriage(key)
     and any fact in @facts { @says_is_dead(fact, from) or @says_is_dead(fact, to) }
+}
+
+// What the current relationships call this one's entry, under any name. It's none if they have
+// words of both kinds, or of neither.
+pub fn Cast.gender_of(self, id: NameId) -> Gender? {
+  entry = @entry_of(id)
+  match (@genders.has((entry, :man)), @genders.has((entry, :woman))) {
+    (true, false) => :man
+    (false, true) => :woman
+    else => none
+  }
 }
 
 // The page that a name's facts are on, and that its links lead to.
