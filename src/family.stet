@@ -1,5 +1,5 @@
 // The family relationships that every reader can work out, without being given a rule.
-import ./series { Rule }
+import ./series { Phrase, Rule }
 import ./syntax
 
 // Nobody is assumed to be the parent of a spouse's child or of a sibling's sibling, since novels
@@ -99,6 +99,15 @@ pub fn gender_said_by(key: Str) -> Gender? {
   }
 
   none
+}
+
+// A family rule's conclusion, as it reads of a man or a woman. It keeps its key, so it says no more
+// than it did. Each word takes the same article as the one that it replaces.
+pub fn worded_for(gender: Gender, phrase: Phrase) -> Phrase {
+  general = family_word(phrase.key)
+  kin = Kin.all.first_where(kin => general == kin.word) else panic("it has a general family word")
+  word = (if gender is :man { kin.man } else { kin.woman }) else return phrase
+  Phrase { ..phrase, text: phrase.text.replace(kin.word, word) }
 }
 
 fn family_word(key: Str) -> Str? {

@@ -6,7 +6,7 @@ import ./entailment { World, are_current, follows, is_in_force }
 import ./family
 import ./identities { NameId }
 import ./revealed { Revealed }
-import ./series { Placeholder, Relation, Rule }
+import ./series { Phrase, Placeholder, Relation, Rule }
 
 // A relationship between two entries that no fact states. `facts` are the positions of the revealed
 // facts that it follows from, in reading order. If it follows in several ways, they're one of them.
@@ -259,7 +259,14 @@ fn Web.conclude(self, trigger: Trigger, found: Match) -> Inference? {
   facts.dedup()
   proof more_facts_settle(@cast, found, conclusion, gathered, facts)
   proof conclusion_follows(@cast, @links, trigger, found, facts, from, to)
-  Inference { relation: Relation { from, phrase: conclusion.phrase, to }, facts }
+  Inference { relation: Relation { from, phrase: @wording(trigger, from), to }, facts }
+}
+
+// How the rule's conclusion reads when `from` comes first in it.
+fn Web.wording(self, trigger: Trigger, from: NameId) -> Phrase {
+  phrase = trigger.rule.conclusion.phrase
+  if trigger.is_hers() { return phrase }
+  family.worded_for(@cast.gender_of(from) else return phrase, phrase)
 }
 
 // The name that an argument settles on for a placeholder. A conclusion uses main names.

@@ -92,15 +92,19 @@ test "conditions needn't form a chain" {
 }
 
 test "three generations, however she words them" {
+  (line, grandparent, sibling, aunt) = each(
+    ("1.2 [Al] is the mother of [Bo]", "grandmother", "sibling", "aunt or uncle"),
+    ("1.2 [Bo] is a son of [Al]", "grandparent", "brother", "uncle"),
+  )
   expect inferred_at("1.4", [
-    each("1.2 [Al] is the mother of [Bo]", "1.2 [Bo] is a son of [Al]"),
+    line,
     "1.3 [Al] is a parent of [Cy]",
     "1.4 [Di] is the daughter of [Cy]",
   ])
     == [
-      "Al is a grandparent of Di: 1.3 1.4",
-      "Bo is a sibling of Cy: 1.2 1.3",
-      "Bo is an aunt or uncle of Di: 1.2 1.3 1.4",
+      "Al is a {grandparent} of Di: 1.3 1.4",
+      "Bo is a {sibling} of Cy: 1.2 1.3",
+      "Bo is an {aunt} of Di: 1.2 1.3 1.4",
     ]
 }
 
@@ -112,13 +116,13 @@ test "cousins and in-laws" {
     each("1.5 [Mask] is married to [Bo]", "1.5 [Bo] is the husband of [Mask]"),
   ])
     == [
-      "Al is a sibling-in-law of Mask: 1.2 1.5",
-      "Al is an aunt or uncle of Di: 1.2 1.4",
-      "Bo is an aunt or uncle of Cy: 1.2 1.3",
+      "Al is a sister-in-law of Mask: 1.2 1.5",
+      "Al is an aunt of Di: 1.2 1.4",
+      "Bo is an uncle of Cy: 1.2 1.3",
       "Cy is a cousin of Di: 1.2 1.3 1.4",
     ]
   expect inferred_at("1.3", ["1.2 [Al] is the father of [Bo]", "1.3 [Cy] is the wife of [Bo]"])
-    == ["Al is a parent-in-law of Cy: 1.2 1.3"]
+    == ["Al is a father-in-law of Cy: 1.2 1.3"]
 }
 
 test "the children of two identities become siblings when those are joined" {
@@ -226,8 +230,17 @@ test "a death ends no in-law and no other tie, and those still meet her rules" {
       .filter(it => not it.contains("married"))
     == [
       "Al houses Cy",
-      "Al is a parent-in-law of Cy",
+      "Al is a father-in-law of Cy",
       "Bo is the heir of Al",
-      "Di is a sibling-in-law of Cy",
+      "Di is a sister-in-law of Cy",
     ]
+}
+
+test "a family rule's word is natural even if her rule gave a step, and its line isn't cited" {
+  expect inferred_at("1.4", [
+    "1.1 rule [A] is a sibling of [B] if [A] swore to [B]",
+    "1.2 [Al] swore to [Bo]",
+    "1.3 [Bo] is a parent of [Cy]",
+    "1.4 [Al] is the nephew of [Di]",
+  ]) == ["Al is a sibling of Bo: 1.1 1.2", "Al is an uncle of Cy: 1.1 1.2 1.3"]
 }

@@ -219,11 +219,11 @@ test "her rules tell the eldest son from a son, and a twin sister from a twin da
     ]) == CommandResult { stdout: one_guide }
     names = ["king", "al", "bo", "cy", "di", "ed"]
     expect Set.of(names.flat_map(name => worked_out("book-1-end/{name}.html"))).keys().sorted() == [
-      "Al is a sibling of Bo",
-      "Al is a sibling of Cy",
+      "Al is a brother of Bo",
+      "Al is a brother of Cy",
       "Al is the heir of King",
       "Al serves King",
-      "Bo is a sibling of Cy",
+      "Bo is a brother of Cy",
       "Bo serves King",
       "Cy trusts Di",
       "Di trusts Cy",
@@ -308,7 +308,7 @@ test "what's marked wrong may come back a book later, by an alias and from the o
     ])
       == CommandResult {
         stdout: "Wrote 2 guides. Open index.html in g.\n",
-        stderr: "s.txt:10: warning: #aunt is marked wrong, but book-2-end still works out that Di is an aunt or uncle of Bo\n",
+        stderr: "s.txt:10: warning: #aunt is marked wrong, but book-2-end still works out that Di is an aunt of Bo\n",
       }
   })
 }
@@ -374,7 +374,7 @@ test "a divorce ends the in-laws too, until it's overruled, and strikes nothing 
     ]) == CommandResult { stdout: three_guides }
     for chapter in 1..=3 {
       expect worked_out("book-1-chapter-{chapter}/bo.html")
-        == if chapter == 2 { [] } else { ["Cy is a parent-in-law of Bo"] }
+        == if chapter == 2 { [] } else { ["Cy is a father-in-law of Bo"] }
       for name in ["index", "chapters", "al", "bo", "cy"] {
         expect read_file("g/book-1-chapter-{chapter}/{name}.html")?.contains("<s>") == false
       }
@@ -467,13 +467,13 @@ test "a remarried widow has one consort, and keeps her father-in-law" with scena
     ]) == CommandResult { stdout: two_guides }
     expect worked_out("book-1-chapter-2/cathy.html").sorted() == [
       "Cathy is the consort of Linton",
-      "Heathcliff is a parent-in-law of Cathy",
+      "Heathcliff is a father-in-law of Cathy",
       "Linton is the consort of Cathy",
     ]
     expect worked_out("book-1-end/cathy.html").sorted() == [
       "Cathy is the consort of Hareton",
       "Hareton is the consort of Cathy",
-      "Heathcliff is a parent-in-law of Cathy",
+      "Heathcliff is a father-in-law of Cathy",
     ]
     for name in ["cathy", "linton"] {
       expect page_at("book-1-end/{name}.html").last_items(3) == [

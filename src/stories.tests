@@ -1,7 +1,7 @@
 // Makes up small, tangled stories, and checks their guides against a slow model of the spec.
 import random
 import ./cast { Cast }
-import ./english { adjectives, dictionary, twinnable }
+import ./english { adjectives, dictionary, gender_in, twinnable }
 import ./examples { stop_at }
 import ./inference { infer }
 import ./layout { File }
@@ -361,6 +361,67 @@ test "entries and inferences match the model" (seed: u64) {
     }
 
     expect actual == expected
+  }
+}
+
+// What the family rules conclude, and how that reads of anybody, of a man and of a woman.
+const family_wordings = [
+  ("sibling", ["a sibling", "a brother", "a sister"]),
+  ("grandparent", ["a grandparent", "a grandfather", "a grandmother"]),
+  ("aunt or uncle", ["an aunt or uncle", "an uncle", "an aunt"]),
+  ("parent-in-law", ["a parent-in-law", "a father-in-law", "a mother-in-law"]),
+  ("sibling-in-law", ["a sibling-in-law", "a brother-in-law", "a sister-in-law"]),
+  ("cousin", ["a cousin", "a cousin", "a cousin"]),
+]
+
+fn family_wording(key: Str, name: Int, current: [Event]) -> Text? {
+  (_, [anybody, man, woman]) = try family_wordings.first_where(row => key == "is {row.0} of")
+  person = Model.of(current).person
+  called = current
+    .filter(event => person[event.a] == person[name])
+    .filter_map(event => if event.kind is :bond(phrase) { gender_in(phrase) } else { none })
+  word = match (called.has("man"), called.has("woman")) {
+    (true, false) => man
+    (false, true) => woman
+    else => anybody
+  }
+
+  " is {word} of "
+}
+
+// Checks the words of each inference at each stop, and returns those that the family rules gave.
+fn check_wordings(events: [Event]) -> List<Text> {
+  var wordings = List<Text>()
+  whole = series_of(events)
+  for Point { stop, chapter, .. } in points {
+    known = written_by(events, chapter)
+    current = known.filter(event => event.is_current())
+    revealed = Revealed.at(whole, stop_at(stop))
+    cast = Cast.of(revealed)
+    for inference in infer(revealed, cast) {
+      (key, text) = (inference.relation.phrase.key, inference.relation.phrase.text)
+
+      // Her rules say "the" where the family rules say "a".
+      if text == " {spelled(key)} " {
+        expect inference.facts.any(at => known[at].kind is :rule(law) and law.conclusion.0 == key)
+      } else {
+        expect family_wording(key, number_of(cast, inference.relation.from), current) == text
+        wordings.push(text)
+      }
+    }
+  }
+
+  wordings
+}
+
+test "an inference has her rule's words, or the family word for whoever comes first" (seed: u64) {
+  _ = check_wordings(story(seed))
+}
+
+test "the stories use every family wording" {
+  used = Set.of(List.filled_by(100, seed => check_wordings(story(u64(seed)))).flat_map(it => it))
+  for (_, words) in family_wordings {
+    for word in words { expect (word, used.has(" is {word} of ")) == (word, true) }
   }
 }
 
