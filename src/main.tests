@@ -522,3 +522,170 @@ test "the latest description under any name wins, and within a chapter the lower
     expect page_at("book-1-chapter-4/index.html")[2..] == ["Al: A spy.", "C", "Courier: see Al"]
   })
 }
+
+// Every inference on any page that the guide's index links to, sorted.
+fn all_worked_out(guide: Str) -> List<Text> {
+  index = read_file("g/{guide}/index.html") else panic("no such guide")
+  pages = index.split_text(`href="./`).list()[1..].map(link => copy link.cut('"').0)
+  Set.of(pages.flat_map(page => worked_out("{guide}/{page}"))).keys().sorted()
+}
+
+test "her mother's brother is an uncle, and a cousin is still a cousin" with scenarios {
+  with_tool(() => {
+    expect build([
+      "stop 1.end",
+      "1.1 meet [Earnshaw]: The old master.",
+      "1.1 meet [Hindley]: A tyrant.",
+      "1.1 meet [Catherine]: A wild girl.",
+      "1.1 meet [Frances]: A newcomer.",
+      "1.1 meet [Hareton]: A baby.",
+      "1.1 meet [Cathy]: Another baby.",
+      "1.2 [Earnshaw] is the father of [Hindley]",
+      "1.2 [Earnshaw] is the father of [Catherine]",
+      "1.2 [Hindley] is the elder brother of [Catherine]",
+      "1.3 [Frances] is the wife of [Hindley]",
+      "1.3 [Hareton] is the son of [Hindley]",
+      "1.4 [Catherine] is the mother of [Cathy]",
+    ]) == CommandResult { stdout: one_guide }
+    expect all_worked_out("book-1-end") == [
+      "Catherine is a sister-in-law of Frances",
+      "Catherine is an aunt of Hareton",
+      "Earnshaw is a father-in-law of Frances",
+      "Earnshaw is a grandfather of Cathy",
+      "Earnshaw is a grandfather of Hareton",
+      "Hareton is a cousin of Cathy",
+      "Hindley is an uncle of Cathy",
+    ]
+  })
+}
+
+test "an eldest son is a brother, and a twin daughter is a sister" with scenarios {
+  with_tool(() => {
+    expect build([
+      "stop 1.end",
+      "1.1 meet [King]: A king.",
+      "1.1 meet [Duke]: A duke.",
+      "1.1 meet [Al]: A prince.",
+      "1.1 meet [Bo]: A prince.",
+      "1.1 meet [Cy]: An heiress.",
+      "1.1 meet [Di]: An heiress.",
+      "1.2 [Al] is the eldest son of [King]",
+      "1.2 [Bo] is a son of [King]",
+      "1.2 [Cy] is a twin daughter of [Duke]",
+      "1.2 [Di] is a Daughter of [Duke]",
+    ]) == CommandResult { stdout: one_guide }
+    expect all_worked_out("book-1-end") == ["Al is a brother of Bo", "Cy is a sister of Di"]
+  })
+}
+
+test "a niece under one name is a grandmother under another" with scenarios {
+  with_tool(() => {
+    expect build([
+      "stop 1.end",
+      "1.1 meet [Di]: A weaver.",
+      "1.1 meet [The Stranger]: A hooded figure.",
+      "1.1 meet [Abbot]: An abbot.",
+      "1.1 meet [Eve]: A dyer.",
+      "1.1 meet [Flo]: A child.",
+      "1.1 meet [Gil]: A carter.",
+      "1.1 [The Stranger] is the niece of [Abbot]",
+      "1.1 [The Stranger] is [Di]",
+      "1.2 [Di] is a parent of [Eve]",
+      "1.2 [Flo] is a child of [Eve]",
+      "1.2 [Gil] is married to [Eve]",
+    ]) == CommandResult { stdout: one_guide }
+    expect all_worked_out("book-1-end")
+      == ["Di is a grandmother of Flo", "Di is a mother-in-law of Gil"]
+  })
+}
+
+test "words of both kinds, or of neither, make a grandparent" with scenarios {
+  with_tool(() => {
+    expect build([
+      "stop 1.end",
+      "1.1 meet [Pat]: She keeps bees.",
+      "1.1 meet [Lee]: A shape-changer.",
+      "1.1 meet [Max]: A miller.",
+      "1.1 meet [Kit]: A child.",
+      "1.1 meet [Jo]: A ward.",
+      "1.2 [Pat] is a parent of [Max]",
+      "1.2 [Kit] is a child of [Max]",
+      "1.2 [Pat] is the foster mother of [Jo]",
+      "1.2 [Pat] was the wife of [Lee]",
+      "1.2 [Lee] is the father of [Max]",
+      "1.2 [Lee] is the aunt of [Jo]",
+    ]) == CommandResult { stdout: one_guide }
+    expect all_worked_out("book-1-end")
+      == ["Lee is a grandparent of Kit", "Pat is a grandparent of Kit"]
+  })
+}
+
+test "her rules keep her words, and being worded as an uncle meets no condition" with scenarios {
+  with_tool(() => {
+    expect build([
+      "stop 1.end",
+      "1.1 meet [Al]: A knight.",
+      "1.1 meet [Bo]: A farmer.",
+      "1.1 meet [Cy]: A child.",
+      "1.1 meet [Ed]: A squire.",
+      "1.2 [Al] is the brother of [Bo]",
+      "1.2 [Cy] is a child of [Bo]",
+      "1.2 [Al] swore an oath to [Ed]",
+      "1.3 rule [A] is the guardian of [B] if [A] is the uncle of [B]",
+      "1.3 rule [A] visits [B] if [A] is an aunt or uncle of [B]",
+      "1.3 rule [A] is a sibling of [B] if [A] swore an oath to [B]",
+    ]) == CommandResult { stdout: one_guide }
+    expect all_worked_out("book-1-end")
+      == ["Al is a sibling of Ed", "Al is an uncle of Cy", "Al visits Cy"]
+  })
+}
+
+test "a warning says \"grandmother\" if its guide does" with scenarios {
+  with_tool(() => {
+    expect build([
+      "stop 1.end",
+      "1.1 meet [Ann]: A weaver.",
+      "1.1 meet [Bo]: A dyer.",
+      "1.1 meet [Cy]: A child.",
+      "1.1 [Ann] is the mother of [Bo]",
+      "1.1 [Cy] is a child of [Bo]",
+      "1.1 #g [Cy] is a grandchild of [Ann]",
+      "1.2 wrong #g: She disowns the child.",
+    ])
+      == CommandResult {
+        stdout: one_guide,
+        stderr: "s.txt:9: warning: #g is marked wrong, but book-1-end still works out that Ann is a grandmother of Cy\n",
+      }
+
+    expect all_worked_out("book-1-end") == ["Ann is a grandmother of Cy"]
+  })
+}
+
+test "no guide, or warning about one, has a word from a later line or a later merge"
+    with scenarios {
+  later = each("2.1 [Ann] is the niece of [Di]", "2.1 [Mask] is [Ann]")
+  with_tool(() => {
+    expect build([
+      "stop 1.end",
+      "stop 2.end",
+      "1.1 meet [Ann]: A hooded rider.",
+      "1.1 meet [Mask]: A masked dancer.",
+      "1.1 meet [Bo]: A dyer.",
+      "1.1 meet [Cy]: A child.",
+      "1.1 meet [Di]: An abbess.",
+      "1.1 [Mask] is the niece of [Di]",
+      "1.1 [Ann] is a parent of [Bo]",
+      "1.1 [Cy] is a child of [Bo]",
+      "1.1 #g [Ann] is the grandfather of [Cy]",
+      "1.2 wrong #g",
+      later,
+    ])
+      == CommandResult {
+        stdout: two_guides,
+        stderr: "s.txt:13: warning: #g is marked wrong, but book-1-end still works out that Ann is a grandparent of Cy\n",
+      }
+
+    expect all_worked_out("book-1-end") == ["Ann is a grandparent of Cy"]
+    expect all_worked_out("book-2-end") == ["Ann is a grandmother of Cy"]
+  })
+}
