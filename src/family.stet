@@ -104,6 +104,8 @@ pub fn gender_said_by(key: Str) -> Gender? {
 // A family rule's conclusion, as it reads of a man or a woman. It keeps its key, so it says no more
 // than it did. Each word takes the same article as the one that it replaces.
 pub fn worded_for(gender: Gender, phrase: Phrase) -> Phrase {
+  claim result.key == phrase.key
+
   general = family_word(phrase.key)
   kin = Kin.all.first_where(kin => general == kin.word) else panic("it has a general family word")
   word = (if gender is :man { kin.man } else { kin.woman }) else return phrase

@@ -231,6 +231,9 @@ fn Web.conclude(self, trigger: Trigger, found: Match) -> Inference? {
   proved require is_in_force(@cast, trigger.facts, trigger.rule)
   proved require found.meets(trigger.rule.conditions, @cast, @links)
   claim if result is some(inference) { inference.is_sound(@cast) }
+  claim if result is some(inference) {
+    inference.relation.phrase == @wording(trigger, inference.relation.from)
+  }
 
   conclusion = trigger.rule.conclusion
   from = @name_in(conclusion, found, conclusion.from)
@@ -264,6 +267,14 @@ fn Web.conclude(self, trigger: Trigger, found: Match) -> Inference? {
 
 // How the rule's conclusion reads when `from` comes first in it.
 fn Web.wording(self, trigger: Trigger, from: NameId) -> Phrase {
+  // Only the words can differ, so it meets the same conditions.
+  claim result.key == trigger.rule.conclusion.phrase.key
+
+  // Her words are kept, and nobody is called a man or a woman by a guess.
+  claim if result != trigger.rule.conclusion.phrase {
+    not trigger.is_hers() and @cast.is_called(from, :man) != @cast.is_called(from, :woman)
+  }
+
   phrase = trigger.rule.conclusion.phrase
   if trigger.is_hers() { return phrase }
   family.worded_for(@cast.gender_of(from) else return phrase, phrase)
