@@ -11,7 +11,9 @@ BEGIN {
     for (k = 1; k <= 10; k++)
       print at(i), "[Person " int(i * k / 11) "]: Meets [Person " i "] at the old mill."
     # There are 100 families of 30, in which each parent has up to three children.
-    if (i % 30) print at(i), "[Person " i - i % 30 + int((i % 30 - 1) / 3) "] is a parent of [Person " i "]"
+    parent = i - i % 30 + int((i % 30 - 1) / 3)
+    word = parent % 3 == 1 ? "father" : parent % 3 == 2 ? "mother" : "parent"
+    if (i % 30) print at(i), "[Person " parent "] is a " word " of [Person " i "]"
     if (i % 30 == 29) print at(i), "[Person " i "] is [Person " int(i / 60) * 30 "]"
     print at(i), "now [Person " int(i / 2) "]: Knows [Person " i "]."
     # In each family, one marriage is ended by a death, and another by a divorce.
@@ -34,12 +36,14 @@ cat >> series.txt <<END
 END
 
 "$PROGRAM" series.txt guides > out 2> err
-[ "$(cat err)" = "series.txt:$(grep -c '' series.txt): warning: #twin is marked wrong, but book-14-end still works out that Person 2971 is a sibling of Person 2972" ]
+[ "$(cat err)" = "series.txt:$(grep -c '' series.txt): warning: #twin is marked wrong, but book-14-end still works out that Person 2971 is a brother of Person 2972" ]
 [ "$(ls guides | wc -l)" -eq 15 ]
 
 # 100 of the names are aliases, and a guide has two pages of its own.
 [ "$(ls guides/book-14-end | wc -l)" -eq 2902 ]
 grep -q 'is a cousin of' guides/book-14-end/person-2974.html
+grep -q 'Person 2972</a> is an aunt of' guides/book-14-end/person-2974.html
+grep -q 'Person 2973</a> is an aunt or uncle of' guides/book-14-end/person-2974.html
 
 [ "$(grep -c '(dead)' guides/book-14-end/index.html)" -eq 100 ]
 grep -q 'Person 1498</a>: Knows .*Person 2997' guides/book-14-end/index.html

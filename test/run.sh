@@ -16,6 +16,7 @@ ls -l first/book-1-end/index.html | grep -q '^-rw-r--r--'
 grep -q 'masked rider' first/book-1-end/odo-finch.html
 grep -q 'masked rider' first/book-2-chapter-4/aldous-venn.html
 grep -q 'is a sibling of' first/book-2-chapter-4/pip.html
+grep -q 'Hester Venn</a> is an aunt of' first/book-2-chapter-4/pip.html
 grep -q 'back from the flood' first/book-2-chapter-4/index.html
 grep -q 'No longer so' first/book-2-chapter-4/mara-venn.html
 grep -q 'Odo Finch</a> (dead)' first/book-2-end/index.html
