@@ -51,14 +51,16 @@ Siblings, grandparents, aunts and uncles, cousins and in-laws are inferred witho
 
 One of elder, older, eldest, oldest, younger, youngest, big, little or only may come before a family word, and the phrase says all that it would without it. `twin brother` and `twin sister` say both twin and brother or sister, and `twin son` and `twin daughter` say just son or daughter. One of the nine words may come before those too, and `twin` counts before no other family word. A rule's condition that has one of the nine is met only by that same phrase, that way round, so `eldest son` meets `son`, and `son` doesn't meet `eldest son`. Pages keep your wording.
 
-A marriage (spouse, husband, wife or `is married to`), whether current or inferred, is over while either spouse is dead. It moves to "No longer so" on both pages, above "Ended by the death of Linton." It still makes in-laws, but meets no condition in your rules. A death ends nothing else.
+An inference uses the natural word for whoever comes first in it: brother or sister, grandfather or grandmother, uncle or aunt, father-in-law or mother-in-law, and brother-in-law or sister-in-law. Someone is a man if a relationship that you wrote starts with any of his names and has father, son, brother, husband, uncle or nephew, in any of the forms above. For a woman, it's mother, daughter, sister, wife, aunt or niece. Each guide goes by the lines and merges that it has revealed and that are current, so a later "sister" can't give away a disguise. With words of both kinds, or of neither, it says "sibling", "aunt or uncle" and so on. Only the word changes, so someone who's just worded as an uncle doesn't meet a condition of `is the uncle of`. What your own rules conclude keeps your wording, and makes nobody a man or a woman.
+
+A marriage (spouse, husband, wife or `is married to`), whether current or inferred, is over while either spouse is dead. It moves to "No longer so" on both pages, above "Ended by the death of Linton." It meets no condition in your rules, but still makes in-laws, who do. A death ends nothing else.
 
 ## Warnings
 Warnings go to standard error in the order of their lines, and the build still succeeds.
 
 - **An early name.** The program can't understand your prose. It warns if a note has someone's whole name, with the same capitals, before they're met, but any other hint is yours to catch. It misses a name in other capitals ("the courier"), one inside the name of an entry that's met earlier (`meet [Morgana's Maid]`), and one in a script that has no spaces.
 - **`is the` or `is really the`.** `[Aldous] is the [Courier]` is a relationship, since a title can pass between people. Each such fact gets a warning with the line that would merge the two, here `[Aldous] is [Courier|the Courier]`. `is a` and rules get none.
-- **A guide that contradicts itself.** A relationship that's marked wrong or ended may still follow from other facts, and the guide keeps that inference, since it may be right. You're warned if a guide works out something that a relationship struck out or ended in it says or implies, under any merged name, and for a family tie from either side. Each `wrong` or `ended` line gets one warning at most, which names the first guide where it's the deciding verdict and this happens, and the first such inference.
+- **A guide that contradicts itself.** A relationship that's marked wrong or ended may still follow from other facts, and the guide keeps that inference, since it may be right. You're warned if a guide works out something that a relationship struck out or ended in it says or implies, under any merged name, and for a family tie from either side. Each `wrong` or `ended` line gets one warning at most, which names the first guide where it's the deciding verdict and this happens, and the first such inference, in that guide's words.
 
 ## What's proved and what's tested
 Proved, for the series once it has been read, whenever a guide is made:
@@ -68,6 +70,7 @@ Proved, for the series once it has been read, whenever a guide is made:
 - **Deaths and descriptions.** An entry counts as dead if and only if one of its names has a current `dead` line, and the first of those among the revealed facts is the one that dates it. The `now` line that's picked for an entry is the last current one under any of its names. That those facts are in reading order, and how the index and pages show all this, are only tested.
 - **Pages and links.** Each entry has one page, with a file name that no other page of the guide has. The facts that are gathered for the page are exactly those that mention one of the entry's names, and a `[Name]` in a fact links to its entry's page. Finding the names in a fact, and turning facts and links into HTML, are only tested.
 - **Inferences.** Every fact that's recorded as a reason for an inference has been revealed and is current, so none is marked wrong or ended. The relationship follows from those facts alone, among them each rule of yours and each identity that it needs. No condition of yours is met on the way by a marriage in which a spouse is dead. That takes for granted the family words, the family rules, and that separate entries are different people. src/entailment.stet says just what "follows" means. That the family words and rules are right, which phrases are marriages, that no inference is missed (such as an in-law after a death), and that "Why?" prints those reasons, are only tested.
+- **Men and women.** An entry counts as a man if and only if a revealed, current relationship that starts with one of its names calls it a man, and none calls it a woman, and likewise for a woman. An inference is given its rule's own words unless it's a family rule and whoever comes first is one or the other. The new words keep the meaning of the old, which is what "follows" above is about. Which phrases call someone a man or a woman, that the right new word is picked, and that pages and warnings show it, are only tested.
 
 Proved of saving:
 - The output folder is checked before the guides are made, and again afterward. It's only replaced if both checks pass, and they never do if they see a symbolic link, a pipe or a folder that isn't named for a stop. No other code writes or deletes a file.
@@ -78,7 +81,7 @@ Checked on every build, by code that's only tested:
 Only tested:
 - Reading the file, that editing its later lines changes no earlier guide, and that a file which is accepted never makes a build crash.
 - Each family word, against a separate dictionary, and which family phrases imply which. That covers every phrase with `twin` or one of the nine words: it loses no inference, and makes nobody else the eldest, an only child or a twin.
-- That the inferences are all those that the rules give. Made-up stories, with several books, any family word, endings, deaths and rules of up to three conditions, are compared with a slow model.
+- That the inferences are all those that the rules give. Made-up stories, with several books, any family word, endings, deaths and rules of up to three conditions, are compared with a slow model, which also gives each inference's words.
 - That each guide shows all that was revealed, and that its links lead to its own pages. For those stories, every line of every entry and of the chapter-by-chapter page, and every line of the index, is compared with a model. That covers what moves to "No longer so", and that it isn't struck out.
 - The warnings, that they change no guide, and that the line which one suggests merges the two names. Those about contradictions are compared with a model, on made-up stories.
 - That each guide is saved in its own folder, and that a build is all or nothing through a crash, a power cut or a second build.
