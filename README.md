@@ -63,20 +63,25 @@ Warnings go to standard error in the order of their lines, and the build still s
 - **A guide that contradicts itself.** A relationship that's marked wrong or ended may still follow from other facts, and the guide keeps that inference, since it may be right. You're warned if a guide works out something that a relationship struck out or ended in it says or implies, under any merged name, and for a family tie from either side. Each `wrong` or `ended` line gets one warning at most, which names the first guide where it's the deciding verdict and this happens, and the first such inference, in that guide's words.
 
 ## What's proved and what's tested
-Proved, for the series once it has been read, whenever a guide is made:
-- **No spoilers.** Adding, removing or changing later facts (deaths and descriptions among them), later verdicts or later books' titles changes no byte, file name or order in an earlier guide. So no merge or inference can rest on a fact that's still to come, and a false belief or a faked death looks like a true fact until it's corrected.
-- **Beliefs.** The facts that are picked for a stop are exactly those up to it. Each is current unless the latest chapter to rule on it says that it's wrong or has ended. Verdicts that disagree within one chapter are only tested.
-- **Identities.** Two names have one entry if and only if a chain of revealed identities, all current, leads from one to the other. Which of its names an entry goes under is only tested.
-- **Deaths and descriptions.** An entry counts as dead if and only if one of its names has a current `dead` line, and the first of those among the revealed facts is the one that dates it. The `now` line that's picked for an entry is the last current one under any of its names. That those facts are in reading order, and how the index and pages show all this, are only tested.
-- **Pages and links.** Each entry has one page, with a file name that no other page of the guide has. The facts that are gathered for the page are exactly those that mention one of the entry's names, and a `[Name]` in a fact links to its entry's page. Finding the names in a fact, and turning facts and links into HTML, are only tested.
-- **Inferences.** Every fact that's recorded as a reason for an inference has been revealed and is current, so none is marked wrong or ended. The relationship follows from those facts alone, among them each rule of yours and each identity that it needs. No condition of yours is met on the way by a marriage in which a spouse is dead. That takes for granted the family words, the family rules, and that separate entries are different people. src/entailment.stet says just what "follows" means. That the family words and rules are right, which phrases are marriages, that no inference is missed (such as an in-law after a death), and that "Why?" prints those reasons, are only tested.
-- **Men and women.** An entry counts as a man if and only if a revealed, current relationship that starts with one of its names calls it a man, and none calls it a woman, and likewise for a woman. An inference is given its rule's own words unless it's a family rule and whoever comes first is one or the other. The new words keep the meaning of the old, which is what "follows" above is about. Which phrases call someone a man or a woman, that the right new word is picked, and that pages and warnings show it, are only tested.
+These are proved of every guide. The proofs start once your file has been read, and most of them end at what's picked for a page. Reading the file, putting its facts in reading order, and printing them in pages and warnings are only tested.
+- **No spoilers.** Adding, removing or changing later facts, later verdicts or later books' titles changes no byte, file name or order in an earlier guide. So a false belief or a faked death looks like a true fact until it's corrected.
+- **Beliefs.** A guide is made from all the facts up to its stop, and no others. Each is current unless the latest chapter so far to rule on it says that it's wrong or has ended. Verdicts that disagree within one chapter are only tested.
+- **Identities.** Two names share an entry just when a chain of current merges leads from one to the other. Which name the entry goes under is only tested.
+- **Deaths and descriptions.** An entry counts as dead just when one of its names has a current `dead` line, and the first such line dates the death. The `now` line that's picked for an entry is the last current one under any of its names.
+- **Pages and links.** Each entry has one page, with a file name of its own. The page is made from all the facts that mention one of the entry's names, and a `[Name]` links to its entry's page. Finding the names in a fact is only tested.
+- **Inferences.** The reasons for an inference are all revealed and current, and it follows from them alone, counting the rules and merges among them. A marriage in which a spouse is dead never meets a condition of yours. That no inference is missed is only tested.
+- **Men and women.** Someone counts as a man just when a current relationship that starts with one of his names calls him a man, and none calls him a woman, and likewise for a woman. An inference is only reworded if it's a family one, and whoever comes first in it counts as one or the other. The new word meets no more of your conditions than the old. That the word is then changed, and to the right one, is only tested.
+
+"Follows" (defined in src/entailment.stet) doesn't cover being a man or a woman: the line that makes Al an uncle and not an aunt may not be among the reasons. It also takes three things for granted:
+- Separate entries are different people.
+- The program has the family words and rules right, including which phrases are marriages, and which call someone a man or a woman. That's only tested.
+- Phrases that differ only in "a", "an" or "the" mean the same, so `is only a friend of` meets a condition of `is the only friend of`. Family words are spared that: `is only a son of` makes nobody an only son.
 
 Proved of saving:
-- The output folder is checked before the guides are made, and again afterward. It's only replaced if both checks pass, and they never do if they see a symbolic link, a pipe or a folder that isn't named for a stop. No other code writes or deletes a file.
+- The output folder is checked before the guides are made, and again afterward, and it's only replaced if both checks pass. A check fails if it sees a symbolic link, a pipe, or a folder that isn't named like a guide's. Saving the guides is the only part of the program that writes or deletes a file.
 
 Checked on every build, by code that's only tested:
-- That the output folder, at any depth, holds no file that a build didn't write, and no page that has been copied or edited. A file that's saved there after the second check, in the last seconds of a build, would still be lost.
+- That the output folder, at any depth, holds no file that a build didn't write, and no page that has been copied or edited. The exceptions are .DS_Store and Thumbs.db, which are deleted. A file that's saved there after the second check, in the last seconds of a build, would still be lost.
 
 Only tested:
 - Reading the file, that editing its later lines changes no earlier guide, and that a file which is accepted never makes a build crash.
