@@ -689,3 +689,42 @@ test "no guide, or warning about one, has a word from a later line or a later me
     expect all_worked_out("book-2-end") == ["Ann is a grandmother of Cy"]
   })
 }
+
+test "a name in Hindi slips, though someone who's met has the same consonants" with scenarios {
+  with_tool(() => {
+    expect build([
+      "stop 1.end",
+      "1.1 meet [मीना]: एक लड़की।",
+      "1.2 [मीना]: असली कातिल मोना है।",
+      "2.1 meet [मोना]: एक अजनबी।",
+    ])
+      == CommandResult {
+        stdout: one_guide,
+        stderr: "s.txt:4: warning: this names मोना, who isn't met until 2.1\n",
+      }
+  })
+}
+
+test "in Hindi, Bengali and Tamil, she's warned of the names that are there, and no others"
+    with scenarios {
+  with_tool(() => {
+    expect build([
+      "stop 1.end",
+      "1.1 meet [गीता]: सात दिन बाद लौटी।",
+      "1.2 [गीता]: असली कातिल मोना है।",
+      "1.2 meet [রিনা]: আসল খুনি রানা ছিল।",
+      "1.2 meet [மாலா]: கொலையாளி மாலி தான்.",
+      "3.1 meet [मीना]: एक लड़की।",
+      "2.1 meet [मोना]: एक अजनबी।",
+      "2.1 meet [सीता]: एक रानी।",
+      "2.2 meet [রানা]: একজন অচেনা লোক।",
+      "2.3 meet [மாலி]: ஒரு அந்நியர்.",
+    ])
+      == CommandResult {
+        stdout: one_guide,
+        stderr: "s.txt:4: warning: this names मोना, who isn't met until 2.1\n"
+          + "s.txt:5: warning: this names রানা, who isn't met until 2.2\n"
+          + "s.txt:6: warning: this names மாலி, who isn't met until 2.3\n",
+      }
+  })
+}
