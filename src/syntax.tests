@@ -124,6 +124,11 @@ test "a label may have an apostrophe, of any kind" {
   expect parse_line("1.2 wrong #al{each("'", "’", "ʼ")}s-death") is :verdict("al's-death", _)
 }
 
+test "a label may be a word with marks, and a mark makes it another label" {
+  label = each("मौत", "मत", "মৃত্যু", "மரணம்", "مَوت")
+  expect parse_line("1.2 wrong #{label}") is :verdict(read_as, _) and read_as == label
+}
+
 test "a comment never reaches a fact" {
   expect parse_line(each("", "  ", "// 1.2 [Mara]: x")) == :blank
   expect statement_of(each("[Odo]: Kind. // the killer", "[Odo]: Kind.//the killer"))
