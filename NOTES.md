@@ -21,6 +21,8 @@
 ## Other rules
 - A mistake anywhere in the file, even in a later book, stops the build and leaves the old guides as they were.
 - Names and labels match whatever their case, spacing or kind of apostrophe. A name is shown as its `meet` line spells it, unless the mention has other words.
+- A label's letters may have vowel signs and other marks, as in `#मौत`.
+- For the warning about an early name, a mark on an emoji or a space is no part of the next word, and a character that can't be seen, such as a variation selector, doesn't hide the name that it's next to.
 - Phrases match whatever their case and their "a", "an" or "the", apart from the `is` that merges two names, and "is only a son of" and the like, which say "son" and not "only son". Tense counts, so nothing is inferred from "was the wife of".
 - Facts of one chapter keep their order in the file. Of two verdicts on a fact in one chapter, the lower line decides.
 - Correcting a `meet` line strikes out its description, and the entry stays.

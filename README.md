@@ -58,7 +58,7 @@ A marriage (spouse, husband, wife or `is married to`), whether current or inferr
 ## Warnings
 Warnings go to standard error in the order of their lines, and the build still succeeds.
 
-- **An early name.** The program can't understand your prose. It warns if a note has someone's whole name, with the same capitals, before they're met, but any other hint is yours to catch. It misses a name in other capitals ("the courier"), one inside the name of an entry that's met earlier (`meet [Morgana's Maid]`), and one in a script that has no spaces.
+- **An early name.** The program can't understand your prose. It warns if a note has someone's whole name, with the same capitals, before they're met, but any other hint is yours to catch. Words that differ in a vowel sign or another mark are different words, in any script. It misses a name in other capitals ("the courier"), one inside the name of an entry that's met earlier (`meet [Morgana's Maid]`), and one in a script that has no spaces.
 - **`is the` or `is really the`.** `[Aldous] is the [Courier]` is a relationship, since a title can pass between people. Each such fact gets a warning with the line that would merge the two, here `[Aldous] is [Courier|the Courier]`. `is a` and rules get none.
 - **A guide that contradicts itself.** A relationship that's marked wrong or ended may still follow from other facts, and the guide keeps that inference, since it may be right. You're warned if a guide works out something that a relationship struck out or ended in it says or implies, under any merged name, and for a family tie from either side. Each `wrong` or `ended` line gets one warning at most, which names the first guide where it's the deciding verdict and this happens, and the first such inference, in that guide's words.
 
@@ -88,7 +88,7 @@ Only tested:
 - Each family word, against a separate dictionary, and which family phrases imply which. That covers every phrase with `twin` or one of the nine words: it loses no inference, and makes nobody else the eldest, an only child or a twin.
 - That the inferences are all those that the rules give. Made-up stories, with several books, any family word, endings, deaths and rules of up to three conditions, are compared with a slow model, which also gives each inference's words.
 - That each guide shows all that was revealed, and that its links lead to its own pages. For those stories, every line of every entry and of the chapter-by-chapter page, and every line of the index, is compared with a model. That covers what moves to "No longer so", and that it isn't struck out.
-- The warnings, that they change no guide, and that the line which one suggests merges the two names. Those about contradictions are compared with a model, on made-up stories.
+- The warnings, that they change no guide, and that the line which one suggests merges the two names. Early names are tried with every mark that can be seen, and in made-up notes in eight scripts. Those about contradictions are compared with a model, on made-up stories.
 - That each guide is saved in its own folder, and that a build is all or nothing through a crash, a power cut or a second build.
 
 A series with 3,000 names and 36,000 facts takes about 8 seconds for 70 stopping points, and 75 for all of its 700 chapters, in 140 MB of memory. Those 700 guides fill 16 GB, and replacing them takes twice as long, in 440 MB. If a relationship is marked wrong or ended, looking for contradictions adds up to 15 seconds to the 75. Another 3,400 lines of descriptions, marriages, deaths and endings add about a tenth.

@@ -2,6 +2,7 @@
 // warning, since a name such as Hope is also a word.
 import unicode
 import ./chapters { Chapter }
+import ./syntax { is_mark }
 
 pub data Slip { name: Text, met: Chapter }
 
@@ -34,8 +35,24 @@ pub fn Watchlist.slips_in(self, text: Str, chapter: Chapter) -> List<Slip> {
   slips
 }
 
+const zero_width_joiner: Char = '\u{200d}'
+
+// A word is a run of letters and digits, with their marks. A mark on anything else, such as an
+// emoji, is in no word.
 fn words_of(text: Str) -> List<Text> {
-  composed = unicode.nfc(text)
-  parts = unicode.split_where(composed, c => not unicode.is_letter(c) and not unicode.is_digit(c))
-  parts.filter(part => not part.is_empty()).map(part => copy part)
+  chars = unicode.nfc(text).char_list()
+  var spaced = "", is_in_word = false
+  for at, c in chars {
+    // What can't be seen is a gap, unless it only says how to draw the letters or the next mark.
+    if unicode.is_default_ignorable(c) {
+      is_before_mark = chars.get(at + 1) is some(next) and is_mark(next)
+      if c != zero_width_joiner and not is_before_mark { spaced.push(' ') }
+      continue
+    }
+
+    if not is_mark(c) { is_in_word = unicode.is_letter(c) or unicode.is_digit(c) }
+    spaced.push_char(if is_in_word { c } else { ' ' })
+  }
+
+  spaced.words().map(word => copy word)
 }

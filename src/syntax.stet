@@ -98,9 +98,16 @@ fn parse_revelation(chapter: Chapter, text: Str) -> Line {
 
 fn parse_label(text: Str) -> Text {
   label = key_of(text.trim_prefix("#"))
-  is_valid = label.char_list().all(c => unicode.is_letter(c) or c is '0'..='9' | '-' | '\'')
+  is_valid =
+    label.char_list().all(c => unicode.is_letter(c) or is_mark(c) or c is '0'..='9' | '-' | '\'')
   if label.is_empty() or not is_valid { fail SyntaxError.bad_label }
   label
+}
+
+// An accent, a vowel sign or the like. Unicode doesn't count these as letters, but many scripts
+// can't spell a word without them.
+pub fn is_mark(c: Char) -> Bool {
+  unicode.category(c) is :nonspacing_mark | :spacing_mark | :enclosing_mark
 }
 
 fn parse_statement(text: Str) -> Statement {
