@@ -728,3 +728,74 @@ test "in Hindi, Bengali and Tamil, she's warned of the names that are there, and
       }
   })
 }
+
+test "she's told if a divorce leaves the marriage's other line" with scenarios {
+  with_tool(() => {
+    expect build([
+      "stop 1.end",
+      "1.1 meet [Al]: A clerk.",
+      "1.1 meet [Bo]: A painter.",
+      "1.1 meet [Cy]: A judge.",
+      "1.1 #m [Al] is the husband of [Bo]",
+      "1.1 [Bo] is the wife of [Al]",
+      "1.1 [Cy] is the mother of [Bo]",
+      "1.2 ended #m: They divorce.",
+    ])
+      == CommandResult {
+        stdout: one_guide,
+        stderr: "s.txt:9: warning: #m has ended, but book-1-end still goes by line 7\n",
+      }
+
+    expect all_worked_out("book-1-end") == ["Cy is a mother-in-law of Al"]
+  })
+}
+
+test "a leftover line counts once a merge is revealed, and the first in reading order is named"
+    with scenarios {
+  with_tool(() => {
+    expect build([
+      "stop 1.end",
+      "stop 2.end",
+      "1.1 meet [King]: A king.",
+      "1.1 meet [Bo]: A page.",
+      "1.1 meet [The Stranger]: A hooded man.",
+      "1.1 #f [King] is the father of [Bo]",
+      "1.1 #s [Bo] serves [King]",
+      "1.2 [Bo] is a child of [The Stranger]",
+      "1.1 [Bo] is the eldest son of [The Stranger]",
+      "1.2 [Bo] serves [King]",
+      "1.3 wrong #f: He was a foundling.",
+      "1.3 ended #s: He joins the rebels.",
+      "2.1 [The Stranger] is [King]",
+    ])
+      == CommandResult {
+        stdout: two_guides,
+        stderr: "s.txt:12: warning: #f is marked wrong, but book-2-end still goes by line 10\n"
+          + "s.txt:13: warning: #s has ended, but book-1-end still goes by line 11\n",
+      }
+  })
+}
+
+test "a correction, a remarriage, or a tie that only goes the other way is no leftover"
+    with scenarios {
+  with_tool(() => {
+    expect build([
+      "stop 1.end",
+      "1.1 meet [Al]: A clerk.",
+      "1.1 meet [Bo]: A painter.",
+      "1.1 meet [Cy]: A page.",
+      "1.1 meet [Di]: A squire.",
+      "1.1 #h [Al] is the husband of [Bo]",
+      "1.1 #w [Bo] is the wife of [Al]",
+      "1.1 #b [Cy] is the brother of [Di]",
+      "1.1 [Di] serves [Cy]",
+      "1.1 #s [Cy] serves [Di]",
+      "1.2 [Cy] is the sister of [Di]",
+      "1.2 wrong #b: She was in disguise.",
+      "1.2 ended #s",
+      "1.2 ended #h: They divorce.",
+      "1.2 ended #w",
+      "1.5 [Al] is married to [Bo]",
+    ]) == CommandResult { stdout: one_guide }
+  })
+}
