@@ -1,13 +1,13 @@
-// Makes up stories in which she marks wrong, or ends, much that can still be worked out, and finds
-// the warnings that each should get.
+// Makes up stories in which she marks wrong, or ends, much that's still stated or can be worked
+// out, and finds the warnings that each should get.
 import random
 import ./cast { Cast }
 import ./examples { stop_at }
 import ./inference { infer }
 import ./revealed { Revealed }
 import ./stories {
-  Event, Model, Point, any_denial, any_phrase, chapters, file_of, implied_by, number_of, people,
-  points, series_of, story, written_by,
+  Event, Kind, Model, Point, Tie, any_denial, any_phrase, chapters, file_of, implied_by, number_of,
+  people, points, series_of, story, written_by,
 }
 
 // The stops are in reading order.
@@ -18,31 +18,38 @@ pub fn Denials.of(seed: u64) -> Denials {
   current = events.filter(event => event.is_current())
   model = Model.closure(current)
   inferred = model.ties.difference(Model.of(current).ties).keys()
-  for _ in 0..min(inferred.size, 5) {
-    (key, from, to) = inferred[rng.below(inferred.size)]
-    (a, b) = (any_name(edit rng, model, from), any_name(edit rng, model, to))
+  stated = Model.of(current).ties.keys()
+  for ties in [inferred, stated] {
+    for _ in 0..min(ties.size, 5) {
+      (key, from, to) = ties[rng.below(ties.size)]
+      (a, b) = (any_name(edit rng, model, from), any_name(edit rng, model, to))
 
-    // Other words for the tie may say more or less than it does, or see it from the other side.
-    related = List
-      .filled_by(20, _ => any_phrase(edit rng))
-      .first_where(phrase => implied_by((phrase, 0, 1)).any(tie => tie.0 == key))
-    phrase = if rng.below(3) == 0 { key } else { related else key }
-
-    met = events.filter(event => event.kind is :meet and (event.a == a or event.a == b))
-    chapter = met.map(event => event.chapter).max() else panic("everyone is met")
-    verdicts: List<(Int, Text)> = List.filled_by(
-      1 + rng.below(3),
-      _ => (
-        chapter + rng.below(chapters.size - chapter),
-        if rng.below(4) == 0 { "right" } else { any_denial(edit rng, :bond(phrase)) },
-      ),
-    )
-    events.push(Event { id: events.size, chapter, kind: :bond(phrase), a, b, verdicts })
+      // Other words for the tie may say more or less than it does, or see it from the other side.
+      related = List
+        .filled_by(20, _ => any_phrase(edit rng))
+        .first_where(phrase => implied_by((phrase, 0, 1)).any(tie => tie.0 == key))
+      phrase = if rng.below(3) == 0 { key } else { related else key }
+      events.push(denied(edit rng, events, :bond(phrase), a, b))
+    }
   }
 
   rng.shuffle(edit events)
   stops = points.filter(point => point.stop == "1.end" or rng.below(2) == 0)
   Denials { events, stops: stops.sorted_by(point => stop_at(point.stop).limit()) }
+}
+
+// Another event for the story, with verdicts that mostly go against it.
+fn denied(edit rng: random.Rng, events: [Event], kind: Kind, a: Int, b: Int) -> Event {
+  met = events.filter(event => event.kind is :meet and (event.a == a or event.a == b))
+  chapter = met.map(event => event.chapter).max() else panic("everyone is met")
+  verdicts: List<(Int, Text)> = List.filled_by(
+    1 + rng.below(3),
+    _ => (
+      chapter + rng.below(chapters.size - chapter),
+      if rng.below(4) == 0 { "right" } else { any_denial(edit rng, kind) },
+    ),
+  )
+  Event { id: events.size, chapter, kind, a, b, verdicts }
 }
 
 fn any_name(edit rng: random.Rng, model: Model, person: Int) -> Int {
@@ -64,38 +71,66 @@ pub fn Denials.warnings(self) -> List<(Int, Text)> {
     revealed = Revealed.at(whole, stop_at(point.stop))
     cast = Cast.of(revealed)
     known = written_by(@events, point.chapter)
-    person = Model.of(known.filter(event => event.is_current())).person
+    current = known.filter(event => event.is_current())
+    person = Model.of(current).person
+
+    // All that the guide stands by, with the chapter of each line of hers, in the order in which a
+    // warning prefers them.
+    var upheld = List<(Tie, Int?, Text)>()
+    for event in current {
+      :bond(phrase) = event.kind else continue
+      words = "goes by line {@line_of(event)}"
+      for tie in implied_by((phrase, person[event.a], person[event.b])) {
+        upheld.push((tie, event.chapter, words))
+      }
+    }
+
     for inference in infer(revealed, cast) {
       phrase = inference.relation.phrase
       (a, b) = (number_of(cast, inference.relation.from), number_of(cast, inference.relation.to))
-      for event in known.filter(event => not event.is_current()) {
-        :bond(struck) = event.kind else continue
-        said = implied_by((struck, person[event.a], person[event.b]))
-        if not said.has((phrase.key, person[a], person[b])) { continue }
-        status = if event.ruling() == "ended" { "has ended" } else { "is marked wrong" }
-        _ = warnings.get_or_insert(
-          @deciding_line(event),
-          "#e{event.id} {status}, but {revealed.stop.folder_name()} still works out that {people[a]}{phrase.text}{people[b]}",
-        )
-      }
+      words = "works out that {people[a]}{phrase.text}{people[b]}"
+      upheld.push(((phrase.key, person[a], person[b]), none, words))
+    }
+
+    for event in known.filter(event => not event.is_current()) {
+      :bond(struck) = event.kind else continue
+      said = implied_by((struck, person[event.a], person[event.b]))
+      (_, _, words) = upheld.first_where(
+        ((tie, chapter, _)) => said.has(tie) and (chapter else -1) < deciding_chapter(event)
+      ) else continue
+      status = if event.ruling() == "ended" { "has ended" } else { "is marked wrong" }
+      _ = warnings.get_or_insert(
+        @deciding_line(event),
+        "#e{event.id} {status}, but {revealed.stop.folder_name()} still {words}",
+      )
     }
   }
 
   warnings.map((line, message) => (line, copy message)).sorted()
 }
 
-// The lowest line in the latest chapter to rule on the event.
-fn Denials.deciding_line(self, event: Event) -> Int {
-  latest = event.verdicts.map(verdict => verdict.0).max() else panic("it has no verdict")
-  text = @text()
-  at = text.lines().find_last_where(line => line.contains("Text {event.id} at {latest}."))
-  1 + (at else panic("a verdict has a line"))
+// An event is the last of its own lines.
+fn Denials.line_of(self, event: Event) -> Int {
+  at = @events.find_where(other => other.id == event.id) else panic("it's in the story")
+  file_of(@events[..at + 1]).lines().size
 }
 
-test "these stories get many warnings, and some facts get more than one" {
+fn deciding_chapter(event: Event) -> Int {
+  event.verdicts.map(verdict => verdict.0).max() else panic("it has no verdict")
+}
+
+// The lowest line in the latest chapter to rule on the event.
+fn Denials.deciding_line(self, event: Event) -> Int {
+  text = @text()
+  explanation = "Text {event.id} at {deciding_chapter(event)}."
+  1 + (text.lines().find_last_where(line => line.contains(explanation)) else panic("it has a line"))
+}
+
+test "these stories get many warnings of each kind, and some facts get more than one" {
+  kind = each("works out", "goes by")
   var count = 0, repeats = 0, endings = 0
   for seed in 0..30 {
-    warnings = Denials.of(u64(seed)).warnings()
+    warnings = Denials.of(u64(seed)).warnings().filter(warning => warning.1.contains(kind))
     endings += warnings.count(warning => warning.1.contains("has ended"))
     labels = warnings.map(warning => copy warning.1.cut(' ').0)
     count += labels.size
