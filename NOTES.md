@@ -33,7 +33,8 @@
 - "Ended by the death of" comes after a marriage's verdicts, for the spouses in the order that it names them. It's also under a marriage in "Mentioned elsewhere", but not in "Why?" or on the chapter-by-chapter page.
 - Under "No longer so", inferred marriages come after the stated facts, and keep their "Why?". They still count as worked out, for the warning about a marriage that's marked wrong or ended.
 - An in-law through a marriage that a death has ended meets the conditions of my rules, and their "Why?" lists the marriage.
-- What a struck-out or ended relationship implies goes by its family words, and not by any rule. An inference that says more than it did gets no warning, such as "brother" when "sibling" was struck out.
+- A marriage that a death has ended is still a current line, so it can be the leftover that a warning names.
+- What a relationship implies, for a warning, goes by its family words, and not by any rule. If "sibling" is struck out, a leftover line that says "brother" gets a warning, but a rule of mine that concludes "brother" gets none, since it says more.
 - A relationship that's stated, even in other family words, isn't also listed as inferred.
 - A rule's condition is met by any family phrase that implies it, either way round. So "is married to" covers both spouses, and "sibling" covers a twin, but "son" doesn't cover a child, nor "brother" a half-brother.
 - "Eldest twin son" meets "twin son" and "son", but not "eldest son", and "older" isn't "elder". A condition of "twin brother" isn't met by "twin" and "brother" in separate facts.

@@ -60,7 +60,9 @@ Warnings go to standard error in the order of their lines, and the build still s
 
 - **An early name.** The program can't understand your prose. It warns if a note has someone's whole name, with the same capitals, before they're met, but any other hint is yours to catch. Words that differ in a vowel sign or another mark are different words, in any script. It misses a name in other capitals ("the courier"), one inside the name of an entry that's met earlier (`meet [Morgana's Maid]`), and one in a script that has no spaces.
 - **`is the` or `is really the`.** `[Aldous] is the [Courier]` is a relationship, since a title can pass between people. Each such fact gets a warning with the line that would merge the two, here `[Aldous] is [Courier|the Courier]`. `is a` and rules get none.
-- **A guide that contradicts itself.** A relationship that's marked wrong or ended may still follow from other facts, and the guide keeps that inference, since it may be right. You're warned if a guide works out something that a relationship struck out or ended in it says or implies, under any merged name, and for a family tie from either side. Each `wrong` or `ended` line gets one warning at most, which names the first guide where it's the deciding verdict and this happens, and the first such inference, in that guide's words.
+- **A guide that contradicts itself.** The guide is left as it is, since only you know which is right. Each `wrong` or `ended` line gets one warning at most, which names the first guide where it's the deciding verdict and one of these happens.
+  - *A leftover line.* You end `[Al] is the husband of [Bo]`, and forget `[Bo] is the wife of [Al]`. You're warned if another relationship of yours is current, comes from an earlier chapter than the verdict, and says or implies something that the struck-out or ended one says or implies. That's under any merged name, and for a family tie from either side. The warning names the first such line in reading order. A line from the verdict's chapter or later is taken for your correction, or a remarriage.
+  - *An inference.* If there's no such line, you're warned if the guide works out something that the struck-out or ended relationship says or implies. The warning gives the first such inference, in that guide's words.
 
 ## What's proved and what's tested
 These are proved of every guide. The proofs start once your file has been read, and most of them end at what's picked for a page. Reading the file, putting its facts in reading order, and printing them in pages and warnings are only tested.

@@ -1,10 +1,10 @@
-// Finds the guides that work out something which they also strike out, or say has ended. That's
-// only worth a warning, since the inference may be right.
+// Finds the guides that still stand by something which they also strike out, or say has ended.
+// That's only worth a warning, since only she knows which is right.
 import ./cast { Cast }
 import ./chapters { Chapter, Stop }
 import ./family
 import ./identities { NameId }
-import ./inference { infer }
+import ./inference { Inference, infer }
 import ./revealed { Revealed }
 import ./series { Mention, Relation, Ruling, Series }
 
@@ -19,15 +19,19 @@ pub data Denial {
   overruled_in: Chapter?,
 }
 
-// `sentence` is the inference, as the guide for `stop` words it.
-pub data Contradiction { denial: Denial, stop: Stop, sentence: Text }
+// What a guide has that goes against a denial.
+pub type Evidence =
+  | leftover(line: Int)
+  | inference(sentence: Text)  // as that guide words it
+
+pub data Contradiction { denial: Denial, stop: Stop, evidence: Evidence }
 
 // A phrase's key and two entries.
 type Tie = (Text, NameId, NameId)
 
-// For each denial, the first guide that contradicts it, if any, and that guide's first inference to
-// do so.
-pub fn contradictions_in(series: Series, denials: [Denial]) -> List<Contradiction> {
+// For each denial, the first guide that contradicts it, if any. `lines` has the line of each fact,
+// in reading order, so the facts that a guide reveals have the same positions there.
+pub fn contradictions_in(series: Series, lines: [Int], denials: [Denial]) -> List<Contradiction> {
   var by_line = Map<Int, Contradiction>()
   for stop in series.stops {
     deciding = denials.filter(denial => denial.decides_at(stop) and not by_line.has(denial.line))
@@ -35,23 +39,53 @@ pub fn contradictions_in(series: Series, denials: [Denial]) -> List<Contradictio
 
     revealed = Revealed.at(series, stop)
     cast = Cast.of(revealed)
-    inferences = infer(revealed, cast)
-    var positions = Map<Tie, Size>()
-    for position, inference in inferences {
-      Relation { from, phrase, to } = inference.relation
-      positions[(phrase.key, from, to)] = position
-    }
-
+    ties = Ties.of(revealed, cast)
     for denial in deciding {
-      first = ties_said_by(denial.relation, cast).filter_map(tie => positions.get(tie)).min()
-        else continue
-      Relation { from, phrase, to } = inferences[first].relation
-      sentence = "{cast.names[from].text}{phrase.text}{cast.names[to].text}"
-      by_line[denial.line] = Contradiction { denial, stop, sentence }
+      evidence = ties.evidence_against(denial, lines) else continue
+      by_line[denial.line] = Contradiction { denial, stop, evidence }
     }
   }
 
   by_line.values()
+}
+
+// The relationships that one guide stands by.
+type Ties {
+  revealed: read Revealed,
+  cast: read Cast,
+  inferences: List<Inference>,
+  stated: Map<Tie, Size> = Map(),    // the first current fact that says or implies each
+  inferred: Map<Tie, Size> = Map(),  // positions in `inferences`
+}
+
+fn Ties.of(revealed: Revealed, cast: Cast) -> Ties {
+  var ties = Ties { revealed, cast, inferences: infer(revealed, cast) }
+  for position, fact in revealed.facts {
+    if fact.statement is :relationship(relation) and fact.is_current() {
+      for tie in ties_said_by(relation, cast) { _ = ties.stated.get_or_insert(tie, position) }
+    }
+  }
+
+  for position, inference in ties.inferences {
+    Relation { from, phrase, to } = inference.relation
+    ties.inferred[(phrase.key, from, to)] = position
+  }
+
+  ties
+}
+
+fn Ties.evidence_against(self, denial: Denial, lines: [Int]) -> Evidence? {
+  denied = ties_said_by(denial.relation, @cast)
+
+  // A line from the verdict's chapter or later is her correction, or a remarriage.
+  if denied.filter_map(tie => @stated.get(tie)).min() is some(first)
+      and @revealed.facts[first].chapter < denial.chapter {
+    return :leftover(lines[first])
+  }
+
+  first = try denied.filter_map(tie => @inferred.get(tie)).min()
+  Relation { from, phrase, to } = @inferences[first].relation
+  :inference("{@cast.names[from].text}{phrase.text}{@cast.names[to].text}")
 }
 
 fn Denial.decides_at(self, stop: Stop) -> Bool {

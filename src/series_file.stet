@@ -52,6 +52,7 @@ pub fn parse(text: Str) -> Reading {
 
   warnings = draft.slip_warnings() + draft.merge_warnings()
   denials = draft.denials()
+  lines = draft.facts.map(fact => (fact.item.chapter, fact.line)).sorted().map(it => it.1)
   series = Series {
     title: draft.title else panic("a missing title is a mistake"),
     books: draft.books,
@@ -59,7 +60,7 @@ pub fn parse(text: Str) -> Reading {
     stops: draft.stops.sorted_by(stop => stop.limit()),
   }
 
-  contradicted = contradictions_in(series, denials).map(contradiction_warning)
+  contradicted = contradictions_in(series, lines, denials).map(contradiction_warning)
   Reading { series, warnings: in_line_order(warnings + contradicted) }
 }
 
@@ -204,11 +205,16 @@ fn Draft.denials(self) -> List<Denial> {
 }
 
 fn contradiction_warning(found: Contradiction) -> Remark {
-  Contradiction { denial, stop, sentence } = found
+  Contradiction { denial, stop, evidence } = found
   status = if denial.ruling is :ended { "has ended" } else { "is marked wrong" }
+  conflict = match evidence {
+    :leftover(line) => "goes by line {line}"
+    :inference(sentence) => "works out that {sentence}"
+  }
+
   Remark {
     line: denial.line,
-    message: "warning: #{denial.label} {status}, but {stop.folder_name()} still works out that {sentence}",
+    message: "warning: #{denial.label} {status}, but {stop.folder_name()} still {conflict}",
   }
 }
 
