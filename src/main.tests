@@ -799,3 +799,25 @@ test "a correction, a remarriage, or a tie that only goes the other way is no le
     ]) == CommandResult { stdout: one_guide }
   })
 }
+
+test "she's told if a struck-out merge leaves the two merged" with scenarios {
+  with_tool(() => {
+    expect build([
+      "stop 1.3",
+      "stop 1.end",
+      "1.1 meet [Al]: A page.",
+      "1.1 meet [Courier]: A masked rider.",
+      "1.1 meet [Ghost]: Haunts the mill.",
+      "1.2 [Courier] is [Ghost]",
+      "1.2 [Ghost] is [Al]",
+      "1.3 #c [Courier] is [Al]",
+      "1.4 wrong #c: They are two men.",
+    ])
+      == CommandResult {
+        stdout: two_guides,
+        stderr: "s.txt:10: warning: #c is marked wrong, but book-1-end still has Courier and Al as one entry\n",
+      }
+
+    expect page_at("book-1-end/index.html").has("Courier: see Al")
+  })
+}
