@@ -33,6 +33,12 @@ pub fn Denials.of(seed: u64) -> Denials {
     }
   }
 
+  // These join two names that are already one person, or a name and itself.
+  for merge in current.filter(event => event.kind is :same) {
+    alias = any_name(edit rng, model, model.person[merge.a])
+    events.push(denied(edit rng, events, :same, alias, merge.b))
+  }
+
   rng.shuffle(edit events)
   stops = points.filter(point => point.stop == "1.end" or rng.below(2) == 0)
   Denials { events, stops: stops.sorted_by(point => stop_at(point.stop).limit()) }
@@ -93,11 +99,19 @@ pub fn Denials.warnings(self) -> List<(Int, Text)> {
     }
 
     for event in known.filter(event => not event.is_current()) {
-      :bond(struck) = event.kind else continue
-      said = implied_by((struck, person[event.a], person[event.b]))
-      (_, _, words) = upheld.first_where(
-        ((tie, chapter, _)) => said.has(tie) and (chapter else -1) < deciding_chapter(event)
-      ) else continue
+      words = match event.kind {
+        :bond(struck) => {
+          said = implied_by((struck, person[event.a], person[event.b]))
+          first = upheld.first_where(
+            ((tie, chapter, _)) => said.has(tie) and (chapter else -1) < deciding_chapter(event)
+          ) else continue
+          first.2
+        }
+        :same if event.a != event.b and person[event.a] == person[event.b] =>
+          "has {people[event.a]} and {people[event.b]} as one entry"
+        else => continue
+      }
+
       status = if event.ruling() == "ended" { "has ended" } else { "is marked wrong" }
       _ = warnings.get_or_insert(
         @deciding_line(event),
@@ -139,4 +153,9 @@ test "these stories get many warnings of each kind, and some facts get more than
 
   expect count >= 30 and repeats >= 3
   expect endings >= 10 and count - endings >= 10
+}
+
+test "these stories get many warnings about merges" {
+  warnings = List.filled_by(30, seed => Denials.of(u64(seed)).warnings()).flat_map(it => it)
+  expect warnings.count(warning => warning.1.ends_with("as one entry")) >= 10
 }

@@ -224,3 +224,18 @@ test "a contradiction names the first inference on the page, in plain text and h
     "warning: #a is marked wrong, but book-1-chapter-1 still works out that O'Hara & Co is Married to Al",
   ]
 }
+
+test "a merge that's still in force names the two as they were met, whenever they were joined" {
+  lines = [
+    "1.1 wrong #a",
+    "1.1 #a [SECOND BO|the groom] is really [al]",
+    "{each("1.1", "1.2")} [Al] is [second Bo]",
+    "stop 1.2",
+  ]
+  [warning] = warnings_for(lines.join("\n")) else panic("expected one warning")
+  expect warning.line == 1 and warning.message.ends_with("still has Bo and Al as one entry")
+}
+
+test "a name that was merged with itself isn't kept so by other merges" {
+  expect warnings_for("1.1 #a [Al] is [AL]\n1.1 wrong #a\n1.1 [Bo] is [Al]").is_empty()
+}
