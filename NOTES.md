@@ -35,6 +35,7 @@
 - An in-law through a marriage that a death has ended meets the conditions of my rules, and their "Why?" lists the marriage.
 - A marriage that a death has ended is still a current line, so it can be the leftover that a warning names.
 - What a relationship implies, for a warning, goes by its family words, and not by any rule. If "sibling" is struck out, a leftover line that says "brother" gets a warning, but a rule of mine that concludes "brother" gets none, since it says more.
+- A struck-out merge of a name with itself gets no warning, since no other merge is what joins them.
 - A relationship that's stated, even in other family words, isn't also listed as inferred.
 - A rule's condition is met by any family phrase that implies it, either way round. So "is married to" covers both spouses, and "sibling" covers a twin, but "son" doesn't cover a child, nor "brother" a half-brother.
 - "Eldest twin son" meets "twin son" and "son", but not "eldest son", and "older" isn't "elder". A condition of "twin brother" isn't met by "twin" and "brother" in separate facts.

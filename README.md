@@ -63,6 +63,7 @@ Warnings go to standard error in the order of their lines, and the build still s
 - **A guide that contradicts itself.** The guide is left as it is, since only you know which is right. Each `wrong` or `ended` line gets one warning at most, which names the first guide where it's the deciding verdict and one of these happens.
   - *A leftover line.* You end `[Al] is the husband of [Bo]`, and forget `[Bo] is the wife of [Al]`. You're warned if another relationship of yours is current, comes from an earlier chapter than the verdict, and says or implies something that the struck-out or ended one says or implies. That's under any merged name, and for a family tie from either side. The warning names the first such line in reading order. A line from the verdict's chapter or later is taken for your correction, or a remarriage.
   - *An inference.* If there's no such line, you're warned if the guide works out something that the struck-out or ended relationship says or implies. The warning gives the first such inference, in that guide's words.
+  - *Two names that stay merged.* You're warned if a merge is marked wrong, and other merges of any chapter still join its two names.
 
 ## What's proved and what's tested
 These are proved of every guide. The proofs start once your file has been read, and most of them end at what's picked for a page. Reading the file, putting its facts in reading order, and printing them in pages and warnings are only tested.

@@ -8,21 +8,24 @@ import ./inference { Inference, infer }
 import ./revealed { Revealed }
 import ./series { Mention, Relation, Ruling, Series }
 
-// A `wrong` or `ended` line about a relationship. `overruled_in` is the chapter of the next verdict
-// on it.
+// A `wrong` or `ended` line about a relationship or a merge. `overruled_in` is the chapter of the
+// next verdict on it.
 pub data Denial {
   line: Int,
   label: Text,
   ruling: Ruling,
-  relation: Relation<Mention>,
+  denied: Denied,
   chapter: Chapter,
   overruled_in: Chapter?,
 }
+
+pub type Denied = relationship(Relation<Mention>) | merge(alias: Mention, main: Mention)
 
 // What a guide has that goes against a denial.
 pub type Evidence =
   | leftover(line: Int)
   | inference(sentence: Text)  // as that guide words it
+  | one_entry(alias: Text, main: Text)
 
 pub data Contradiction { denial: Denial, stop: Stop, evidence: Evidence }
 
@@ -39,14 +42,29 @@ pub fn contradictions_in(series: Series, lines: [Int], denials: [Denial]) -> Lis
 
     revealed = Revealed.at(series, stop)
     cast = Cast.of(revealed)
-    ties = Ties.of(revealed, cast)
+
+    // Finding the ties is slow, and a merge doesn't need them.
+    needs_ties = deciding.any(denial => denial.denied is :relationship(_))
+    ties = if needs_ties { Ties.of(revealed, cast) } else { none }
     for denial in deciding {
-      evidence = ties.evidence_against(denial, lines) else continue
+      found = match denial.denied {
+        :relationship(relation) => ties?.evidence_for(relation, denial.chapter, lines)
+        :merge(alias, main) => evidence_of_merge(cast, alias, main)
+      }
+
+      evidence = found else continue
       by_line[denial.line] = Contradiction { denial, stop, evidence }
     }
   }
 
   by_line.values()
+}
+
+// A name always has the same entry as itself, so that needs no other merge.
+fn evidence_of_merge(cast: Cast, alias: Mention, main: Mention) -> Evidence? {
+  (a, b) = (cast.id_of(alias), cast.id_of(main))
+  if a == b or cast.entry_of(a) != cast.entry_of(b) { return none }
+  :one_entry(cast.names[a].text, cast.names[b].text)
 }
 
 // The relationships that one guide stands by.
@@ -74,12 +92,17 @@ fn Ties.of(revealed: Revealed, cast: Cast) -> Ties {
   ties
 }
 
-fn Ties.evidence_against(self, denial: Denial, lines: [Int]) -> Evidence? {
-  denied = ties_said_by(denial.relation, @cast)
+fn Ties.evidence_for(
+  self,
+  relation: Relation<Mention>,
+  denied_in: Chapter,
+  lines: [Int],
+) -> Evidence? {
+  denied = ties_said_by(relation, @cast)
 
   // A line from the verdict's chapter or later is her correction, or a remarriage.
   if denied.filter_map(tie => @stated.get(tie)).min() is some(first)
-      and @revealed.facts[first].chapter < denial.chapter {
+      and @revealed.facts[first].chapter < denied_in {
     return :leftover(lines[first])
   }
 

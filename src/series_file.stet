@@ -1,6 +1,6 @@
 // Reads a whole series file, and checks that its lines agree with each other.
 import ./chapters { Chapter, Stop }
-import ./contradictions { Contradiction, Denial, contradictions_in }
+import ./contradictions { Contradiction, Denial, Denied, contradictions_in }
 import ./series { Book, Fact, Mention, Piece, Prose, Relation, Series, Verdict, mentions_in }
 import ./slips { Watchlist }
 import ./syntax
@@ -187,12 +187,18 @@ fn Draft.denials(self) -> List<Denial> {
   // This is the order in which a guide takes verdicts, so the lower of two in a chapter decides.
   in_order = @verdicts.sorted_by(verdict => verdict.item.1.chapter)
   for Numbered { line, item: (label, Verdict { chapter, ruling, .. }) } in reverse in_order {
-    if ruling is not :right and @facts[@labels[label]].item.statement is :relationship(relation) {
+    subject: Denied? = match @facts[@labels[label]].item.statement {
+      :relationship(relation) => :relationship(relation)
+      :identity(alias, main) => :merge(alias, main)
+      :introduction(_, _) | :note(_, _) | :death(_, _) | :description(_, _) | :rule(_) => none
+    }
+
+    if ruling is not :right and subject is some(denied) {
       denials.push(Denial {
         line,
         label,
         ruling,
-        relation,
+        denied,
         chapter,
         overruled_in: next_chapters.get(label),
       })
@@ -210,6 +216,7 @@ fn contradiction_warning(found: Contradiction) -> Remark {
   conflict = match evidence {
     :leftover(line) => "goes by line {line}"
     :inference(sentence) => "works out that {sentence}"
+    :one_entry(alias, main) => "has {alias} and {main} as one entry"
   }
 
   Remark {
