@@ -1,3 +1,4 @@
+import random
 import ./examples { revealed_at }
 
 // Each inference, and the chapters of the facts behind it.
@@ -243,4 +244,105 @@ test "a family rule's word is natural even if her rule gave a step, and its line
     "1.3 [Bo] is a parent of [Cy]",
     "1.4 [Al] is the nephew of [Di]",
   ]) == ["Al is a sibling of Bo: 1.1 1.2", "Al is an uncle of Cy: 1.1 1.2 1.3"]
+}
+
+// Seven names, of which two are one person, with some ties between them and some rules of up to six
+// conditions. `order` shuffles each rule's conditions.
+fn tangle(seed: u64, order: u64 = 0) -> Revealed {
+  var rng = random.new(seed), shuffler = random.new(order)
+  names = ["Al", "Bo", "Cy", "Di", "Ed", "Mask", "Hood"]
+  var lines: List<Text> = ["1.1 [Mask] is [Al]", "1.1 dead [Di]"]
+  for _ in 0..40 { lines.push("1.1 {any_tie(edit rng, names)}") }
+  for _ in 0..4 {
+    letters = ["A", "B", "C", "D", "E"]
+    var conditions = List.filled_by(2 + rng.below(5), _ => any_tie(edit rng, letters))
+    conclusion = any_tie(edit rng, letters.filter(it => conditions.join("").contains("[{it}]")))
+    shuffler.shuffle(edit conditions)
+    lines.push("1.1 rule {conclusion} if {conditions.join(" and ")}")
+  }
+
+  revealed_at("1.1", names.join(" "), [lines.join("\n")])
+}
+
+fn any_tie(edit rng: random.Rng, ends: [Str]) -> Text {
+  phrases = ["serves", "fears", "is the wife of", "is a parent of"]
+  from = rng.below(ends.size)
+  to = (from + 1 + rng.below(ends.size - 1)) % ends.size
+  "[{ends[from]}] {phrases[rng.below(phrases.size)]} [{ends[to]}]"
+}
+
+// A web of the stated relationships and these inferences, with her rules and the family rules.
+fn web_of(revealed: Revealed, cast: Cast, inferences: [Inference] = []) -> Web {
+  var web = Web { cast }
+  for rule in family.rules { web.add_rule(rule, []) }
+  for position, fact in revealed.facts {
+    if fact.statement is :rule(rule) { web.add_rule(rule, [position]) }
+    if fact.statement is :relationship(Relation { from, phrase, to }) {
+      web.add(Link {
+        key: phrase.key,
+        from: cast.id_of(from),
+        to: cast.id_of(to),
+        facts: [position],
+      })
+    }
+  }
+
+  for Inference { relation, facts } in inferences {
+    web.add(Link { key: relation.phrase.key, from: relation.from, to: relation.to, facts })
+  }
+
+  web
+}
+
+test "the order of a rule's conditions never changes which relationships it infers" (
+  seed: u64,
+  order: u64,
+) {
+  known = [tangle(seed), tangle(seed, order)].map(revealed => {
+    cast = Cast.of(revealed)
+    Set.of(web_of(revealed, cast, infer(revealed, cast)).index.keys())
+  })
+
+  expect known[0] == known[1]
+}
+
+// Tries every link for each condition in turn.
+fn Web.plain_matches(self, rule: Rule, first_link: Size) -> List<Match> {
+  var matches: List<Match> = [@extend(Match {}, rule.conditions[0], first_link) else return []]
+  for condition in rule.conditions[1..] {
+    links = List
+      .filled_by(@links.size, link => Size(link))
+      .filter(link => @links[link].key == condition.phrase.key)
+    matches = matches.flat_map(found => links.filter_map(link => @extend(found, condition, link)))
+  }
+
+  matches
+}
+
+// Checks what each stated link leads to, and returns how many conditions each such argument met.
+fn check_arguments(seed: u64) -> List<Size> {
+  revealed = tangle(seed)
+  cast = Cast.of(revealed)
+  web = web_of(revealed, cast)
+  var sizes = List<Size>()
+  for position, link in web.links {
+    for trigger in web.triggers.get(link.key) else [] {
+      actual = web.matches(trigger.rule, position).filter_map(it => web.conclude(trigger, it))
+      expect actual
+        == web.plain_matches(trigger.rule, position).filter_map(it => web.conclude(trigger, it))
+      sizes.extend(actual.map(_ => trigger.rule.conditions.size))
+    }
+  }
+
+  sizes
+}
+
+// That order decides the order of the inferences on a page, and what each one's "Why?" lists.
+test "a rule's arguments are those of a plain search, in the same order" (seed: u64) {
+  _ = check_arguments(seed)
+}
+
+test "rules of every length are met in these tangles" {
+  sizes = List.filled_by(30, seed => check_arguments(u64(seed))).flat_map(it => it)
+  for size in 2..=6 { expect sizes.count(it => it == size) >= 10 }
 }
