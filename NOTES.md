@@ -17,6 +17,7 @@
 10. No guide hints at a death, an ending or a description before its chapter, and a faked death looks real until it's corrected.
 11. Saying "uncle" for "aunt or uncle", and the like, changes only the word. The same inferences appear, in the same order, with the same "Why?", and the same lines are warned of. Someone who's only worded as an uncle doesn't meet a rule's condition of "is the uncle of".
 12. Nobody is called a man or a woman by a guess.
+13. The order of a rule's conditions never changes which relationships it infers.
 
 ## Other rules
 - A mistake anywhere in the file, even in a later book, stops the build and leaves the old guides as they were.
@@ -37,6 +38,7 @@
 - What a relationship implies, for a warning, goes by its family words, and not by any rule. If "sibling" is struck out, a leftover line that says "brother" gets a warning, but a rule of mine that concludes "brother" gets none, since it says more.
 - A struck-out merge of a name with itself gets no warning, since no other merge is what joins them.
 - A relationship that's stated, even in other family words, isn't also listed as inferred.
+- The order of a rule's conditions can change how a page puts the same relationships: their order, which argument "Why?" gives, who comes first in a tie that goes both ways, and whether one is listed beside another that implies it.
 - A rule's condition is met by any family phrase that implies it, either way round. So "is married to" covers both spouses, and "sibling" covers a twin, but "son" doesn't cover a child, nor "brother" a half-brother.
 - "Eldest twin son" meets "twin son" and "son", but not "eldest son", and "older" isn't "elder". A condition of "twin brother" isn't met by "twin" and "brother" in separate facts.
 - "Aunt or uncle" and "niece or nephew" are words of neither kind, so they don't cancel a "father" elsewhere.

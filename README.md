@@ -47,6 +47,8 @@ It's UTF-8 text with one fact on each line, in any order. `2.4` means book 2, ch
 
 `dead` and `now` lines take labels and links as notes do. `//` starts a comment, except straight after `http:` or `https:`, so one further along a web address does too, and `https://a.example/b//c` is cut short. `\[` and `\]` are plain brackets. Comments and labels never reach a guide. For two people with one name, write `meet [second Tom|Tom]: …`, and readers will only see "Tom".
 
+A rule's conditions may come in any order, which changes neither the relationships that it infers nor, by much, how long it takes. The time goes by how many ways there are to meet them all, so `[B] lives in [T] and [C] lives in [T]` is slow in a large town if nothing else narrows down [B] and [C].
+
 Siblings, grandparents, aunts and uncles, cousins and in-laws are inferred without any rule, from phrases of the form `is the mother of`, `is a son of`, `is the sister of`, `is the husband of` and `is married to`. Each inference lists the facts behind it. The family words are parent, father, mother, child, son, daughter, sibling, brother, sister, twin, spouse, husband, wife, aunt, uncle, niece, nephew and cousin. There are also grand- forms of the parent and child words, half- forms of sibling, brother and sister, and -in-law forms such as mother-in-law, son-in-law and sister-in-law. Nothing is inferred from other words, such as `foster father`, `half-aunt` or `stepson`, without a rule of yours.
 
 One of elder, older, eldest, oldest, younger, youngest, big, little or only may come before a family word, and the phrase says all that it would without it. `twin brother` and `twin sister` say both twin and brother or sister, and `twin son` and `twin daughter` say just son or daughter. One of the nine words may come before those too, and `twin` counts before no other family word. A rule's condition that has one of the nine is met only by that same phrase, that way round, so `eldest son` meets `son`, and `son` doesn't meet `eldest son`. Pages keep your wording.
@@ -72,7 +74,7 @@ These are proved of every guide. The proofs start once your file has been read, 
 - **Identities.** Two names share an entry just when a chain of current merges leads from one to the other. Which name the entry goes under is only tested.
 - **Deaths and descriptions.** An entry counts as dead just when one of its names has a current `dead` line, and the first such line dates the death. The `now` line that's picked for an entry is the last current one under any of its names.
 - **Pages and links.** Each entry has one page, with a file name of its own. The page is made from all the facts that mention one of the entry's names, and a `[Name]` links to its entry's page. Finding the names in a fact is only tested.
-- **Inferences.** The reasons for an inference are all revealed and current, and it follows from them alone, counting the rules and merges among them. A marriage in which a spouse is dead never meets a condition of yours. That no inference is missed is only tested.
+- **Inferences.** The reasons for an inference are all revealed and current, and it follows from them alone, counting the rules and merges among them. A marriage in which a spouse is dead never meets a condition of yours. The search for people who meet a rule isn't proved: each answer that's used is checked on every build, and a wrong one would stop it. That no inference is missed is only tested.
 - **Men and women.** Someone counts as a man just when a current relationship that starts with one of his names calls him a man, and none calls him a woman, and likewise for a woman. An inference is only reworded if it's a family one, and whoever comes first in it counts as one or the other. The new word meets no more of your conditions than the old. That the word is then changed, and to the right one, is only tested.
 
 "Follows" (defined in src/entailment.stet) doesn't cover being a man or a woman: the line that makes Al an uncle and not an aunt may not be among the reasons. It also takes three things for granted:
@@ -90,6 +92,7 @@ Only tested:
 - Reading the file, that editing its later lines changes no earlier guide, and that a file which is accepted never makes a build crash.
 - Each family word, against a separate dictionary, and which family phrases imply which. That covers every phrase with `twin` or one of the nine words: it loses no inference, and makes nobody else the eldest, an only child or a twin.
 - That the inferences are all those that the rules give. Made-up stories, with several books, any family word, endings, deaths and rules of up to three conditions, are compared with a slow model, which also gives each inference's words.
+- That the order of a rule's conditions doesn't change what it infers, and that the search gives the arguments that a plain one does, in the same order, for made-up rules of up to six conditions. Six rules about a town of 400 are timed in every order.
 - That each guide shows all that was revealed, and that its links lead to its own pages. For those stories, every line of every entry and of the chapter-by-chapter page, and every line of the index, is compared with a model. That covers what moves to "No longer so", and that it isn't struck out.
 - The warnings, that they change no guide, and that the line which one suggests merges the two names. Early names are tried with every mark that can be seen, and in made-up notes in eight scripts. Those about contradictions are compared with a model, on made-up stories.
 - That each guide is saved in its own folder, and that a build is all or nothing through a crash, a power cut or a second build.

@@ -1,8 +1,8 @@
 // Works out the relationships that follow from what the reader believes.
-part proofs/inference
+part search, proofs/inference
 
 import ./cast { Cast }
-import ./entailment { World, are_current, follows, is_in_force }
+import ./entailment { Roles, World, are_current, follows, is_in_force }
 import ./family
 import ./identities { NameId }
 import ./revealed { Revealed }
@@ -147,7 +147,7 @@ fn Web.add_rule(edit self, rule: Rule, facts: [Size]) {
 }
 
 // Reorders the conditions so that, where it can, each shares a placeholder with one before it. The
-// index then finds just the links that fit.
+// search has its own order, but this one ranks the matches, so a change to it would change pages.
 fn starting_from(first: Size, rule: Rule) -> Rule {
   claim result.conclusion == rule.conclusion
   claim result.conditions.size > 0 and result.conditions[0] == rule.conditions[first]
@@ -170,31 +170,40 @@ fn has_end(pattern: Relation<Placeholder>, letter: Placeholder) -> Bool {
   pattern.from == letter or pattern.to == letter
 }
 
-// Every way to meet the rule's conditions in which `first_link` meets the first.
+// Every way to meet the rule's conditions in which `first_link` meets the first, unless its
+// conclusion is already known. They're in the order of their links, which decides the order of the
+// inferences, and which argument each one cites.
 fn Web.matches(self, rule: Rule, first_link: Size) -> List<Match> {
   proved require first_link < @links.size
     and rule.conditions.size > 0
     and @links[first_link].key == rule.conditions[0].phrase.key
   claim every found in result { found.meets(rule.conditions, @cast, @links) }
 
-  var matches: List<Match> = [@extend(Match {}, rule.conditions[0], first_link) else return []]
-  for done, condition in rule.conditions[1..] {
-    invariant every found in matches { found.meets(rule.conditions[..done + 1], @cast, @links) }
-
-    var longer = List<Match>()
-    for found in matches {
-      invariant every other in longer { other.meets(rule.conditions[..done + 2], @cast, @links) }
-
-      from = found.name_for(condition.from).map(name => @cast.entry_of(name))
-      to = found.name_for(condition.to).map(name => @cast.entry_of(name))
-      links = @index.get((condition.phrase.key, from, to)) else continue
-      longer.append(links.filter_map(link => @extend(found, condition, link)))
+  start = combined([], @roles_in(rule.conditions[0], first_link)) else return []
+  var matches = List<Match>()
+  for roles in @solutions(start, rule.conditions[1..]) {
+    if @links_for(rule.conclusion, roles).is_empty() {
+      matches.push(@match_for(rule.conditions, roles))
     }
-
-    matches = longer
   }
 
+  matches.sort_by(found => found.links[..])
   matches
+}
+
+// Checks a solution of the search, so that nothing about the search has to be proved.
+fn Web.match_for(self, conditions: [Relation<Placeholder>], roles: Roles) -> Match {
+  claim result.meets(conditions, @cast, @links)
+
+  var found = Match {}
+  for done, condition in conditions {
+    invariant found.meets(conditions[..done], @cast, @links)
+
+    [link] = @links_for(condition, roles) else panic("a solution has one link for each condition")
+    found = @extend(found, condition, link) else panic("a solution has one person for each letter")
+  }
+
+  found
 }
 
 fn Match.name_for(self, letter: Placeholder) -> NameId? {

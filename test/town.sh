@@ -80,3 +80,12 @@ try_every_order 0 "$a" "$b" "$c" '[D] fears [E]'
 
 # No condition is rare, and it's only two together that nobody meets.
 try_every_order 0 "$a" "$b" '[C] knows [D]' '[D] knows [C]'
+
+# Once [A] is chosen, there are 160,000 ways to choose [B] and [C], and none to choose [D].
+{
+  cat town.txt
+  for book in $(seq 8); do echo "stop $book.end"; done
+  echo "1.1 rule [A] is a rival of [B] if $a and $b and $c and [A] knows [D] and [D] knows [A] and [E] knows [A]"
+} > series.txt
+build "a rule with a part that nobody meets"
+[ -z "$(inferences book-8-end)" ]
