@@ -821,3 +821,34 @@ test "she's told if a struck-out merge leaves the two merged" with scenarios {
     expect page_at("book-1-end/index.html").has("Courier: see Al")
   })
 }
+
+test "a widow's own death doesn't end her first marriage, unless his was faked" with scenarios {
+  with_tool(() => {
+    expect build([
+      "stop 1.end",
+      "stop 2.end",
+      "1.1 meet [Cathy]: A scornful young woman.",
+      "1.1 meet [Linton]: A sickly boy.",
+      "1.1 meet [Hareton]: A rough young man.",
+      "1.2 [Cathy] is the wife of [Linton]",
+      "1.3 #fever dead [Linton]: Of a fever.",
+      "1.4 [Cathy] is the wife of [Hareton]",
+      "1.40 dead [Hareton]: In the fire.",
+      "1.40 dead [Cathy]: In the fire.",
+      "2.1 wrong #fever: He fled abroad.",
+    ]) == CommandResult { stdout: two_guides }
+    for (guide, ending) in [
+      ("book-1-end", "  Ended by the death of Linton. Book 1, chapter 3"),
+      ("book-2-end", "  Ended by the death of Cathy. Book 1, chapter 40"),
+    ] {
+      expect page_at("{guide}/cathy.html")[4..] == [
+        "No longer so",
+        "Cathy is the wife of Linton. Book 1, chapter 2",
+        ending,
+        "Cathy is the wife of Hareton. Book 1, chapter 4",
+        "  Ended by the death of Cathy. Book 1, chapter 40",
+        "  Ended by the death of Hareton. Book 1, chapter 40",
+      ]
+    }
+  })
+}
