@@ -248,12 +248,28 @@ pub fn Cast.is_dead(self, id: NameId) -> Bool { @death_of(id) is not none }
 pub fn Cast.dead_spouses(self, key: Str, from: NameId, to: NameId) -> List<NameId> {
   claim result.is_empty() == not @is_ended_by_death(key, from, to)
 
+  // A marriage is ended by whoever died first, and never by someone who outlived it.
+  claim every entry in result { entry == @entry_of(from) or entry == @entry_of(to) }
+  claim if family.is_marriage(key) {
+    result.has(@entry_of(from)) == @dies_no_later(from, to)
+      and result.has(@entry_of(to)) == @dies_no_later(to, from)
+  }
+
   var dead = List<NameId>()
   for id in [from, to] {
     if @is_dead(id) and family.is_marriage(key) { dead.push_unique(@entry_of(id)) }
   }
 
   dead
+}
+
+// A current line says that this one is dead, and none from an earlier chapter says so of the other.
+spec fn Cast.dies_no_later(self, id: NameId, other: NameId) -> Bool {
+  any death in @facts {
+    @says_is_dead(death, id) and every fact in @facts {
+      if @says_is_dead(fact, other) { death.chapter <= fact.chapter }
+    }
+  }
 }
 
 pub spec fn Cast.is_ended_by_death(self, key: Str, from: NameId, to: NameId) -> Bool {

@@ -278,7 +278,13 @@ test "a death looks real until it's corrected or ended" {
   expect text_of(revealed_at("1.3", "Al", lines), "index.html").last() == "Al: Someone."
 }
 
-test "a marriage is over for each dead spouse, whichever came first, and nothing else is" {
+test "a marriage is ended by the earlier death, or by both in one chapter, and nothing else is" {
+  al = "  Ended by the death of Al. Book 1, chapter 3"
+  (bo_dies, endings): (Int, List<Text>) = each(
+    (2, ["  Ended by the death of Bo. Book 1, chapter 2"]),
+    (3, [al, "  Ended by the death of Bo. Book 1, chapter 3"]),
+    (4, [al]),
+  )
   revealed = revealed_at("1.5", "Al Bo Mask", [
     "1.{each(1, 5)} [Al] is the husband of [Bo]",
     "1.1 [Al] loves [Bo]",
@@ -287,16 +293,14 @@ test "a marriage is over for each dead spouse, whichever came first, and nothing
     "1.4 dead [Al]",
     "1.3 dead [Mask]",
     "1.4 [Mask] is [Al]",
-    "1.2 dead [Bo]",
+    "1.{bo_dies} dead [Bo]",
   ])
   page = text_of(revealed, each("al.html", "bo.html"))
   at = page.find("No longer so") else panic("no such heading")
   expect page[at - 2..at] == ["Relationships", "Al loves Bo. Book 1, chapter 1"]
   expect page[at + 1].starts_with("Al is the husband of Bo.")
-  expect page[at + 2..at + 4] == [
-    "  Ended by the death of Al. Book 1, chapter 3",
-    "  Ended by the death of Bo. Book 1, chapter 2",
-  ]
+  expect page[at + 2..].filter(line => line.contains("Ended by")) == endings
+  expect page[at + 2..at + 2 + endings.size] == endings
 }
 
 test "an inferred marriage is over too, and the death isn't folded away with its reasons" {
@@ -314,6 +318,20 @@ test "an inferred marriage is over too, and the death isn't folded away with its
   ]
   expect files(revealed)[2].contents
     .contains("</details><ul>\n<li>Ended by the death of <a href=\"./bo.html\">Bo</a>.")
+}
+
+test "an inferred marriage is ended by the earlier death too, by book and then by chapter" {
+  revealed = revealed_at("2.1", "Al Bo", [
+    each(
+      "1.1 rule [A] is the wife of [B] if [A] wed [B]",
+      "1.1 rule [B] is married to [A] if [A] wed [B]",
+    ),
+    "1.1 [Al] wed [Bo]",
+    "2.1 dead [Al]",
+    "1.9 dead [Bo]",
+  ])
+  expect text_of(revealed, each("al.html", "bo.html")).filter(line => line.contains("Ended by"))
+    == ["  Ended by the death of Bo. Book 1, chapter 9"]
 }
 
 test "a death doesn't end a marriage that's marked wrong or ended" {

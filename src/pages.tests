@@ -135,11 +135,11 @@ fn Reader.death(self, person: Int) -> Int? {
 // What stands under a current or inferred relationship, if it's a marriage that a death has ended.
 fn Reader.deaths(self, phrase: Str, a: Int, b: Int) -> List<Text> {
   if not is_marriage(phrase) { return [] }
-  Set.of([@head(a), @head(b)])
-    .keys()
-    .filter_map(
-      head => @death(head).map(chapter => "  Ended by the death of {@link(head)}. {title(chapter)}")
-    )
+  spouses = Set.of([@head(a), @head(b)]).keys()
+  first = spouses.filter_map(head => @death(head)).min() else return []
+  spouses
+    .filter(head => @death(head) == first)
+    .map(head => "  Ended by the death of {@link(head)}. {title(first)}")
 }
 
 fn Reader.deaths_under(self, event: Event) -> List<Text> {
