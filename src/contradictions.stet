@@ -77,6 +77,8 @@ type Ties {
 }
 
 fn Ties.of(revealed: Revealed, cast: Cast) -> Ties {
+  proved require cast.facts == revealed.facts
+
   var ties = Ties { revealed, cast, inferences: infer(revealed, cast) }
   for position, fact in revealed.facts {
     if fact.statement is :relationship(relation) and fact.is_current() {
