@@ -55,7 +55,7 @@ One of elder, older, eldest, oldest, younger, youngest, big, little or only may 
 
 An inference uses the natural word for whoever comes first in it: brother or sister, grandfather or grandmother, uncle or aunt, father-in-law or mother-in-law, and brother-in-law or sister-in-law. Someone is a man if a relationship that you wrote starts with any of his names and has father, son, brother, husband, uncle or nephew, in any of the forms above. For a woman, it's mother, daughter, sister, wife, aunt or niece. Each guide goes by the lines and merges that it has revealed and that are current, so a later "sister" can't give away a disguise. With words of both kinds, or of neither, it says "sibling", "aunt or uncle" and so on. Only the word changes, so someone who's just worded as an uncle doesn't meet a condition of `is the uncle of`. What your own rules conclude keeps your wording, and makes nobody a man or a woman.
 
-A marriage (spouse, husband, wife or `is married to`), whether current or inferred, is over while either spouse is dead. It moves to "No longer so" on both pages, above "Ended by the death of Linton." It meets no condition in your rules, but still makes in-laws, who do. A death ends nothing else.
+A marriage (spouse, husband, wife or `is married to`), whether current or inferred, is over while either spouse is dead. It moves to "No longer so" on both pages, above "Ended by the death of Linton." If both are dead, it names only the one whose death has the earlier chapter, or both if the chapters are the same. That follows the order of the telling, so a flashback can mislead it. The marriage meets no condition in your rules, but still makes in-laws, who do. A death ends nothing else.
 
 ## Warnings
 Warnings go to standard error in the order of their lines, and the build still succeeds.
@@ -72,7 +72,7 @@ These are proved of every guide. The proofs start once your file has been read, 
 - **No spoilers.** Adding, removing or changing later facts, later verdicts or later books' titles changes no byte, file name or order in an earlier guide. So a false belief or a faked death looks like a true fact until it's corrected.
 - **Beliefs.** A guide is made from all the facts up to its stop, and no others. Each is current unless the latest chapter so far to rule on it says that it's wrong or has ended. Verdicts that disagree within one chapter are only tested.
 - **Identities.** Two names share an entry just when a chain of current merges leads from one to the other. Which name the entry goes under is only tested.
-- **Deaths and descriptions.** An entry counts as dead just when one of its names has a current `dead` line, and the first such line dates the death. The `now` line that's picked for an entry is the last current one under any of its names.
+- **Deaths and descriptions.** An entry counts as dead just when one of its names has a current `dead` line, and the earliest chapter with such a line dates the death. The deaths that are picked as ending a marriage are just those of the spouse who died in the earlier chapter, or of both if it's the same one. The `now` line that's picked for an entry is the last current one under any of its names.
 - **Pages and links.** Each entry has one page, with a file name of its own. The page is made from all the facts that mention one of the entry's names, and a `[Name]` links to its entry's page. Finding the names in a fact is only tested.
 - **Inferences.** The reasons for an inference are all revealed and current, and it follows from them alone, counting the rules and merges among them. A marriage in which a spouse is dead never meets a condition of yours. The search for people who meet a rule isn't proved: each answer that's used is checked on every build, and a wrong one would stop it. That no inference is missed is only tested.
 - **Men and women.** Someone counts as a man just when a current relationship that starts with one of his names calls him a man, and none calls him a woman, and likewise for a woman. An inference is only reworded if it's a family one, and whoever comes first in it counts as one or the other. The new word meets no more of your conditions than the old. That the word is then changed, and to the right one, is only tested.

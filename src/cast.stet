@@ -2,6 +2,7 @@
 // dead, and who has been called a man or a woman.
 import text_search
 import unicode
+import ./chapters { Chapter }
 import ./family { Gender }
 import ./identities { Join, NameId, main_names }
 import ./revealed { Revealed }
@@ -17,7 +18,7 @@ pub type Cast {
   ids: Map<Text, NameId>,
   mains: List<NameId>,
   joins_by_name: List<List<Join>>,
-  deaths: Map<NameId, Size>,       // by entry
+  deaths: Map<NameId, Chapter>,    // by entry
   genders: Set<(NameId, Gender)>,  // by entry, which may have been called both
 }
   claim @mains.size == @names.size and @joins_by_name.size == @names.size
@@ -112,13 +113,14 @@ pub fn Cast.of(revealed: Revealed) -> Cast {
   Cast { facts: proof_only(revealed.facts), names, ids, mains, joins_by_name, deaths, genders }
 }
 
-fn deaths_in(facts: [Fact], ids: Map<Text, NameId>, mains: [NameId]) -> Map<NameId, Size> {
+fn deaths_in(facts: [Fact], ids: Map<Text, NameId>, mains: [NameId]) -> Map<NameId, Chapter> {
   claim are_first_deaths(result, facts, ids, mains)
 
-  var deaths = Map<NameId, Size>()
-  for position, fact in facts {
+  var deaths = Map<NameId, Chapter>()
+  for fact in facts {
     if fact.statement is :death(subject, _) and fact.is_current() {
-      _ = deaths.get_or_insert(mains[look_up(ids, subject)], position)
+      edit first = deaths.get_or_insert(mains[look_up(ids, subject)], fact.chapter)
+      if fact.chapter < first { first = fact.chapter }
     }
   }
 
@@ -163,17 +165,19 @@ fn joins_in(facts: [Fact], ids: Map<Text, NameId>) -> List<Join> {
 }
 
 spec fn are_first_deaths(
-  deaths: Map<NameId, Size>,
+  deaths: Map<NameId, Chapter>,
   facts: [Fact],
   ids: Map<Text, NameId>,
   mains: [NameId],
 ) -> Bool {
   (every entry, first in deaths {
-    first < facts.size and who_dies(facts[first], ids, mains) == entry
+    any fact in facts {
+      who_dies(fact, ids, mains) == entry and fact.chapter == first
+    }
   })
-    and every position, fact in facts {
+    and every fact in facts {
       if who_dies(fact, ids, mains) is some(entry) {
-        deaths.get(entry) is some(first) and first <= position
+        deaths.get(entry) is some(first) and first <= fact.chapter
       }
     }
 }
@@ -224,12 +228,15 @@ pub fn Cast.entry_of(self, id: NameId) -> NameId { @mains[id] }
 
 pub fn Cast.entry_for(self, mention: Mention) -> NameId { @entry_of(@id_of(mention)) }
 
-// The position of the first current `dead` line under any name of this one's entry.
-pub fn Cast.death_of(self, id: NameId) -> Size? {
+// The earliest chapter with a current `dead` line under any name of this one's entry.
+pub fn Cast.death_of(self, id: NameId) -> Chapter? {
   // Nobody is dead without such a line, and no such line is missed.
-  claim if result is some(first) { first < @facts.size and @says_is_dead(@facts[first], id) }
-  claim every position, fact in @facts {
-    if @says_is_dead(fact, id) { result is some(first) and first <= position }
+  claim if result is some(first) {
+    any fact in @facts { @says_is_dead(fact, id) and fact.chapter == first }
+  }
+
+  claim every fact in @facts {
+    if @says_is_dead(fact, id) { result is some(first) and first <= fact.chapter }
   }
 
   @deaths.get(@entry_of(id))
@@ -245,7 +252,7 @@ spec fn Cast.says_is_dead(self, fact: Fact, id: NameId) -> Bool {
 pub fn Cast.is_dead(self, id: NameId) -> Bool { @death_of(id) is not none }
 
 // The entries whose deaths have ended a relationship with this key. A death only ends a marriage.
-pub fn Cast.dead_spouses(self, key: Str, from: NameId, to: NameId) -> List<NameId> {
+pub fn Cast.ending_deaths(self, key: Str, from: NameId, to: NameId) -> List<NameId> {
   claim result.is_empty() == not @is_ended_by_death(key, from, to)
 
   // A marriage is ended by whoever died first, and never by someone who outlived it.
@@ -256,11 +263,19 @@ pub fn Cast.dead_spouses(self, key: Str, from: NameId, to: NameId) -> List<NameI
   }
 
   var dead = List<NameId>()
-  for id in [from, to] {
-    if @is_dead(id) and family.is_marriage(key) { dead.push_unique(@entry_of(id)) }
+  for (id, other) in [(from, to), (to, from)] {
+    if @is_first_to_die(id, other) and family.is_marriage(key) { dead.push_unique(@entry_of(id)) }
   }
 
   dead
+}
+
+// If they die in the same chapter, both are.
+fn Cast.is_first_to_die(self, id: NameId, other: NameId) -> Bool {
+  claim result == @dies_no_later(id, other)
+
+  own = @death_of(id) else return false
+  own <= (@death_of(other) else return true)
 }
 
 // A current line says that this one is dead, and none from an earlier chapter says so of the other.

@@ -242,7 +242,7 @@ fn Guide.entry_page(self, entry: NameId, dossier: Dossier) -> File {
 
   for position in dossier.inferences {
     Relation { from, phrase, to } = @inferences[position].relation
-    dead = @cast.dead_spouses(phrase.key, from, to)
+    dead = @cast.ending_deaths(phrase.key, from, to)
     part: Part = if dead.is_empty() { :inferred } else { :ended }
     items[Int(part)].push(@inference_item(@inferences[position], dead))
   }
@@ -253,7 +253,7 @@ fn Guide.entry_page(self, entry: NameId, dossier: Dossier) -> File {
 }
 
 // The facts behind it are folded away, since they'd swamp the page of someone with many relatives.
-fn Guide.inference_item(self, inference: Inference, dead_spouses: [NameId]) -> Html {
+fn Guide.inference_item(self, inference: Inference, ending_deaths: [NameId]) -> Html {
   var reasons = List<Html>()
   for position in inference.facts {
     fact = @revealed.facts[position]
@@ -262,20 +262,20 @@ fn Guide.inference_item(self, inference: Inference, dead_spouses: [NameId]) -> H
 
   Relation { from, phrase, to } = inference.relation
   sentence: Html = "{@name_link(from)}{phrase.text}{@name_link(to)}."
-  deaths = sublist(dead_spouses.map(entry => @death_item(entry)))
+  deaths = sublist(ending_deaths.map(entry => @death_item(entry)))
   "<li><details><summary>{sentence} <small>Why?</small></summary>{sublist(reasons)}</details>{deaths}</li>\n"
 }
 
 fn Guide.death_item(self, entry: NameId) -> Html {
-  death = @revealed.facts[@cast.death_of(entry) else panic("the spouse is dead")]
-  "<li>Ended by the death of {@name_link(entry)}. {source(death.chapter)}</li>\n"
+  chapter = @cast.death_of(entry) else panic("the spouse is dead")
+  "<li>Ended by the death of {@name_link(entry)}. {source(chapter)}</li>\n"
 }
 
 // A marriage that's marked wrong or ended wasn't ended by a death.
-fn Guide.dead_spouses(self, fact: Fact) -> List<NameId> {
+fn Guide.ending_deaths(self, fact: Fact) -> List<NameId> {
   :relationship(Relation { from, phrase, to }) = fact.statement else return []
   if not fact.is_current() { return [] }
-  @cast.dead_spouses(phrase.key, @cast.id_of(from), @cast.id_of(to))
+  @cast.ending_deaths(phrase.key, @cast.id_of(from), @cast.id_of(to))
 }
 
 fn Guide.part_for(self, fact: Fact, entry: NameId) -> Part {
@@ -289,7 +289,7 @@ fn Guide.part_for(self, fact: Fact, entry: NameId) -> Part {
 
   if not subjects.any(subject => @cast.entry_for(subject) == entry) { return :mentions }
   match fact.ruling() {
-    :right => if @dead_spouses(fact).is_empty() { part } else { :ended }
+    :right => if @ending_deaths(fact).is_empty() { part } else { :ended }
     :ended => :ended
     :wrong => :corrected
   }
@@ -302,7 +302,7 @@ fn Guide.fact_item(self, position: Size, heading: NameId?) -> Html {
     below.push("<li>{@verdict(verdict)} {source(verdict.chapter)}</li>\n")
   }
 
-  for entry in @dead_spouses(fact) { below.push(@death_item(entry)) }
+  for entry in @ending_deaths(fact) { below.push(@death_item(entry)) }
 
   "<li>{@marked_sentence(fact, heading)} {source(fact.chapter)}{sublist(below)}</li>\n"
 }

@@ -102,7 +102,7 @@ fn Web.has(self, key: Str, from: NameId, to: NameId) -> Bool {
 }
 
 fn Web.is_ended_by_death(self, link: Link) -> Bool {
-  not @cast.dead_spouses(link.key, link.from, link.to).is_empty()
+  not @cast.ending_deaths(link.key, link.from, link.to).is_empty()
 }
 
 // A rewording is known at once, so it's never presented as something that had to be worked out.
