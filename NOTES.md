@@ -1,8 +1,7 @@
 # Notes
 
 ## Open questions
-- Should "uncle" really go by what I call someone *anywhere* in the series? It doesn't, since that would break rules 1 and 3: a "sister" in book 3 would change the guide to book 1, and could give away a disguise. Each guide goes by the relationships and merges that it has revealed, so an early one may still say "aunt or uncle".
-- Should a relationship that's marked wrong or ended still make someone a man or a woman? From that verdict on it counts for neither, by rules 4 and 9. So a struck-out "brother" and a current "sister" make a woman, but a divorced man whom I only called a husband is an "aunt or uncle" again. A marriage that a death has ended does count, since its line is still current and "a death ends nothing else". Rule 9 is read as allowing that.
+- May the order of a rule's conditions change how a page puts the same relationships? It can, so that the pages stay as they were. It decides their order, which argument "Why?" gives, and who comes first in a tie that goes both ways, as in "Al is the twin of Bo" or "Bo is the twin of Al". Rule 13 is read as allowing that.
 
 ## Rules that must always hold
 1. Changing a fact that's revealed later never changes a byte of an earlier guide, or its file names, or its order.
@@ -38,9 +37,9 @@
 - What a relationship implies, for a warning, goes by its family words, and not by any rule. If "sibling" is struck out, a leftover line that says "brother" gets a warning, but a rule of mine that concludes "brother" gets none, since it says more.
 - A struck-out merge of a name with itself gets no warning, since no other merge is what joins them.
 - A relationship that's stated, even in other family words, isn't also listed as inferred.
-- The order of a rule's conditions can change how a page puts the same relationships: their order, which argument "Why?" gives, who comes first in a tie that goes both ways, and whether one is listed beside another that implies it.
 - A rule's condition is met by any family phrase that implies it, either way round. So "is married to" covers both spouses, and "sibling" covers a twin, but "son" doesn't cover a child, nor "brother" a half-brother.
 - "Eldest twin son" meets "twin son" and "son", but not "eldest son", and "older" isn't "elder". A condition of "twin brother" isn't met by "twin" and "brother" in separate facts.
+- A relationship that's marked wrong or ended makes nobody a man or a woman, so a divorced man whom I only called a husband is an "aunt or uncle" again. A marriage that a death has ended still counts.
 - "Aunt or uncle" and "niece or nephew" are words of neither kind, so they don't cancel a "father" elsewhere.
 - A family inference gets the natural word even if one of my rules supplied a step of it. If one of my rules and a family rule both give the same inference, it's worded by the one that its "Why?" shows.
 - One shared parent makes two people siblings, so "sibling" covers half-siblings.
