@@ -97,4 +97,4 @@ Only tested:
 - The warnings, that they change no guide, and that the line which one suggests merges the two names. Early names are tried with every mark that can be seen, and in made-up notes in eight scripts. Those about contradictions are compared with a model, on made-up stories.
 - That each guide is saved in its own folder, and that a build is all or nothing through a crash, a power cut or a second build.
 
-A series with 3,000 names and 36,000 facts takes about 8 seconds for 70 stopping points, and 75 for all of its 700 chapters, in 140 MB of memory. Those 700 guides fill 16 GB, and replacing them takes twice as long, in 440 MB. If a relationship is marked wrong or ended, looking for contradictions adds up to 15 seconds to the 75. Another 3,400 lines of descriptions, marriages, deaths and endings add about a tenth.
+A series with 3,000 names and 36,000 facts takes about 8 seconds for 70 stopping points, and 75 for all of its 700 chapters, in 140 MB of memory. Those 700 guides fill 16 GB, and replacing them takes twice as long, in 440 MB. If a relationship is marked wrong or ended, looking for contradictions adds about a quarter, and for a merge alone about a tenth. Another 3,400 lines of descriptions, marriages, deaths and endings add about a tenth.

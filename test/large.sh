@@ -27,8 +27,14 @@ BEGIN {
   print "1.1 rule [A] is the consort of [B] if [A] is married to [B]"
 }' > series.txt
 
-# The first of these is struck out in every guide, and only the last guide contradicts the second.
+# #wed and #mask are struck out in every guide, and only the last guide contradicts the others.
 cat >> series.txt <<END
+1.1 #mask [Person 2] is [Person 3]
+1.2 wrong #mask
+14.50 #alias [Person 2999] is [Person 1470]
+14.50 wrong #alias
+14.49 #child [Person 2972] is a daughter of [Person 2970]
+14.50 wrong #child
 1.1 #wed [Person 0] is the wife of [Person 1]
 1.2 wrong #wed
 14.50 #twin [Person 2972] is the elder twin sister of [Person 2971]
@@ -36,7 +42,12 @@ cat >> series.txt <<END
 END
 
 "$PROGRAM" series.txt guides > out 2> err
-[ "$(cat err)" = "series.txt:$(grep -c '' series.txt): warning: #twin is marked wrong, but book-14-end still works out that Person 2971 is a brother of Person 2972" ]
+line_of() { grep -nF "$1" series.txt | cut -d: -f1; }
+cmp err - <<END
+series.txt:$(line_of 'wrong #alias'): warning: #alias is marked wrong, but book-14-end still has Person 2999 and Person 1470 as one entry
+series.txt:$(line_of 'wrong #child'): warning: #child is marked wrong, but book-14-end still goes by line $(line_of '[Person 2970] is a parent of [Person 2972]')
+series.txt:$(line_of 'wrong #twin'): warning: #twin is marked wrong, but book-14-end still works out that Person 2971 is a brother of Person 2972
+END
 [ "$(ls guides | wc -l)" -eq 15 ]
 
 # 100 of the names are aliases, and a guide has two pages of its own.
