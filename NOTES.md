@@ -30,7 +30,7 @@
 - A `dead` line may end at its name or at its colon. Any other text needs the colon, so `dead [Al].` is a mistake.
 - A `now` line that a later one has replaced in the index stays under "What you know".
 - "Only wife" and the like are marriages too. One that's marked wrong or ended gets no "Ended by the death of".
-- "Ended by the death of" comes after a marriage's verdicts. Two deaths in one chapter are in the order that it names the spouses. It's also under a marriage in "Mentioned elsewhere", but not in "Why?" or on the chapter-by-chapter page.
+- "Ended by the death of" comes after a marriage's verdicts. It's also under a marriage in "Mentioned elsewhere", but not in "Why?" or on the chapter-by-chapter page. Two deaths in one chapter are in the order that the marriage names the spouses.
 - Under "No longer so", inferred marriages come after the stated facts, and keep their "Why?". They still count as worked out, for the warning about a marriage that's marked wrong or ended.
 - An in-law through a marriage that a death has ended meets the conditions of my rules, and their "Why?" lists the marriage.
 - A marriage that a death has ended is still a current line, so it can be the leftover that a warning names.

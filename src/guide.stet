@@ -94,6 +94,7 @@ fn Guide.dossiers(self) -> List<Dossier> {
 
   var dossiers = List.filled(@cast.names.size, Dossier {})
   for position, fact in @revealed.facts {
+    // Each fact so far is already in the dossier of everyone whom it mentions.
     invariant every done in 0..position {
       every mention in @revealed.facts[done].mentions() {
         dossiers[@cast.entry_for(mention)].facts.has(done)
