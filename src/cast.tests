@@ -1,20 +1,20 @@
-import ./examples { revealed_at }
+import ./testing/samples { revealed_at }
 
 fn cast_of(names: [Str]) -> Cast {
   lines = names.map(name => "1.1 meet [{name}]: x").join("\n")
   Cast.of(revealed_at("1.1", "", [lines]))
 }
 
-fn file_names(names: [Str]) -> List<Text> { cast_of(names).names.map(name => copy name.file_name) }
+fn files_for(names: [Str]) -> List<Text> { cast_of(names).names.map(name => copy name.file_name) }
 
 test "a file is named for its entry" {
-  expect file_names(["Émile d'Or", "../../etc", "Иван", "Ольга"])
+  expect files_for(["Émile d'Or", "../../etc", "Иван", "Ольга"])
     == ["emile-d-or.html", "etc.html", "entry.html", "entry_2.html"]
-  expect file_names(["a".repeat(300)]) == ["{"a".repeat(60)}.html"]
+  expect files_for(["a".repeat(300)]) == ["{"a".repeat(60)}.html"]
 }
 
 test "names that would share a file are numbered" {
-  expect file_names(["Ann Lee", "Ann-Lee", "Ann Lee 2", "Index", "Con", "COM1"]) == [
+  expect files_for(["Ann Lee", "Ann-Lee", "Ann Lee 2", "Index", "Con", "COM1"]) == [
     "ann-lee.html",
     "ann-lee_2.html",
     "ann-lee-2.html",
@@ -55,7 +55,7 @@ test "no mix of opening punctuation and The moves a name in the index" {
 
 test "no file takes a name that a guide or Windows keeps for itself" {
   stem = each("index", "chapters", "con", "prn", "aux", "nul", "com9", "lpt1")
-  expect file_names([stem, "{stem}!"]) == ["{stem}_1.html", "{stem}_2.html"]
+  expect files_for([stem, "{stem}!"]) == ["{stem}_1.html", "{stem}_2.html"]
 }
 
 test "two names are shown to be one by the fewest joins" {

@@ -2,13 +2,13 @@
 // out, and finds the warnings that each should get.
 import random
 import ./cast { Cast }
-import ./examples { stop_at }
 import ./inference { infer }
 import ./revealed { Revealed }
 import ./stories {
   Event, Kind, Model, Point, Tie, any_denial, any_phrase, chapters, file_of, implied_by, number_of,
   people, points, series_of, story, written_by,
 }
+import ./testing/samples { stop_at }
 
 // The stops are in reading order.
 pub data Denials { events: List<Event>, stops: List<Point> }

@@ -1,7 +1,7 @@
 import ./cast { Cast }
-import ./english { Meaning, dictionary }
-import ./examples { revealed_at }
 import ./inference { infer }
+import ./testing/english { Meaning, dictionary }
+import ./testing/samples { revealed_at }
 
 // What a guide takes the phrase to mean. A rule for each general word brings that to light.
 fn readings_of(phrase: Str) -> List<Text> {

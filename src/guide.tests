@@ -1,4 +1,5 @@
-import ./examples { file_names, lines_of, revealed_at, text_of }
+import ./testing/page_text { page_names, lines_of, text_of }
+import ./testing/samples { revealed_at }
 
 fn ferry(stop: Str) -> Revealed {
   revealed_at(stop, "", [
@@ -11,9 +12,9 @@ fn ferry(stop: Str) -> Revealed {
 }
 
 test "an entry exists from the chapter where it's met" {
-  expect file_names(ferry("1.0")) == ["index.html", "chapters.html"]
-  expect file_names(ferry("1.1")) == ["index.html", "chapters.html", "mara.html"]
-  expect file_names(ferry("1.2"))
+  expect page_names(ferry("1.0")) == ["index.html", "chapters.html"]
+  expect page_names(ferry("1.1")) == ["index.html", "chapters.html", "mara.html"]
+  expect page_names(ferry("1.2"))
     == ["index.html", "chapters.html", "mara.html", "odo.html", "the-miller.html"]
 }
 
@@ -118,11 +119,11 @@ fn unmasking(stop: Str) -> Revealed {
 test "two identities are separate until they're joined" {
   expect files(unmasking("1.1"))
     == files(revealed_at("1.1", "Al Courier", ["1.1 [Courier]: Limps."]))
-  expect file_names(unmasking("1.1")) == ["index.html", "chapters.html", "al.html", "courier.html"]
+  expect page_names(unmasking("1.1")) == ["index.html", "chapters.html", "al.html", "courier.html"]
 }
 
 test "joined identities are one entry, and the index points to it" {
-  expect file_names(unmasking("1.2")) == ["index.html", "chapters.html", "al.html"]
+  expect page_names(unmasking("1.2")) == ["index.html", "chapters.html", "al.html"]
   expect text_of(unmasking("1.2"), "index.html")
     == ["Index", "A", "Al: Someone.", "C", "Courier: see Al"]
   expect text_of(unmasking("1.2"), "al.html") == [
@@ -138,7 +139,7 @@ test "joined identities are one entry, and the index points to it" {
 }
 
 test "a mistaken identity splits again" {
-  expect file_names(unmasking("1.3")) == ["index.html", "chapters.html", "al.html", "courier.html"]
+  expect page_names(unmasking("1.3")) == ["index.html", "chapters.html", "al.html", "courier.html"]
   expect text_of(unmasking("1.3"), "al.html") == [
     "Al",
     "What you know",

@@ -1,5 +1,5 @@
 import random
-import ./examples { revealed_at }
+import ./testing/samples { revealed_at }
 
 // Each inference, and the chapters of the facts behind it.
 fn inferred_at(stop: Str, lines: [Str]) -> List<Text> {

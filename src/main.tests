@@ -4,8 +4,8 @@ import server/scenarios {
 }
 import sim
 import ./denials { Denials }
-import ./examples { lines_of }
 import ./site
+import ./testing/page_text { lines_of }
 
 const first_draft = "series: S\nstop 1.1\nstop 1.2\n1.1 meet [Ann]: x\n1.1 meet [Bo]: y\n"
 const second_draft = "series: S\nstop 1.1\n1.1 meet [Ann]: z\n1.2 meet [Bo]: y\n"

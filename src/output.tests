@@ -1,12 +1,12 @@
 import file_details
 import system { FakeDisk }
 import unix
-import ./examples { series_of }
+import ./testing/samples { series_with }
 
 with Fs, Disk, FileInfo, FileControl = FakeDisk.new(), Process = unix.FakeProcess.new()
 
 // Writes one guide, in out/book-9-end.
-fn build() { save(series_of("Ann", []), "out") }
+fn build() { save(series_with("Ann", []), "out") }
 
 fn in_output(name: Str) -> Path {
   folder: Path = "out"
@@ -73,7 +73,7 @@ fn Handling.of(self, page: [u8]) -> List<u8> {
 test "a build goes ahead only if every file is as a build left it, and where it left it" (
   handling: Handling,
 ) {
-  series = series_of("Ann", ["stop 1.1"])
+  series = series_with("Ann", ["stop 1.1"])
   save(series, "out")
   source = each("index.html", "book-9-end/ann.html")
   name = each(source, "book-9-end/hers.html", "book-1-chapter-1/ann.html", "book-2-end/ann.html")
@@ -121,7 +121,7 @@ test "the output folder can't be a link" {
 }
 
 test "each stop's folder holds that stop's guide, and nothing else is written" {
-  series = series_of("Ann", [
+  series = series_with("Ann", [
     "stop 1.1",
     "stop 1.end",
     "stop 2.1",

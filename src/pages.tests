@@ -1,7 +1,6 @@
 // Works out every line of a made-up story's pages, with where each link leads and what's struck
 // out.
 import ./cast { Cast }
-import ./examples { lines_of, stop_at }
 import ./guide
 import ./inference { infer }
 import ./layout { File }
@@ -9,6 +8,8 @@ import ./revealed { Revealed }
 import ./stories {
   Event, Model, chapters, is_marriage, people, points, series_of, spelled, story, written_by,
 }
+import ./testing/page_text { lines_of }
+import ./testing/samples { stop_at }
 
 // A link reads as "Bo(bo.html)", and what's struck out is between tildes.
 fn marked_lines(file: File) -> List<Text> {

@@ -1,4 +1,4 @@
-import ./examples { revealed_at }
+import ./testing/samples { revealed_at }
 
 test "facts are in reading order, and end at the stop" {
   revealed = revealed_at("2.1", "", [

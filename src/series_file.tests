@@ -1,4 +1,5 @@
-import ./examples
+import ./testing/page_text { text_of }
+import ./testing/samples { revealed_at }
 
 // Returns the mistakes in these lines. The title and a stop come after them.
 fn mistakes_in(lines: [Str]) -> List<Text> {
@@ -189,12 +190,12 @@ test "the line that a warning suggests merges those two, and reads as hers did" 
   (_, some(suggested)) = warning.message.cut_text("write ") else panic("expected a suggestion")
   expect warnings_for("1.2 {suggested}").is_empty()
 
-  hers = examples.revealed_at("1.2", "", [cast_lines, "1.2 {from} is the {to}"])
-  mended = examples.revealed_at("1.2", "", [cast_lines, "1.2 {suggested}"])
+  hers = revealed_at("1.2", "", [cast_lines, "1.2 {from} is the {to}"])
+  mended = revealed_at("1.2", "", [cast_lines, "1.2 {suggested}"])
   expect mended.facts[3].statement is :identity(_, _)
   expect mended.facts[3].mentions().map(it => copy it.key)
     == hers.facts[3].mentions().map(it => copy it.key)
-  expect examples.text_of(mended, "chapters.html") == examples.text_of(hers, "chapters.html")
+  expect text_of(mended, "chapters.html") == text_of(hers, "chapters.html")
 }
 
 test "warnings of different kinds come in the order of their lines" {

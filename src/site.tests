@@ -1,4 +1,5 @@
-import ./examples { lines_of, series_of, stop_at }
+import ./testing/page_text { lines_of }
+import ./testing/samples { series_with, stop_at }
 
 test "the front page links each guide" {
   page = front_page("S", [stop_at("1.4"), stop_at("2.end")]).contents
@@ -7,8 +8,8 @@ test "the front page links each guide" {
 }
 
 test "later lines change no earlier guide, even from the top of the file" {
-  early = series_of("", ["1.1 meet [Ann Lee]: A pilot."])
-  late = series_of("", [
+  early = series_with("", ["1.1 meet [Ann Lee]: A pilot."])
+  late = series_with("", [
     "book 2: The Death of Ann Lee",
     "stop 2.1",
     "1.2 [ANN LEE]: Has a twin.",
@@ -20,7 +21,7 @@ test "later lines change no earlier guide, even from the top of the file" {
 }
 
 test "the front page lists every stop, in reading order" {
-  series = series_of("", ["stop 1.end", "stop 1.10", "stop 1.9", "book 9: The King Returns"])
+  series = series_with("", ["stop 1.end", "stop 1.10", "stop 1.9", "book 9: The King Returns"])
   page = front_page(series.title, series.stops).contents
   expect lines_of(page.replace("</style>", "</header>"))[2..] == [
     "Book 1",

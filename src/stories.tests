@@ -1,14 +1,14 @@
 // Makes up small, tangled stories, and checks their guides against a slow model of the spec.
 import random
 import ./cast { Cast }
-import ./english { adjectives, dictionary, gender_in, twinnable }
-import ./examples { stop_at }
 import ./inference { infer }
 import ./layout { File }
 import ./revealed { Revealed }
+import ./series
 import ./series_file
 import ./site
-import ./series
+import ./testing/english { adjectives, dictionary, gender_in, twinnable }
+import ./testing/samples { stop_at }
 
 // Several of these want the same file name.
 pub const people = ["Ann Lee", "Ann-Lee", "Bo", "Bó", "Index", "Иван", "Ольга"]

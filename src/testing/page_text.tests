@@ -1,22 +1,8 @@
-// Helpers for the other tests.
-import ./chapters { Stop }
-import ./guide
-import ./revealed { Revealed }
-import ./series { Series }
-import ./series_file
+// Reads a guide's pages back as plain text, for a test.
+import ../guide
+import ../revealed { Revealed }
 
-// A series with these lines, and a `meet` line in chapter 1.1 for each of the `names`.
-pub fn series_of(names: Str, lines: [Str]) -> Series {
-  introductions = names.words().map(name => "1.1 meet [{name}]: Someone.\n").join("")
-  series_file.parse("series: S\nstop 9.end\n{introductions}{lines.join("\n")}").series
-}
-
-pub fn stop_at(text: Str) -> Stop { Stop.parse(text) else panic("not a stop") }
-
-pub fn revealed_at(stop: Str, names: Str, lines: [Str]) -> Revealed {
-  Revealed.at(series_of(names, lines), stop_at(stop))
-}
-
+// The lines of one page, or none if the guide has no such page.
 pub fn text_of(revealed: Revealed, file_name: Str) -> List<Text> {
   files = guide.files(revealed)
   file = files.first_where(file => file.name == file_name) else return []
@@ -36,6 +22,6 @@ pub fn lines_of(page: Str) -> List<Text> {
   lines
 }
 
-pub fn file_names(revealed: Revealed) -> List<Text> {
+pub fn page_names(revealed: Revealed) -> List<Text> {
   guide.files(revealed).map(file => copy file.name)
 }
