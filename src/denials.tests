@@ -4,11 +4,13 @@ import random
 import ./cast { Cast }
 import ./inference { infer }
 import ./revealed { Revealed }
-import ./stories {
-  Event, Kind, Model, Point, Tie, any_denial, any_phrase, chapters, file_of, implied_by, number_of,
-  people, points, series_of, story, written_by,
-}
+import ./testing/english { Tie, implied_by }
 import ./testing/samples { stop_at }
+import ./testing/story_maker {
+  Event, Kind, Point, any_denial, any_phrase, chapters, file_of, number_of, people, points,
+  series_of, story, written_by,
+}
+import ./testing/story_model { Model }
 
 // The stops are in reading order.
 pub data Denials { events: List<Event>, stops: List<Point> }

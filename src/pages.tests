@@ -5,11 +5,13 @@ import ./guide
 import ./inference { infer }
 import ./layout { File }
 import ./revealed { Revealed }
-import ./stories {
-  Event, Model, chapters, is_marriage, people, points, series_of, spelled, story, written_by,
-}
+import ./testing/english { is_marriage }
 import ./testing/page_text { lines_of }
 import ./testing/samples { stop_at }
+import ./testing/story_maker {
+  Event, chapters, number_named, number_of, people, points, series_of, spelled, story, written_by,
+}
+import ./testing/story_model { Model }
 
 // A link reads as "Bo(bo.html)", and what's struck out is between tildes.
 fn marked_lines(file: File) -> List<Text> {
@@ -43,7 +45,7 @@ fn Reader.of(known: [Event], pages: [File]) -> Reader {
     files[event.a] = (line.cut('(').1 else "").cut(')').0
   }
 
-  heads = pages[2..].map(page => number_of(lines_of(page.contents)[0]))
+  heads = pages[2..].map(page => number_named(lines_of(page.contents)[0]))
   Reader { known: copy known, files, heads }
 }
 
@@ -208,8 +210,8 @@ fn Reader.inferred(self, revealed: Revealed, person: Int) -> Map<Text, List<Text
   cast = Cast.of(revealed)
   var by_heading = Map<Text, List<Text>>()
   for inference in infer(revealed, cast) {
-    from = number_of(cast.names[inference.relation.from].text)
-    to = number_of(cast.names[inference.relation.to].text)
+    from = number_of(cast, inference.relation.from)
+    to = number_of(cast, inference.relation.to)
     if @files[from] != @files[person] and @files[to] != @files[person] { continue }
 
     deaths = @deaths(inference.relation.phrase.key, from, to)
@@ -225,8 +227,6 @@ fn Reader.inferred(self, revealed: Revealed, person: Int) -> Map<Text, List<Text
 
   by_heading
 }
-
-fn number_of(name: Str) -> Int { people.find(name) else panic("not in the story") }
 
 test "each page has just the lines that it should, and each link leads to the right person" (
   seed: u64,
@@ -251,7 +251,7 @@ test "each page has just the lines that it should, and each link leads to the ri
       == reader.index_items()
     for file in files[2..] {
       lines = marked_lines(file)
-      person = number_of(lines[0])
+      person = number_named(lines[0])
       expect reader.files[person] == file.name
       expect lines == reader.entry_page(person, reader.inferred(revealed, person))
     }

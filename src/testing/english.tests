@@ -1,4 +1,5 @@
-// The family words, written out apart from family.Kin so that a slip there isn't repeated here.
+// The family words and what they imply, written out apart from family.stet so that a slip there
+// isn't repeated here.
 
 // If Al is any of the `words` to Bo, then Al is Bo's `general`, and Bo is Al's `converse`.
 pub data Meaning { general: Text, converse: Text, words: List<Text> }
@@ -45,4 +46,39 @@ pub fn gender_in(phrase: Str) -> Text? {
   }
 
   none
+}
+
+// A phrase without its article, and the numbers of its two ends.
+pub type Tie = (Text, Int, Int)
+
+// The tie itself, and what the dictionary makes of it.
+pub fn implied_by(tie: Tie) -> List<Tie> {
+  (phrase, a, b) = tie
+  word = if phrase == "is married to" {
+    "spouse"
+  } else {
+    phrase.trim_prefix("is ").trim_suffix(" of")
+  }
+
+  var ties: List<Tie> = [tie]
+  if word.cut(' ') is (first, some(rest)) {
+    if adjectives.has(first) or (first == "twin" and twinnable.has(rest)) {
+      ties.extend(implied_by(("is {rest} of", a, b)))
+    }
+
+    if word is "twin brother" | "twin sister" { ties.extend(implied_by(("is twin of", a, b))) }
+  }
+
+  for meaning in dictionary.filter(meaning => meaning.words.has(word)) {
+    ties.extend([("is {meaning.general} of", a, b), ("is {meaning.converse} of", b, a)])
+    if meaning.general == "spouse" {
+      ties.extend([("is married to", a, b), ("is married to", b, a)])
+    }
+  }
+
+  ties
+}
+
+pub fn is_marriage(phrase: Str) -> Bool {
+  phrase == "is married to" or phrase.words().any(word => word is "spouse" | "husband" | "wife")
 }
