@@ -3,23 +3,34 @@ import ./inference { infer }
 import ./testing/english { Meaning, dictionary }
 import ./testing/samples { revealed_at }
 
-// What a guide takes the phrase to mean. A rule for each general word brings that to light.
-fn readings_of(phrase: Str) -> List<Text> {
-  probes = dictionary.map(
-    it => "1.1 rule [A] counts as {it.general} to [B] if [A] is a {it.general} of [B]"
-  )
-  revealed = revealed_at("1.1", "Al Bo", [probes.join("\n"), "1.1 [Al] {phrase} [Bo]"])
-  cast = Cast.of(revealed)
-  infer(revealed, cast)
-    .map(it => "{cast.names[it.relation.from].text} {it.relation.phrase.key.trim_suffix(" to")}")
-    .sorted()
+// For each of the `stated` phrases, the `conditions` that "[Al] phrase [Bo]" meets, sorted. Each is
+// given as whoever comes first and the condition's key, as in "Bo is child of". A rule for each
+// condition brings them to light.
+fn conditions_met(stated: [Text], conditions: [Text]) -> List<List<Text>> {
+  names = List.filled_by(stated.size, at => "Al{at} Bo{at}").join(" ")
+  probes = conditions.map(phrase => "1.1 rule [A] surely {phrase} [B] if [A] {phrase} [B]")
+  facts = List.filled_by(stated.size, at => "1.1 [Al{at}] {stated[at]} [Bo{at}]")
+  revealed = revealed_at("1.1", names, [probes.join("\n"), facts.join("\n")])
+  var met = List.filled(stated.size, List<Text>())
+  for inference in infer(revealed, Cast.of(revealed)) {
+    from = inference.relation.from
+    first = if from % 2 == 0 { "Al" } else { "Bo" }
+    met[from / 2].push("{first} {inference.relation.phrase.key.trim_prefix("surely ")}")
+  }
+
+  met.map(it => it.sorted())
+}
+
+// What a guide takes the phrase to mean, in the dictionary's general words.
+fn readings_of(phrase: Text) -> List<Text> {
+  conditions_met([phrase], dictionary.map(it => "is a {it.general} of"))[0]
 }
 
 test "each family word means what it does in English, both ways round" {
   for word in dictionary.flat_map(it => it.words) {
     var expected = List<Text>()
     for Meaning { general, converse, .. } in dictionary.filter(it => it.words.has(word)) {
-      expected.extend(["Al counts as {general}", "Bo counts as {converse}"])
+      expected.extend(["Al is {general} of", "Bo is {converse} of"])
     }
 
     expect (word, readings_of("is the {word} of")) == (word, expected.sorted())
@@ -37,13 +48,9 @@ test "no family word is known that isn't tried above" {
 }
 
 test "a family word is known in any case, and after any article or none" {
-  expect readings_of(each("IS A Half-Sister OF", "is an half-sister of", "is half-sister of")) == [
-    "Al counts as half-sibling",
-    "Al counts as sibling",
-    "Bo counts as half-sibling",
-    "Bo counts as sibling",
-  ]
-  expect readings_of("is married to") == ["Al counts as spouse", "Bo counts as spouse"]
+  expect readings_of(each("IS A Half-Sister OF", "is an half-sister of", "is half-sister of"))
+    == ["Al is half-sibling of", "Al is sibling of", "Bo is half-sibling of", "Bo is sibling of"]
+  expect readings_of("is married to") == ["Al is spouse of", "Bo is spouse of"]
 }
 
 test "just a spouse, a husband, a wife and \"is married to\" are marriages, after any adjective" {
@@ -180,38 +187,17 @@ fn from_other_side(situation: Situation) -> Situation {
 
 test "a family phrase meets a rule's condition just when it can't be true without it" {
   situations = situations_by_phrase()
-  probes = situations.map((phrase, _) => "1.1 rule [A] surely {phrase} [B] if [A] {phrase} [B]")
   for stated, cases in situations {
     var expected = List<Text>()
     for phrase, allowed in situations {
-      if cases.all(it => allowed.has(it)) { expected.push("Al surely {phrase}") }
-      if cases.all(it => allowed.has(from_other_side(it))) { expected.push("Bo surely {phrase}") }
+      if cases.all(it => allowed.has(it)) { expected.push("Al {phrase}") }
+      if cases.all(it => allowed.has(from_other_side(it))) { expected.push("Bo {phrase}") }
     }
 
-    revealed = revealed_at("1.1", "Al Bo", [probes.join("\n"), "1.1 [Al] {stated} [Bo]"])
-    cast = Cast.of(revealed)
-    inferred = infer(revealed, cast)
-      .map(it => "{cast.names[it.relation.from].text} {it.relation.phrase.key}")
-    expect (stated, inferred.sorted()) == (stated, expected.sorted())
+    expect (stated, conditions_met([stated], situations.keys())[0]) == (stated, expected.sorted())
   }
 
   expect dictionary.all(it => it.words.all(word => situations.has("is {word} of")))
-}
-
-// Which of the `conditions` each of the `stated` phrases meets, and whether it's the same way
-// round.
-fn conditions_met(stated: [Text], conditions: [Text]) -> List<Set<(Text, Bool)>> {
-  names = List.filled_by(stated.size, at => "Al{at} Bo{at}").join(" ")
-  probes = conditions.map(phrase => "1.1 rule [A] surely {phrase} [B] if [A] {phrase} [B]")
-  facts = List.filled_by(stated.size, at => "1.1 [Al{at}] {stated[at]} [Bo{at}]")
-  revealed = revealed_at("1.1", names, [probes.join("\n"), facts.join("\n")])
-  var met = List.filled(stated.size, Set<(Text, Bool)>())
-  for inference in infer(revealed, Cast.of(revealed)) {
-    from = inference.relation.from
-    met[from / 2].add((inference.relation.phrase.key.trim_prefix("surely "), from % 2 == 0))
-  }
-
-  met
 }
 
 test "an adjective loses nothing that a phrase says, and makes nobody else the eldest" {
@@ -221,13 +207,13 @@ test "an adjective loses nothing that a phrase says, and makes nobody else the e
   )
   met = conditions_met(plain + described, plain + described + ["is married to"])
   for at, phrase in plain {
-    expect (phrase, met[at].filter(it => described.has(it.0)).size) == (phrase, 0)
+    expect (phrase, described.count(it => met[at].has("Al {it}") or met[at].has("Bo {it}")))
+      == (phrase, 0)
   }
 
   for at, phrase in described {
-    var expected = copy met[at % plain.size]
-    expected.add((phrase, true))
-    expect (phrase, met[plain.size + at]) == (phrase, expected)
+    expected = met[at % plain.size] + ["Al {phrase}"]
+    expect (phrase, met[plain.size + at]) == (phrase, expected.sorted())
   }
 }
 
