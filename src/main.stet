@@ -26,7 +26,7 @@ fn print_remarks(file: cli.File, remarks: [Remark]) {
   }
 }
 
-fn main() -> u8 {
+pub fn main() -> u8 {
   options = cli.read<Options>("companion") catch e { return cli.report(e) }
   text = io.read_text(options.series.path()) catch e {
     return io.report(exit_unreadable, "companion: {e}")

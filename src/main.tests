@@ -1,48 +1,9 @@
 // These tests run the real main on a simulated machine.
-import server/scenarios {
-  CommandResult, check_all_or_nothing, check_concurrent, read_file, run_command, write_file,
-}
-import sim
+import server/scenarios { CommandResult, read_file, run_command, write_file }
 import ./denials { Denials }
 import ./site
-import ./testing/page_text { lines_of }
-
-const first_draft = "series: S\nstop 1.1\nstop 1.2\n1.1 meet [Ann]: x\n1.1 meet [Bo]: y\n"
-const second_draft = "series: S\nstop 1.1\n1.1 meet [Ann]: z\n1.2 meet [Bo]: y\n"
-
-fn with_tool(scene: fn()) {
-  scenarios.run(main, autostart: false, files: [("one", first_draft), ("two", second_draft)], scene)
-}
-
-test "a build writes a front page and each guide" with scenarios {
-  with_tool(() => {
-    expect run_command("one out")
-      == CommandResult { stdout: "Wrote 2 guides. Open index.html in out.\n" }
-    expect read_file("out/index.html") is not none
-    expect read_file("out/book-1-chapter-1/index.html") is not none
-    expect read_file("out/book-1-chapter-2/bo.html") is not none
-  })
-}
-
-test "no page of an older build is left behind" with scenarios {
-  with_tool(() => {
-    expect run_command("one out").exit_code == 0
-    write_file("out/book-1-chapter-1/.DS_Store", "x")
-    expect run_command("two out").exit_code == 0
-    expect read_file("out/book-1-chapter-1/ann.html") is not none
-    expect read_file("out/book-1-chapter-1/bo.html") is none
-    expect read_file("out/book-1-chapter-2/index.html") is none
-  })
-}
-
-test "a mistake is reported by its line, and the guides stay as they were" with scenarios {
-  with_tool(() => {
-    expect run_command("one out").exit_code == 0
-    write_file("bad", second_draft + "1.1 [Bo]: Tall.\n")
-    expect run_command("bad out")
-      == CommandResult { exit_code: 1, stderr: "bad:5: [Bo] isn't met until 1.2\n" }
-    expect read_file("out/book-1-chapter-1/bo.html") is not none
-  })
+import ./testing/command {
+  all_worked_out, build, one_guide, page_at, three_guides, two_guides, with_tool, worked_out,
 }
 
 test "a mistake that's on no line is reported by the file's name" with scenarios {
@@ -59,7 +20,7 @@ const example: Str = embed "../example/salt-crown.txt"
 
 // It has every kind of line, so the damaged copies that --thorough makes reach all of the program.
 test "the example builds without a warning" with scenarios {
-  scenarios.run(main, autostart: false, files: [("example", example)], () => {
+  with_tool(files: [("example", example)], () => {
     expect run_command("example out")
       == CommandResult { stdout: "Wrote 4 guides. Open index.html in out.\n" }
   })
@@ -67,7 +28,10 @@ test "the example builds without a warning" with scenarios {
 
 test "a warning doesn't stop the build" with scenarios {
   with_tool(() => {
-    write_file("slip", second_draft + "1.1 [Ann]: Loves Bo.\n")
+    write_file(
+      "slip",
+      "series: S\nstop 1.1\n1.1 meet [Ann]: z\n1.2 meet [Bo]: y\n1.1 [Ann]: Loves Bo.\n",
+    )
     expect run_command("slip out") == CommandResult {
       stdout: "Wrote 1 guide. Open index.html in out.\n",
       stderr: "slip:5: warning: this names Bo, who isn't met until 1.2\n",
@@ -75,107 +39,13 @@ test "a warning doesn't stop the build" with scenarios {
   })
 }
 
-test "a file that no build wrote is never deleted" with scenarios {
-  name = each("notes.txt", "index.html", "book-1-chapter-1/map.html", "book-1-chapter-1/ann.html")
-  with_tool(() => {
-    expect run_command("one out").exit_code == 0
-    write_file("out/{name}", first_draft.repeat(2))
-    result = run_command("one out")
-    expect result.exit_code == 3 and result.stderr.contains(name)
-    expect run_command("out/{name} out").exit_code != 0
-    expect read_file("out/{name}") == first_draft.repeat(2)
-  })
-}
-
-// Builds `one` over the guides of `two`, and saves a file of hers just before the build's nth file
-// operation. Returns the build's result, and whether its last page had been started by then, which
-// is none if the build ended first.
-fn build_while_she_saves(name: Str, operation: Int) -> (CommandResult, Bool?) {
-  expect run_command("two out").exit_code == 0
-  sim.pause_at_file_operation(
-    operation,
-    1m,
-    () => run_command("one out"),
-    _ => {
-      write_file("out/{name}", "Hers.")
-      scenarios.main_host()
-        .edit_disk(disk => disk.files.any((path, _) => path.ends_with("book-1-chapter-2/bo.html")))
-    },
-  )
-}
-
-test "a file that she saves in the middle of a build isn't lost" with scenarios {
-  with_tool(() => {
-    (result, is_ending) = build_while_she_saves("notes.txt", 60)
-    expect is_ending == false
-    expect read_file("out/notes.txt") == "Hers." and result.exit_code == 3
-  })
-}
-
-test "whenever she saves, up to the last page, the build keeps her file and the old guides"
-    with scenarios {
-  set_time_limit(120s)
-  name = each("notes.txt", "book-1-chapter-1/ann.html", ".DS_Store")
-  operation = each(1..=150)
-  with_tool(() => {
-    (result, is_ending) = build_while_she_saves(name, operation)
-    if operation == 150 { expect is_ending != false }  // So no operation was left out.
-
-    if name == ".DS_Store" {
-      expect result.exit_code == 0
-    } else if is_ending == false {
-      expect read_file("out/{name}") == "Hers." and result.exit_code == 3
-      expect read_file("out/book-1-chapter-2/index.html") is none
-    }
-  })
-}
-
-test "the series file isn't replaced by the guides" with scenarios {
-  with_tool(() => {
-    expect run_command(each("one one", "one .")).exit_code == 3
-    expect read_file("one") == first_draft
-  })
-}
-
 test "input that can't be read" with scenarios {
-  with_tool(() => {
+  with_tool(files: [("example", example)], () => {
     expect run_command("x out")
       == CommandResult { exit_code: 2, stderr: "companion: \"x\": no such file or folder\n" }
     write_file("latin1", [0xe9])
-    expect run_command(each("latin1 out", "one")).exit_code == 2
+    expect run_command(each("latin1 out", "example")).exit_code == 2
   })
-}
-
-test "whatever fails, the guides are all old or all new" with scenarios {
-  with_tool(() => {
-    expect run_command("one out").exit_code == 0
-    check_all_or_nothing("two out")
-  })
-}
-
-test "two builds at once act as if one ran after the other" with scenarios {
-  set_time_limit(120s)
-  with_tool(() => {
-    expect run_command("one out").exit_code == 0
-
-    // A build that starts while another is removing the old guides is refused, and changes nothing.
-    check_concurrent("one out", "two out", busy: ["it's busy"])
-  })
-}
-
-// Builds s.txt into g. The first of these lines is the file's second.
-fn build(lines: [Str]) -> CommandResult {
-  write_file("s.txt", "series: S\n{lines.join("\n")}\n")
-  run_command("s.txt g")
-}
-
-const one_guide = "Wrote 1 guide. Open index.html in g.\n"
-
-fn page_at(path: Str) -> List<Text> { lines_of(read_file("g/{path}") else panic("no such page")) }
-
-// What the page lists under "What you can work out".
-fn worked_out(path: Str) -> List<Text> {
-  page_at(path).filter_map(line => line.strip_suffix(". Why?").map(it => copy it))
 }
 
 test "a younger sister is a sister, and an only child is a child" with scenarios {
@@ -354,9 +224,6 @@ test "a story gets just the warnings that a model gives, and they change no guid
   })
 }
 
-const two_guides = "Wrote 2 guides. Open index.html in g.\n"
-const three_guides = "Wrote 3 guides. Open index.html in g.\n"
-
 test "a divorce ends the in-laws too, until it's overruled, and strikes nothing out"
     with scenarios {
   with_tool(() => {
@@ -521,13 +388,6 @@ test "the latest description under any name wins, and within a chapter the lower
     expect page_at("book-1-chapter-3/index.html")[2..] == ["Al: A knight.", "C", "Courier: A spy."]
     expect page_at("book-1-chapter-4/index.html")[2..] == ["Al: A spy.", "C", "Courier: see Al"]
   })
-}
-
-// Every inference on any page that the guide's index links to, sorted.
-fn all_worked_out(guide: Str) -> List<Text> {
-  index = read_file("g/{guide}/index.html") else panic("no such guide")
-  pages = index.split_text(`href="./`).list()[1..].map(link => copy link.cut('"').0)
-  Set.of(pages.flat_map(page => worked_out("{guide}/{page}"))).keys().sorted()
 }
 
 test "her mother's brother is an uncle, and a cousin is still a cousin" with scenarios {
