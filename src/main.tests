@@ -3,7 +3,82 @@ import server/scenarios { CommandResult, read_file, run_command, write_file }
 import ./denials { Denials }
 import ./site
 import ./testing/command {
-  all_worked_out, build, one_guide, page_at, three_guides, two_guides, with_tool, worked_out,
+  all_worked_out, build, one_guide, output_files, page_at, three_guides, two_guides, with_tool,
+  worked_out,
+}
+
+test "each guide has just the entries so far, and the next build replaces them all" with scenarios {
+  with_tool(() => {
+    expect build([
+      "book 1: The Bell",
+      "book 2: The King Returns",
+      "stop 1.1",
+      "stop 2.end",
+      "2.1 meet [Index]: A librarian.",
+      "2.1 meet [second Tom|Tom]: A thief. // the killer",
+      `1.1 meet [Tom]: A baker. See https://a.example/map \[sic\]`,
+    ]) == CommandResult { stdout: two_guides }
+    expect output_files() == [
+      "book-1-chapter-1/chapters.html",
+      "book-1-chapter-1/index.html",
+      "book-1-chapter-1/tom.html",
+      "book-2-end/chapters.html",
+      "book-2-end/index.html",
+      "book-2-end/index_1.html",
+      "book-2-end/tom.html",
+      "book-2-end/tom_2.html",
+      "index.html",
+    ]
+    expect page_at("book-1-chapter-1/tom.html").last()
+      == "A baker. See https://a.example/map [sic] Book 1, chapter 1"
+    for path in output_files() {
+      page = read_file("g/{path}") else panic("it was listed")
+      expect page.contains("The King Returns") == path.starts_with("book-2-end/")
+      expect not page.contains("second") and not page.contains("killer")
+    }
+
+    expect build(["stop 1.end", "1.1 meet [Al]: A page."]) == CommandResult { stdout: one_guide }
+    expect output_files()
+      == ["book-1-end/al.html", "book-1-end/chapters.html", "book-1-end/index.html", "index.html"]
+  })
+}
+
+test "a word processor's file builds, whatever its apostrophes and its labels' script"
+    with scenarios {
+  lines = [
+    "\u{feff}series: S",
+    "stop 1.end",
+    "1.1 meet [O’Hara]: A sailor.",
+    "1.2 #मौत dead [o'hara]",
+    "1.3 wrong #मौत: He swam.",
+    "1.3 #self [O'Hara] is [O’HARA]",
+    "1.4 wrong #self",
+  ]
+  with_tool(files: [("s.txt", lines.join("\r\n") + "\r\n")], () => {
+    expect run_command("s.txt g") == CommandResult { stdout: one_guide }
+    expect page_at("book-1-end/index.html").has("O’Hara: A sailor.")
+  })
+}
+
+test "all the mistakes are reported in the order of their lines, and nothing is written"
+    with scenarios {
+  with_tool(() => {
+    expect build([
+      "stop 1.end",
+      "1.1 meet [Al]: A page.",
+      "9.1 wrong #oath",
+      "1.2 [Ali]: Tall.",
+      "1.3 meet [AL]: Again.",
+    ])
+      == CommandResult {
+        exit_code: 1,
+        stderr: "s.txt:4: no fact has the label #oath\n"
+          + "s.txt:5: [Ali] has no `meet` line\n"
+          + "s.txt:6: [AL] is already met on line 3\n",
+      }
+
+    expect output_files().is_empty()
+  })
 }
 
 test "a mistake that's on no line is reported by the file's name" with scenarios {
@@ -36,6 +111,14 @@ test "a warning doesn't stop the build" with scenarios {
       stdout: "Wrote 1 guide. Open index.html in out.\n",
       stderr: "slip:5: warning: this names Bo, who isn't met until 1.2\n",
     }
+  })
+}
+
+test "nothing is written if the series file is missing" with scenarios {
+  with_tool(() => {
+    result = run_command("missing.txt g")
+    expect result.exit_code == 2 and result.stdout == "" and result.stderr.contains("missing.txt")
+    expect output_files().is_empty()
   })
 }
 

@@ -55,6 +55,20 @@ test "her rules tell the eldest son from a son, and a twin sister from a twin da
   })
 }
 
+test "someone who is only a son serves the king, and isn't his heir" with scenarios {
+  with_tool(() => {
+    expect build([
+      "stop 1.end",
+      "1.1 meet [King]: A king.",
+      "1.1 meet [Bo]: A prince.",
+      "1.2 [Bo] is only a son of [King]",
+      "1.3 rule [A] is the heir of [B] if [A] is the only son of [B]",
+      "1.3 rule [A] serves [B] if [A] is a son of [B]",
+    ]) == CommandResult { stdout: one_guide }
+    expect all_worked_out("book-1-end") == ["Bo serves King"]
+  })
+}
+
 test "her mother's brother is an uncle, and a cousin is still a cousin" with scenarios {
   with_tool(() => {
     expect build([

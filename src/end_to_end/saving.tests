@@ -3,7 +3,7 @@ import server/scenarios {
   CommandResult, check_all_or_nothing, check_concurrent, read_file, run_command, write_file,
 }
 import sim
-import ../testing/command { with_tool }
+import ../testing/command { build, output_files, with_tool }
 
 const first_draft = "series: S\nstop 1.1\nstop 1.2\n1.1 meet [Ann]: x\n1.1 meet [Bo]: y\n"
 const second_draft = "series: S\nstop 1.1\n1.1 meet [Ann]: z\n1.2 meet [Bo]: y\n"
@@ -52,6 +52,14 @@ test "a file that no build wrote is never deleted" with scenarios {
     expect result.exit_code == 3 and result.stderr.contains(name)
     expect run_command("out/{name} out").exit_code != 0
     expect read_file("out/{name}") == first_draft.repeat(2)
+  })
+}
+
+test "a first build leaves a folder of hers as it was" with scenarios {
+  with_tool(files: [("g/notes.txt", "Mine.\n")], () => {
+    result = build(["stop 1.end", "1.1 meet [Al]: A page."])
+    expect result.exit_code == 3 and result.stdout == "" and result.stderr.contains("notes.txt")
+    expect output_files() == ["notes.txt"] and read_file("g/notes.txt") == "Mine.\n"
   })
 }
 

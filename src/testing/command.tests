@@ -19,6 +19,12 @@ pub const one_guide = "Wrote 1 guide. Open index.html in g.\n"
 pub const two_guides = "Wrote 2 guides. Open index.html in g.\n"
 pub const three_guides = "Wrote 3 guides. Open index.html in g.\n"
 
+// The path inside g of each file that's there, sorted.
+pub fn output_files() -> List<Text> {
+  paths = scenarios.main_host().edit_disk(disk => disk.files.keys())
+  paths.filter_map(path => path.strip_prefix("g/").map(it => copy it)).sorted()
+}
+
 // `path` is inside g.
 pub fn page_at(path: Str) -> List<Text> {
   lines_of(read_file("g/{path}") else panic("no such page"))
