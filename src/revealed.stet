@@ -1,9 +1,9 @@
 // What a reader has been told by a stopping point. A guide is made from this and nothing else, so
 // this is the one place where spoilers are kept out.
-import ./chapters { Stop }
+import ./chapters { Chapter, Stop }
 import ./series { Book, Fact, Series, Verdict }
 
-// The books and the facts are in reading order. Facts of one chapter keep their order in the file.
+// The books, the facts and each fact's verdicts are in reading order.
 pub type Revealed {
   pub readonly title: Text,
   pub readonly stop: Stop,
@@ -33,8 +33,14 @@ pub fn Revealed.at(series: Series, stop: Stop) -> Revealed {
     title: series.title,
     stop,
     books: books.sorted_by(book => book.number),
-    facts: facts.sorted_by(fact => fact.chapter),
+    facts: in_reading_order(facts, fact => fact.chapter),
   }
+}
+
+// The items come in the file's order, and those of one chapter keep it.
+pub fn in_reading_order<T>(take items: List<T>, chapter_of: pure fn(T) -> Chapter) -> List<T> {
+  items.sort_by(item => chapter_of(item))
+  items
 }
 
 // A fact without the verdicts that are still to come.
@@ -56,7 +62,7 @@ fn as_known(fact: Fact, stop: Stop) -> Fact {
   }
 
   verdicts = fact.verdicts.filter(verdict => stop.has_read(verdict.chapter))
-  Fact { ..fact, verdicts: verdicts.sorted_by(verdict => verdict.chapter) }
+  Fact { ..fact, verdicts: in_reading_order(verdicts, verdict => verdict.chapter) }
 }
 
 spec fn is_undisputed(verdict: Verdict, fact: Fact, stop: Stop) -> Bool {

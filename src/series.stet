@@ -75,6 +75,8 @@ pub fn Fact.mentions(self) -> List<Mention> {
 }
 
 // The last verdict decides. This is for a revealed fact, whose verdicts are in reading order.
-pub fn Fact.ruling(self) -> Ruling { @verdicts.last()?.ruling else :right }
+pub fn Fact.deciding_verdict(self) -> read Verdict? { @verdicts.last() }
+
+pub fn Fact.ruling(self) -> Ruling { @deciding_verdict()?.ruling else :right }
 
 pub fn Fact.is_current(self) -> Bool { @ruling() is :right }
