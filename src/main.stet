@@ -3,6 +3,7 @@ import cli
 import io
 import ./output
 import ./series_file { Reading, Remark }
+import ./warnings
 
 // Writes a spoiler-free guide for each stopping point in a series of novels.
 data Options {
@@ -32,12 +33,13 @@ pub fn main() -> u8 {
     return io.report(exit_unreadable, "companion: {e}")
   }
 
-  Reading { series, warnings } = series_file.parse(text) catch mistakes {
+  reading = series_file.parse(text) catch mistakes {
     print_remarks(options.series, mistakes.remarks)
     return exit_mistakes
   }
 
-  print_remarks(options.series, warnings)
+  print_remarks(options.series, warnings.about(reading))
+  Reading { series, .. } = take reading
   output.save(series, options.folder.path()) catch e {
     return match e {
       output.NotOurs(stray) => io.report(

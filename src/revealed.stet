@@ -44,7 +44,7 @@ pub fn in_reading_order<T>(take items: List<T>, chapter_of: pure fn(T) -> Chapte
 }
 
 // A fact without the verdicts that are still to come.
-fn as_known(fact: Fact, stop: Stop) -> Fact {
+pub fn as_known(fact: Fact, stop: Stop) -> Fact {
   claim result.chapter == fact.chapter and result.statement == fact.statement
 
   // It's current until the reader has been told otherwise.

@@ -1,5 +1,6 @@
 import ./testing/page_text { text_of }
 import ./testing/samples { revealed_at }
+import ./warnings
 
 // Returns the mistakes in these lines. The title and a stop come after them.
 fn mistakes_in(lines: [Str]) -> List<Text> {
@@ -98,7 +99,7 @@ test "a name in plain text before it's met gets a warning" {
     "1.4 meet [second Ann|Ann]: A namesake.",
     "1.1 [Ann]: Ann is tall.",
   ]
-  expect parse(lines.join("\n")).warnings == [
+  expect warnings.about(parse(lines.join("\n"))) == [
     Remark { line: 3, message: "warning: this names The Grey Courier, who isn't met until 1.3" },
     Remark { line: 4, message: "warning: this names Hope, who isn't met until 1.3" },
   ]
@@ -107,7 +108,7 @@ test "a name in plain text before it's met gets a warning" {
 // The lines that are warned about, if these come first in the file.
 fn warned_lines(lines: [Str]) -> List<Int> {
   text = lines.join("\n") + "\nseries: S\nstop 9.9\n1.1 meet [Al]: x\n1.1 meet [Bo]: x"
-  parse(text).warnings.filter_map(warning => warning.line)
+  warnings.about(parse(text)).filter_map(warning => warning.line)
 }
 
 test "a name that slips is noticed wherever she has words of her own, once for each line" {
@@ -165,7 +166,7 @@ const mentions = ["[Bo]", "[ BO ]", "[Bo|masked man]", "[second Bo]", `[second B
 const cast_lines = "1.1 meet [Al]: x\n1.1 meet [Bo]: x\n1.1 meet [second Bo|Bo]: x"
 
 fn warnings_for(line: Str) -> List<Remark> {
-  parse("{line}\nseries: S\nstop 1.1\n{cast_lines}").warnings
+  warnings.about(parse("{line}\nseries: S\nstop 1.1\n{cast_lines}"))
 }
 
 test "just the facts whose whole phrase is \"is the\" or \"is really the\" get a warning" {

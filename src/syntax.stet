@@ -164,11 +164,6 @@ fn is_article(word: Str) -> Bool { word is "a" | "an" | "the" }
 // This goes by the text and not the key, since "[Mara] is a [Warden]" mustn't merge the two.
 fn is_identity(phrase: Phrase) -> Bool { key_of(phrase.text) is "is" | "is really" }
 
-// She may have meant this as an identity, or as a title that can pass to someone else.
-pub fn resembles_identity(phrase: Phrase) -> Bool {
-  key_of(phrase.text) is "is the" | "is really the"
-}
-
 pub fn parse_rule(text: Str) -> Rule {
   // Each relation takes three pieces, and the word that joins it to the next is a fourth.
   pieces = parse_prose(text.trim_suffix("."))
@@ -271,6 +266,6 @@ pub fn bracketed(mention: Mention) -> Text {
 }
 
 // Word processors curl apostrophes, and text editors don't.
-fn key_of(text: Str) -> Text {
+pub fn key_of(text: Str) -> Text {
   unicode.name_key(text).replace("’", "'").replace("‘", "'").replace("ʼ", "'")
 }

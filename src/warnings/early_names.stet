@@ -1,17 +1,43 @@
-// Finds a name that she has used in plain text before the reader meets it. That's only worth a
-// warning, since a name such as Hope is also a word.
+// Warns of a name that she has used in plain text before the reader meets it. That isn't a mistake,
+// since a name such as Hope is also a word.
 import unicode
-import ./chapters { Chapter }
-import ./syntax { is_mark }
+import ../chapters { Chapter }
+import ../series { Piece }
+import ../series_file { Reading, Remark }
+import ../syntax { is_mark }
 
-pub data Slip { name: Text, met: Chapter }
+pub fn warnings(reading: Reading) -> List<Remark> {
+  var watchlist = Watchlist {}, remarks = List<Remark>()
+  for fact in reading.series.facts {
+    if fact.statement is :introduction(name, _) { watchlist.add(name.own_text(), fact.chapter) }
+  }
+
+  for passage in reading.passages {
+    for slip in watchlist.slips_in(plain_text(passage.prose), passage.chapter) {
+      message = "this names {slip.name}, who isn't met until {slip.met.short_name()}"
+      remarks.push(Remark { line: passage.line, message })
+    }
+  }
+
+  remarks
+}
+
+// All of her own words. A name that's in brackets has been checked, so it's left out.
+fn plain_text(prose: [Piece]) -> Text {
+  prose
+    .filter_map(piece => match piece {
+      :plain(text) => text
+      :mention(mention) => mention.wording
+    })
+    .join(" ")
+}
+
+data Slip { name: Text, met: Chapter }
 
 // Each name is filed under its words, joined by spaces.
-pub type Watchlist { names: Map<Text, Slip> = Map(), max_words: Size = 0 }
+type Watchlist { names: Map<Text, Slip> = Map(), max_words: Size = 0 }
 
-pub fn Watchlist.new() -> Watchlist { Watchlist {} }
-
-pub fn Watchlist.add(edit self, name: Str, met: Chapter) {
+fn Watchlist.add(edit self, name: Str, met: Chapter) {
   words = words_of(name.trim_prefix("The ").trim_prefix("the "))
   @max_words = max(@max_words, words.size)
 
@@ -21,7 +47,7 @@ pub fn Watchlist.add(edit self, name: Str, met: Chapter) {
 }
 
 // Only a whole name counts, with the same capitals.
-pub fn Watchlist.slips_in(self, text: Str, chapter: Chapter) -> List<Slip> {
+fn Watchlist.slips_in(self, text: Str, chapter: Chapter) -> List<Slip> {
   words = words_of(text)
   var slips = List<Slip>()
   for start in 0..words.size {

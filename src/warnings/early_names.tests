@@ -5,7 +5,7 @@ const later = Chapter { book: 2, number: 1 }
 
 // The names that she's warned of in a note, if those in `met` are safe and those in `unmet` aren't.
 fn warned_of(note: Str, met: [Text], unmet: [Text]) -> List<Text> {
-  var watchlist = Watchlist.new()
+  var watchlist = Watchlist {}
   for name in met { watchlist.add(name, now) }
   for name in unmet { watchlist.add(name, later) }
   watchlist.slips_in(note, now).map(slip => copy slip.name)
