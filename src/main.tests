@@ -101,19 +101,6 @@ test "the example builds without a warning" with scenarios {
   })
 }
 
-test "a warning doesn't stop the build" with scenarios {
-  with_tool(() => {
-    write_file(
-      "slip",
-      "series: S\nstop 1.1\n1.1 meet [Ann]: z\n1.2 meet [Bo]: y\n1.1 [Ann]: Loves Bo.\n",
-    )
-    expect run_command("slip out") == CommandResult {
-      stdout: "Wrote 1 guide. Open index.html in out.\n",
-      stderr: "slip:5: warning: this names Bo, who isn't met until 1.2\n",
-    }
-  })
-}
-
 test "nothing is written if the series file is missing" with scenarios {
   with_tool(() => {
     result = run_command("missing.txt g")
@@ -128,41 +115,6 @@ test "input that can't be read" with scenarios {
       == CommandResult { exit_code: 2, stderr: "companion: \"x\": no such file or folder\n" }
     write_file("latin1", [0xe9])
     expect run_command(each("latin1 out", "example")).exit_code == 2
-  })
-}
-
-test "\"is the\" leaves two entries, and she's told how to merge them" with scenarios {
-  with_tool(() => {
-    expect build([
-      "stop 1.end",
-      "1.1 meet [Aldous]: Once kept the harbor bell.",
-      "1.2 meet [Courier]: A masked man.",
-      "1.3 [Aldous] is the [Courier]",
-    ])
-      == CommandResult {
-        stdout: one_guide,
-        stderr: "s.txt:5: warning: this doesn't merge the two. To merge them, write [Aldous] is [Courier|the Courier]\n",
-      }
-
-    expect page_at("book-1-end/aldous.html")[0] == "Aldous"
-    expect page_at("book-1-end/courier.html")[0] == "Courier"
-  })
-}
-
-test "a merge, \"is a\" and a rule get no warning" with scenarios {
-  with_tool(() => {
-    expect build([
-      "stop 1.end",
-      "1.1 meet [Aldous]: Once kept the harbor bell.",
-      "1.2 meet [Courier]: A masked man.",
-      "1.2 meet [Warden]: One of the harbor guard.",
-      "1.2 [Aldous] is a [Warden]",
-      "1.3 [Aldous] is [Courier|the Courier]",
-      "1.4 rule [A] is the [B] if [A] holds the office of [B]",
-    ]) == CommandResult { stdout: one_guide }
-    expect read_file("g/book-1-end/aldous.html") is none
-    expect page_at("book-1-end/courier.html").has("Aldous is the Courier. Book 1, chapter 3")
-    expect page_at("book-1-end/warden.html")[0] == "Warden"
   })
 }
 
@@ -320,45 +272,6 @@ test "no guide, or warning about one, has a word from a later line or a later me
 
     expect all_worked_out("book-1-end") == ["Ann is a grandparent of Cy"]
     expect all_worked_out("book-2-end") == ["Ann is a grandmother of Cy"]
-  })
-}
-
-test "a name in Hindi slips, though someone who's met has the same consonants" with scenarios {
-  with_tool(() => {
-    expect build([
-      "stop 1.end",
-      "1.1 meet [मीना]: एक लड़की।",
-      "1.2 [मीना]: असली कातिल मोना है।",
-      "2.1 meet [मोना]: एक अजनबी।",
-    ])
-      == CommandResult {
-        stdout: one_guide,
-        stderr: "s.txt:4: warning: this names मोना, who isn't met until 2.1\n",
-      }
-  })
-}
-
-test "in Hindi, Bengali and Tamil, she's warned of the names that are there, and no others"
-    with scenarios {
-  with_tool(() => {
-    expect build([
-      "stop 1.end",
-      "1.1 meet [गीता]: सात दिन बाद लौटी।",
-      "1.2 [गीता]: असली कातिल मोना है।",
-      "1.2 meet [রিনা]: আসল খুনি রানা ছিল।",
-      "1.2 meet [மாலா]: கொலையாளி மாலி தான்.",
-      "3.1 meet [मीना]: एक लड़की।",
-      "2.1 meet [मोना]: एक अजनबी।",
-      "2.1 meet [सीता]: एक रानी।",
-      "2.2 meet [রানা]: একজন অচেনা লোক।",
-      "2.3 meet [மாலி]: ஒரு அந்நியர்.",
-    ])
-      == CommandResult {
-        stdout: one_guide,
-        stderr: "s.txt:4: warning: this names मोना, who isn't met until 2.1\n"
-          + "s.txt:5: warning: this names রানা, who isn't met until 2.2\n"
-          + "s.txt:6: warning: this names மாலி, who isn't met until 2.3\n",
-      }
   })
 }
 

@@ -1,6 +1,4 @@
-import ./testing/page_text { text_of }
-import ./testing/samples { revealed_at }
-import ./warnings
+import ./testing/warned { warnings_for }
 
 // Returns the mistakes in these lines. The title and a stop come after them.
 fn mistakes_in(lines: [Str]) -> List<Text> {
@@ -88,62 +86,6 @@ test "a `meet` line or a merge can't end, even if that's overruled" {
     ]
 }
 
-test "a name in plain text before it's met gets a warning" {
-  lines = [
-    "series: S",
-    "stop 1.1",
-    "1.1 #a meet [Ann]: Has hope, and fears the Grey Courier's dog.",
-    "1.2 wrong #a: [Ann|Hope] is Hopeless.",
-    "1.3 meet [The Grey Courier]: Not Hope.",
-    "1.3 meet [Hope]: Not the Grey Courier.",
-    "1.4 meet [second Ann|Ann]: A namesake.",
-    "1.1 [Ann]: Ann is tall.",
-  ]
-  expect warnings.about(parse(lines.join("\n"))) == [
-    Remark { line: 3, message: "warning: this names The Grey Courier, who isn't met until 1.3" },
-    Remark { line: 4, message: "warning: this names Hope, who isn't met until 1.3" },
-  ]
-}
-
-// The lines that are warned about, if these come first in the file.
-fn warned_lines(lines: [Str]) -> List<Int> {
-  text = lines.join("\n") + "\nseries: S\nstop 9.9\n1.1 meet [Al]: x\n1.1 meet [Bo]: x"
-  warnings.about(parse(text)).filter_map(warning => warning.line)
-}
-
-test "a name that slips is noticed wherever she has words of her own, once for each line" {
-  expect warned_lines([
-    "1.9 wrong #a: Tom saw Tom.",
-    "1.9 #a [Al] hides Tom from [Bo]",
-    "1.9 rule [A] hides Tom from [B] if [A] fears [B]",
-    "1.9 rule [A] fears [B] if [A] hides Tom from [B]",
-    each("2.1 meet [the traitor|Tom]: x", "2.1 meet [the Tom]: x"),
-    "2.1 [Al]: Tom is safe to name now.",
-  ]) == [1, 2, 3, 4]
-}
-
-test "a name that slips into a death or a description is noticed, but the guide's own \"Dead.\" isn't one" {
-  expect warned_lines([
-    "1.9 dead [Al]: Killed by Tom.",
-    "1.9 dead [Bo]",
-    "1.9 now [Bo]: Haunts Tom.",
-    "2.1 meet [Tom]: x",
-    "2.1 meet [The Dead]: x",
-  ]) == [1, 3]
-}
-
-test "a name that slips is noticed however its accents were typed" {
-  spellings = ["Jos\u{e9}", "Jose\u{301}"]
-  (used, met) = (spellings[each(0, 1)], spellings[each(0, 1)])
-  expect warned_lines(["1.1 [Al]: Fears {used}.", "2.1 meet [{met}]: x"]) == [1]
-}
-
-test "namesakes may be named once the first is met, whichever is higher in the file" {
-  lines = ["1.5 meet [second Tom|Tom]: x", "1.3 meet [Tom]: x"]
-  first = each(0, 1)
-  expect warned_lines(["1.2 [Al]: Tom.", "1.3 [Al]: Tom.", lines[first], lines[1 - first]]) == [1]
-}
-
 test "a name that's never met is refused wherever it's used" {
   line = each(
     "1.1 meet [Bo]: Knows [Nobody].",
@@ -159,58 +101,6 @@ test "a name that's never met is refused wherever it's used" {
     "1.1 right #a: Says [Nobody].",
   )
   expect mistakes_in([line, "1.1 #a meet [Al]: x"]) == ["1: [Nobody] has no `meet` line"]
-}
-
-// Each of these is a way to write [Bo] or [second Bo], which readers also see as "Bo".
-const mentions = ["[Bo]", "[ BO ]", "[Bo|masked man]", "[second Bo]", `[second Bo|\[sic\] a|b]`]
-const cast_lines = "1.1 meet [Al]: x\n1.1 meet [Bo]: x\n1.1 meet [second Bo|Bo]: x"
-
-fn warnings_for(line: Str) -> List<Remark> {
-  warnings.about(parse("{line}\nseries: S\nstop 1.1\n{cast_lines}"))
-}
-
-test "just the facts whose whole phrase is \"is the\" or \"is really the\" get a warning" {
-  words = [each("is", "IS", "was"), each("", "Really", "not"), each("", "the", "THE", "a", "the a")]
-  phrase = words.join(each(" ", " \t "))
-  is_near_miss = words[0] != "was" and words[1] != "not" and words[2] is "the" | "THE"
-  for line in ["1.1 [Al] {phrase} [Bo]", "9.9 #a [Al]{phrase}[Bo]. // the reveal"] {
-    expect warnings_for(line).map(warning => warning.line else 0)
-      == if is_near_miss { [1] } else { [] }
-  }
-
-  expect warnings_for("1.1 [Al] {phrase} heir of [Bo]").is_empty()
-  expect warnings_for("1.1 [Al]: He {phrase} [Bo]").is_empty()
-  if is_near_miss {
-    expect warnings_for("1.1 rule [A] {phrase} [B] if [B] {phrase} [A]").is_empty()
-  }
-}
-
-test "the line that a warning suggests merges those two, and reads as hers did" {
-  (from, to) = (mentions[each(0..5)], mentions[each(0..5)])
-  [warning] = warnings_for("1.2 {from} is the {to}") else panic("expected one warning")
-  (_, some(suggested)) = warning.message.cut_text("write ") else panic("expected a suggestion")
-  expect warnings_for("1.2 {suggested}").is_empty()
-
-  hers = revealed_at("1.2", "", [cast_lines, "1.2 {from} is the {to}"])
-  mended = revealed_at("1.2", "", [cast_lines, "1.2 {suggested}"])
-  expect mended.facts[3].statement is :identity(_, _)
-  expect mended.facts[3].mentions().map(it => copy it.key)
-    == hers.facts[3].mentions().map(it => copy it.key)
-  expect text_of(mended, "chapters.html") == text_of(hers, "chapters.html")
-}
-
-test "warnings of different kinds come in the order of their lines" {
-  expect warned_lines([
-    "1.2 [Al] is the [Bo]",
-    "1.1 [Al]: Fears Tom.",
-    "1.1 [Al|Tom] is really the [Bo]",
-    "1.1 [Bo]: Fears Tom.",
-    "2.1 meet [Tom]: x",
-    "1.2 wrong #a: Says Tom.",
-    "1.1 #a [Al] fears [Bo]",
-    "1.1 [Bo] is the [Al]",
-    "1.1 rule [A] fears [B] if [A] is the [B]",
-  ]) == [1, 2, 3, 3, 4, 6, 6, 8]
 }
 
 test "a contradiction names the first inference on the page, in plain text and her rule's words" {

@@ -1,4 +1,96 @@
 import random
+import server/scenarios { CommandResult }
+import ../testing/command { build, one_guide, with_tool }
+import ../testing/warned { warned_lines, warnings_in }
+
+test "a name in plain text before it's met gets a warning" {
+  lines = [
+    "series: S",
+    "stop 1.1",
+    "1.1 #a meet [Ann]: Has hope, and fears the Grey Courier's dog.",
+    "1.2 wrong #a: [Ann|Hope] is Hopeless.",
+    "1.3 meet [The Grey Courier]: Not Hope.",
+    "1.3 meet [Hope]: Not the Grey Courier.",
+    "1.4 meet [second Ann|Ann]: A namesake.",
+    "1.1 [Ann]: Ann is tall.",
+  ]
+  expect warnings_in(lines.join("\n")) == [
+    Remark { line: 3, message: "warning: this names The Grey Courier, who isn't met until 1.3" },
+    Remark { line: 4, message: "warning: this names Hope, who isn't met until 1.3" },
+  ]
+}
+
+test "a name that slips is noticed wherever she has words of her own, once for each line" {
+  expect warned_lines([
+    "1.9 wrong #a: Tom saw Tom.",
+    "1.9 #a [Al] hides Tom from [Bo]",
+    "1.9 rule [A] hides Tom from [B] if [A] fears [B]",
+    "1.9 rule [A] fears [B] if [A] hides Tom from [B]",
+    each("2.1 meet [the traitor|Tom]: x", "2.1 meet [the Tom]: x"),
+    "2.1 [Al]: Tom is safe to name now.",
+  ]) == [1, 2, 3, 4]
+}
+
+test "a name that slips into a death or a description is noticed, but the guide's own \"Dead.\" isn't one" {
+  expect warned_lines([
+    "1.9 dead [Al]: Killed by Tom.",
+    "1.9 dead [Bo]",
+    "1.9 now [Bo]: Haunts Tom.",
+    "2.1 meet [Tom]: x",
+    "2.1 meet [The Dead]: x",
+  ]) == [1, 3]
+}
+
+test "a name that slips is noticed however its accents were typed" {
+  spellings = ["Jos\u{e9}", "Jose\u{301}"]
+  (used, met) = (spellings[each(0, 1)], spellings[each(0, 1)])
+  expect warned_lines(["1.1 [Al]: Fears {used}.", "2.1 meet [{met}]: x"]) == [1]
+}
+
+test "namesakes may be named once the first is met, whichever is higher in the file" {
+  lines = ["1.5 meet [second Tom|Tom]: x", "1.3 meet [Tom]: x"]
+  first = each(0, 1)
+  expect warned_lines(["1.2 [Al]: Tom.", "1.3 [Al]: Tom.", lines[first], lines[1 - first]]) == [1]
+}
+
+test "a name in Hindi slips, though someone who's met has the same consonants" with scenarios {
+  with_tool(() => {
+    expect build([
+      "stop 1.end",
+      "1.1 meet [मीना]: एक लड़की।",
+      "1.2 [मीना]: असली कातिल मोना है।",
+      "2.1 meet [मोना]: एक अजनबी।",
+    ])
+      == CommandResult {
+        stdout: one_guide,
+        stderr: "s.txt:4: warning: this names मोना, who isn't met until 2.1\n",
+      }
+  })
+}
+
+test "in Hindi, Bengali and Tamil, she's warned of the names that are there, and no others"
+    with scenarios {
+  with_tool(() => {
+    expect build([
+      "stop 1.end",
+      "1.1 meet [गीता]: सात दिन बाद लौटी।",
+      "1.2 [गीता]: असली कातिल मोना है।",
+      "1.2 meet [রিনা]: আসল খুনি রানা ছিল।",
+      "1.2 meet [மாலா]: கொலையாளி மாலி தான்.",
+      "3.1 meet [मीना]: एक लड़की।",
+      "2.1 meet [मोना]: एक अजनबी।",
+      "2.1 meet [सीता]: एक रानी।",
+      "2.2 meet [রানা]: একজন অচেনা লোক।",
+      "2.3 meet [மாலி]: ஒரு அந்நியர்.",
+    ])
+      == CommandResult {
+        stdout: one_guide,
+        stderr: "s.txt:4: warning: this names मोना, who isn't met until 2.1\n"
+          + "s.txt:5: warning: this names রানা, who isn't met until 2.2\n"
+          + "s.txt:6: warning: this names மாலி, who isn't met until 2.3\n",
+      }
+  })
+}
 
 const now = Chapter { book: 1, number: 1 }
 const later = Chapter { book: 2, number: 1 }
