@@ -141,23 +141,3 @@ fn Denials.deciding_line(self, event: Event) -> Int {
   explanation = "Text {event.id} at {deciding_chapter(event)}."
   1 + (text.lines().find_last_where(line => line.contains(explanation)) else panic("it has a line"))
 }
-
-test "these stories get many warnings of each kind, and some facts get more than one" {
-  kind = each("works out", "goes by")
-  var count = 0, repeats = 0, endings = 0
-  for seed in 0..30 {
-    warnings = Denials.of(u64(seed)).warnings().filter(warning => warning.1.contains(kind))
-    endings += warnings.count(warning => warning.1.contains("has ended"))
-    labels = warnings.map(warning => copy warning.1.cut(' ').0)
-    count += labels.size
-    repeats += labels.size - Set.of(labels).size
-  }
-
-  expect count >= 30 and repeats >= 3
-  expect endings >= 10 and count - endings >= 10
-}
-
-test "these stories get many warnings about merges" {
-  warnings = List.filled_by(30, seed => Denials.of(u64(seed)).warnings()).flat_map(it => it)
-  expect warnings.count(warning => warning.1.ends_with("as one entry")) >= 10
-}

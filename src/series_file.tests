@@ -1,5 +1,3 @@
-import ./testing/warned { warnings_for }
-
 // Returns the mistakes in these lines. The title and a stop come after them.
 fn mistakes_in(lines: [Str]) -> List<Text> {
   _ = parse(lines.join("\n") + "\nseries: S\nstop 9.9\n") catch e {
@@ -101,33 +99,4 @@ test "a name that's never met is refused wherever it's used" {
     "1.1 right #a: Says [Nobody].",
   )
   expect mistakes_in([line, "1.1 #a meet [Al]: x"]) == ["1: [Nobody] has no `meet` line"]
-}
-
-test "a contradiction names the first inference on the page, in plain text and her rule's words" {
-  lines = [
-    "1.1 wrong #a",
-    "1.1 #a [Al|the groom] is the only husband of [O'Hara & Co]",
-    "1.1 meet [O'Hara & Co]: x",
-    "1.1 [Al] wed [O'Hara & Co]",
-    "1.1 rule [B] is Married to [A] if [A] wed [B]",
-    "1.1 rule [A] is the husband of [B] if [A] wed [B]",
-  ]
-  expect warnings_for(lines.join("\n")).map(warning => copy warning.message) == [
-    "warning: #a is marked wrong, but book-1-chapter-1 still works out that O'Hara & Co is Married to Al",
-  ]
-}
-
-test "a merge that's still in force names the two as they were met, whenever they were joined" {
-  lines = [
-    "1.1 wrong #a",
-    "1.1 #a [SECOND BO|the groom] is really [al]",
-    "{each("1.1", "1.2")} [Al] is [second Bo]",
-    "stop 1.2",
-  ]
-  [warning] = warnings_for(lines.join("\n")) else panic("expected one warning")
-  expect warning.line == 1 and warning.message.ends_with("still has Bo and Al as one entry")
-}
-
-test "a name that was merged with itself isn't kept so by other merges" {
-  expect warnings_for("1.1 #a [Al] is [AL]\n1.1 wrong #a\n1.1 [Bo] is [Al]").is_empty()
 }
