@@ -1,10 +1,11 @@
 import server/scenarios { CommandResult, read_file, run_command, write_file }
-import ../denials { Denials }
 import ../series_file
 import ../site
 import ../testing/command {
   all_worked_out, build, one_guide, page_at, two_guides, with_tool, worked_out,
 }
+import ../testing/denial_maker { Denials }
+import ../testing/denial_model { expected_warnings }
 import ../testing/warned { warnings_for }
 
 // A leftover line
@@ -283,7 +284,9 @@ test "a story gets just the warnings that a model gives, and they change no guid
     result = run_command("s.txt g")
     expect result.exit_code == 0
     expect result.stderr
-      == story.warnings().map(((line, message)) => "s.txt:{line}: warning: {message}\n").join("")
+      == expected_warnings(story)
+        .map(((line, message)) => "s.txt:{line}: warning: {message}\n")
+        .join("")
 
     series = series_file.parse(story.text()).series
     for stop in series.stops {
@@ -298,7 +301,7 @@ test "these stories get many warnings of each kind, and some facts get more than
   kind = each("works out", "goes by")
   var count = 0, repeats = 0, endings = 0
   for seed in 0..30 {
-    warnings = Denials.of(u64(seed)).warnings().filter(warning => warning.1.contains(kind))
+    warnings = expected_warnings(Denials.of(u64(seed))).filter(warning => warning.1.contains(kind))
     endings += warnings.count(warning => warning.1.contains("has ended"))
     labels = warnings.map(warning => copy warning.1.cut(' ').0)
     count += labels.size
@@ -310,6 +313,6 @@ test "these stories get many warnings of each kind, and some facts get more than
 }
 
 test "these stories get many warnings about merges" {
-  warnings = List.filled_by(30, seed => Denials.of(u64(seed)).warnings()).flat_map(it => it)
+  warnings = List.filled_by(30, seed => expected_warnings(Denials.of(u64(seed)))).flat_map(it => it)
   expect warnings.count(warning => warning.1.ends_with("as one entry")) >= 10
 }
