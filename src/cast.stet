@@ -4,7 +4,7 @@ import text_search
 import unicode
 import ./chapters { Chapter }
 import ./family { Gender }
-import ./identities { Join, NameId, main_names }
+import ./merges { Merge, NameId, main_names }
 import ./revealed { Revealed }
 import ./series { Fact, Mention }
 
@@ -17,19 +17,19 @@ pub type Cast {
   pub readonly names: List<Name>,
   ids: Map<Text, NameId>,
   mains: List<NameId>,
-  joins_by_name: List<List<Join>>,
+  merges_by_name: List<List<Merge>>,
   deaths: Map<NameId, Chapter>,    // by entry
   genders: Set<(NameId, Gender)>,  // by entry, which may have been called both
 }
-  claim @mains.size == @names.size and @joins_by_name.size == @names.size
+  claim @mains.size == @names.size and @merges_by_name.size == @names.size
   claim every main in @mains { main < @mains.size and @mains[main] == main }
   claim every key, id in @ids { id < @names.size and introduces(@facts, @names[id], key) }
   claim has_own_files(@names)
-  claim every id, joins in @joins_by_name {
-    every join in joins {
-      (join.alias == id or join.main == id)
-        and join.fact < @facts.size
-        and is_stated(join, @facts[join.fact], @ids)
+  claim every id, merges in @merges_by_name {
+    every merge in merges {
+      (merge.alias == id or merge.main == id)
+        and merge.fact < @facts.size
+        and is_stated(merge, @facts[merge.fact], @ids)
     }
   }
   claim are_first_deaths(@deaths, @facts, @ids, @mains)
@@ -55,10 +55,10 @@ pub spec fn introduces(facts: [Fact], name: Name, key: Str) -> Bool {
 // Which name a mention is of, if the reader has met it.
 pub spec fn Cast.named(self, mention: Mention) -> NameId? { @ids.get(mention.key) }
 
-// Whether the fact holds, if `people` says which person each name belongs to. Only an identity can
+// Whether the fact holds, if `people` says which person each name belongs to. Only a merge can
 // fail to.
 pub spec fn Cast.agrees<T: Exact>(self, fact: Fact, people: [T]) -> Bool {
-  :identity(alias, main) = fact.statement else return true
+  :merge(alias, main) = fact.statement else return true
   a = @named(alias) else return false
   b = @named(main) else return false
   a < people.size and b < people.size and people[a] == people[b]
@@ -74,12 +74,12 @@ pub fn Cast.of(revealed: Revealed) -> Cast {
 
   // Names that the reader believes to be one person have one entry.
   claim every fact in revealed.facts {
-    if fact.statement is :identity(alias, main) and fact.is_current() {
+    if fact.statement is :merge(alias, main) and fact.is_current() {
       result.entry_for(alias) == result.entry_for(main)
     }
   }
 
-  // No others do. However the names are put on two sides, if no believed identity crosses, then no
+  // No others do. However the names are put on two sides, if no believed merge crosses, then no
   // entry does.
   claim every sides: List<Bool> {
     if sides.size == result.names.size
@@ -101,16 +101,16 @@ pub fn Cast.of(revealed: Revealed) -> Cast {
     names.push(Name { text, file_name, introduction: position })
   }
 
-  joins = joins_in(revealed.facts, ids)
-  var joins_by_name = List.filled(names.size, List<Join>())
-  for join in joins {
-    for id in [join.alias, join.main] { joins_by_name[id].push(join) }
+  merges = merges_in(revealed.facts, ids)
+  var merges_by_name = List.filled(names.size, List<Merge>())
+  for merge in merges {
+    for id in [merge.alias, merge.main] { merges_by_name[id].push(merge) }
   }
 
-  mains = main_names(names.size, joins)
+  mains = main_names(names.size, merges)
   deaths = deaths_in(revealed.facts, ids, mains)
   genders = genders_in(revealed.facts, ids, mains)
-  Cast { facts: proof_only(revealed.facts), names, ids, mains, joins_by_name, deaths, genders }
+  Cast { facts: proof_only(revealed.facts), names, ids, mains, merges_by_name, deaths, genders }
 }
 
 fn deaths_in(facts: [Fact], ids: Map<Text, NameId>, mains: [NameId]) -> Map<NameId, Chapter> {
@@ -142,26 +142,26 @@ fn genders_in(facts: [Fact], ids: Map<Text, NameId>, mains: [NameId]) -> Set<(Na
   genders
 }
 
-fn joins_in(facts: [Fact], ids: Map<Text, NameId>) -> List<Join> {
-  // Each join is an identity that the reader has been told and still believes, and none is missed.
-  claim every join in result {
-    join.fact < facts.size and is_stated(join, facts[join.fact], ids)
+fn merges_in(facts: [Fact], ids: Map<Text, NameId>) -> List<Merge> {
+  // Each merge is one that the reader has been told and still believes, and none is missed.
+  claim every merge in result {
+    merge.fact < facts.size and is_stated(merge, facts[merge.fact], ids)
   }
 
   claim every position, fact in facts {
-    if fact.statement is :identity(_, _) and fact.is_current() {
-      any join in result { join.fact == position }
+    if fact.statement is :merge(_, _) and fact.is_current() {
+      any merge in result { merge.fact == position }
     }
   }
 
-  var joins = List<Join>()
+  var merges = List<Merge>()
   for position, fact in facts {
-    if fact.statement is :identity(alias, main) and fact.is_current() {
-      joins.push(Join { alias: look_up(ids, alias), main: look_up(ids, main), fact: position })
+    if fact.statement is :merge(alias, main) and fact.is_current() {
+      merges.push(Merge { alias: look_up(ids, alias), main: look_up(ids, main), fact: position })
     }
   }
 
-  joins
+  merges
 }
 
 spec fn are_first_deaths(
@@ -208,9 +208,9 @@ spec fn who_is_called(fact: Fact, ids: Map<Text, NameId>, mains: [NameId]) -> (N
   (try mains.get(try ids.get(relation.from.key)), try family.gender_said_by(relation.phrase.key))
 }
 
-spec fn is_stated(join: Join, fact: Fact, ids: Map<Text, NameId>) -> Bool {
-  :identity(alias, main) = fact.statement else return false
-  fact.is_current() and ids.get(alias.key) == join.alias and ids.get(main.key) == join.main
+spec fn is_stated(merge: Merge, fact: Fact, ids: Map<Text, NameId>) -> Bool {
+  :merge(alias, main) = fact.statement else return false
+  fact.is_current() and ids.get(alias.key) == merge.alias and ids.get(main.key) == merge.main
 }
 
 fn look_up(ids: Map<Text, NameId>, mention: Mention) -> NameId {
@@ -329,7 +329,7 @@ pub fn Cast.file_of(self, id: NameId) -> Str {
 }
 
 // The fewest revealed facts that show two names to be one person.
-pub fn Cast.facts_joining(self, start: NameId, goal: NameId) -> List<Size> {
+pub fn Cast.facts_merging(self, start: NameId, goal: NameId) -> List<Size> {
   require @entry_of(start) == @entry_of(goal)
 
   claim @shows_same(result, start, goal)
@@ -340,12 +340,12 @@ pub fn Cast.facts_joining(self, start: NameId, goal: NameId) -> List<Size> {
   loop {
     invariant every reached, route in routes { @shows_same(route, start, reached) }
 
-    name = waiting.pop_front() else panic("the names in an entry are joined")
+    name = waiting.pop_front() else panic("the names in an entry are merged")
     if name == goal { return routes[name] }
-    for join in @joins_by_name[name] {
-      other = if join.alias == name { join.main } else { join.alias }
+    for merge in @merges_by_name[name] {
+      other = if merge.alias == name { merge.main } else { merge.alias }
       if routes.has(other) { continue }
-      routes[other] = routes[name] + [join.fact]
+      routes[other] = routes[name] + [merge.fact]
       waiting.push_back(other)
     }
   }

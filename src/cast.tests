@@ -58,10 +58,10 @@ test "no file takes a name that a guide or Windows keeps for itself" {
   expect files_for([stem, "{stem}!"]) == ["{stem}_1.html", "{stem}_2.html"]
 }
 
-test "two names are shown to be one by the fewest joins" {
-  joins = ["[A] is [B]", "[A] is [C]", "[C] is [D]", "[D] is [E]", "[B] is [E]"]
-  cast = Cast.of(revealed_at("1.1", "A B C D E", ["1.1 " + joins.join("\n1.1 ")]))
-  expect cast.facts_joining(0, 4) == [5, 9]
+test "two names are shown to be one by the fewest merges" {
+  merges = ["[A] is [B]", "[A] is [C]", "[C] is [D]", "[D] is [E]", "[B] is [E]"]
+  cast = Cast.of(revealed_at("1.1", "A B C D E", ["1.1 " + merges.join("\n1.1 ")]))
+  expect cast.facts_merging(0, 4) == [5, 9]
 }
 
 // What Al has been called by chapters 1.1, 1.2 and 1.3.
@@ -74,7 +74,7 @@ test "a word counts from its own chapter, and words of both kinds count for neit
     == [none, :man, none]
 }
 
-test "a word under another name counts while the two are joined" {
+test "a word under another name counts while the two are merged" {
   expect genders_of_al([
     "1.1 [Mask] is the niece of [Bo]",
     each("1.2 #mask [Mask] is [Al]", "1.2 #mask [Al] is [Mask]"),

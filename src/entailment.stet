@@ -3,7 +3,7 @@
 // job, and these are the terms of its claims.
 import ./cast { Cast }
 import ./family
-import ./identities { NameId }
+import ./merges { NameId }
 import ./series { Fact, Placeholder, Relation, Rule }
 
 // One way that things could stand. `people` says who each name belongs to, and each of the `ties`
@@ -69,7 +69,7 @@ pub spec fn World.knows_family_words(self) -> Bool {
 
 pub spec fn World.bears_out(self, fact: Fact, cast: Cast) -> Bool {
   match fact.statement {
-    :identity(_, _) => cast.agrees(fact, @people)
+    :merge(_, _) => cast.agrees(fact, @people)
     :relationship(relation) => cast.named(relation.from) is some(from)
       and cast.named(relation.to) is some(to)
       and @relates(relation.phrase.key, from, to)

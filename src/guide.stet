@@ -3,9 +3,9 @@ import markup
 import unicode
 import ./cast { Cast, index_key }
 import ./chapters { Chapter }
-import ./identities { NameId }
 import ./inference { Inference, infer }
 import ./layout { File, section, sublist }
+import ./merges { NameId }
 import ./revealed { Revealed }
 import ./series { Fact, Mention, Piece, Placeholder, Relation, Rule, Statement, Verdict }
 
@@ -283,7 +283,7 @@ fn Guide.part_for(self, fact: Fact, entry: NameId) -> Part {
   (part, subjects): (Part, List<Mention>) = match fact.statement {
     :introduction(subject, _) | :note(subject, _) | :death(subject, _) | :description(subject, _) =>
       (:about, [subject])
-    :identity(alias, main) => (:names, [alias, main])
+    :merge(alias, main) => (:names, [alias, main])
     :relationship(relation) => (:relationships, [relation.from, relation.to])
     :rule(_) => (:about, [])
   }
@@ -319,7 +319,7 @@ fn Guide.sentence(self, statement: Statement, heading: NameId?) -> Html {
     :introduction(subject, prose) | :note(subject, prose) | :description(subject, prose) =>
       @note(subject, @prose(prose), heading)
     :death(subject, prose) => @note(subject, "Dead.{@after_space(prose)}", heading)
-    :identity(alias, main) => "{@mention(alias)} is {@mention(main)}."
+    :merge(alias, main) => "{@mention(alias)} is {@mention(main)}."
     :relationship(Relation { from, phrase, to }) => "{@mention(from)}{phrase.text}{@mention(to)}."
     :rule(rule) => "{rule_sentence(rule)}"
   }

@@ -116,13 +116,13 @@ fn unmasking(stop: Str) -> Revealed {
   ])
 }
 
-test "two identities are separate until they're joined" {
+test "two names are separate until they're merged" {
   expect files(unmasking("1.1"))
     == files(revealed_at("1.1", "Al Courier", ["1.1 [Courier]: Limps."]))
   expect page_names(unmasking("1.1")) == ["index.html", "chapters.html", "al.html", "courier.html"]
 }
 
-test "joined identities are one entry, and the index points to it" {
+test "merged names are one entry, and the index points to it" {
   expect page_names(unmasking("1.2")) == ["index.html", "chapters.html", "al.html"]
   expect text_of(unmasking("1.2"), "index.html")
     == ["Index", "A", "Al: Someone.", "C", "Courier: see Al"]
@@ -138,7 +138,7 @@ test "joined identities are one entry, and the index points to it" {
   expect not files(unmasking("1.2")).any(file => file.contents.contains("courier.html"))
 }
 
-test "a mistaken identity splits again" {
+test "a mistaken merge splits again" {
   expect page_names(unmasking("1.3")) == ["index.html", "chapters.html", "al.html", "courier.html"]
   expect text_of(unmasking("1.3"), "al.html") == [
     "Al",
@@ -194,7 +194,7 @@ test "an inferred relationship is on both pages, with the facts behind it" {
   ]
 }
 
-test "the chapter that joins two identities lists the join, and so does the one that undoes it" {
+test "the chapter that merges two names lists the merge, and so does the one that undoes it" {
   expect text_of(unmasking("1.2"), "chapters.html").last_items(2)
     == ["Book 1, chapter 2", "Courier is Al."]
   expect text_of(unmasking("1.3"), "chapters.html").last_items(5) == [

@@ -4,7 +4,7 @@ part search, proofs/inference
 import ./cast { Cast }
 import ./entailment { Roles, World, are_current, follows, is_in_force }
 import ./family
-import ./identities { NameId }
+import ./merges { NameId }
 import ./revealed { Revealed }
 import ./series { Phrase, Placeholder, Relation, Rule }
 
@@ -73,7 +73,7 @@ pub fn infer(revealed: Revealed, cast: Cast) -> List<Inference> {
         facts: [position],
       })
       :rule(rule) => web.add_rule(rule, [position])
-      :introduction(_, _) | :note(_, _) | :death(_, _) | :description(_, _) | :identity(_, _) => {}
+      :introduction(_, _) | :note(_, _) | :death(_, _) | :description(_, _) | :merge(_, _) => {}
     }
   }
 
@@ -262,8 +262,8 @@ fn Web.conclude(self, trigger: Trigger, found: Match) -> Inference? {
     invariant are_current(@cast, facts) and includes(facts, trigger.facts)
     invariant every used in found.uses[..done] { found.is_settled(used, conclusion, @cast, facts) }
 
-    joining = @cast.facts_joining(name, @name_in(conclusion, found, letter))
-    facts.extend(joining)
+    merging = @cast.facts_merging(name, @name_in(conclusion, found, letter))
+    facts.extend(merging)
   }
 
   spec gathered = facts

@@ -58,7 +58,7 @@ test "what's stated isn't inferred, and nobody is related to themselves" {
   ]).is_empty()
 }
 
-test "an inference through an alias waits for each join, and cites them" {
+test "an inference through an alias waits for each merge, and cites them" {
   lines = [
     chain,
     "1.2 [Al] serves [Mask]",
@@ -70,7 +70,7 @@ test "an inference through an alias waits for each join, and cites them" {
   expect inferred_at("1.5", lines) == ["Al serves Cy: 1.1 1.2 1.3 1.4 1.5"]
 }
 
-test "a join is cited only if the inference needs it" {
+test "a merge is cited only if the inference needs it" {
   lines = [
     chain,
     "1.2 [Al] serves [Mask]",
@@ -126,7 +126,7 @@ test "cousins and in-laws" {
     == ["Al is a father-in-law of Cy: 1.2 1.3"]
 }
 
-test "the children of two identities become siblings when those are joined" {
+test "the children of two names become siblings when those are merged" {
   lines = [
     "1.2 [Al] is the father of [Bo]",
     "1.3 [Mask] is the father of [Cy]",

@@ -20,7 +20,7 @@ pub type Statement =
   | note(Mention, Prose)
   | death(Mention, Prose)  // The prose may be empty.
   | description(Mention, Prose)
-  | identity(alias: Mention, main: Mention)
+  | merge(alias: Mention, main: Mention)
   | relationship(Relation<Mention>)
   | rule(Rule)
 
@@ -57,7 +57,7 @@ pub fn Statement.pieces(self) -> Prose {
       | :note(subject, prose)
       | :death(subject, prose)
       | :description(subject, prose) => [Piece.mention(subject)] + prose
-    :identity(alias, main) => [:mention(alias), :mention(main)]
+    :merge(alias, main) => [:mention(alias), :mention(main)]
     :relationship(Relation { from, phrase, to }) => [
       :mention(from),
       :plain(phrase.text),

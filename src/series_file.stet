@@ -168,7 +168,7 @@ fn Draft.attach_verdicts(edit self) {
     }
 
     if verdict.ruling is :ended
-        and @facts[position].statement is :introduction(_, _) | :identity(_, _) {
+        and @facts[position].statement is :introduction(_, _) | :merge(_, _) {
       @refuse(line, "#{label} can't end, since it introduces or merges a name")
     }
 

@@ -32,7 +32,7 @@ pub table SyntaxError | message: Str {
   bad_rule            | "expected `rule [A] words [C] if [A] words [B] and [B] words [C]`"
   bad_placeholder     | "a rule has letters from [A] to [Z] in place of names, and two different ones in each part"
   unbound_placeholder | "both letters before `if` have to appear after it too"
-  identity_in_rule    | "a rule can't say that one person is another"
+  merge_in_rule       | "a rule can't say that one person is another"
   bad_fact            | "expected `[Name]: text`, `[Alias] is [Name]` or `[Name] some words [Name]`"
 }
 
@@ -132,8 +132,8 @@ fn parse_statement(text: Str) -> Statement {
   if subject_and_text(pieces) is some((subject, prose)) { return :note(subject, prose) }
 
   relation = parse_relation(parse_prose(text.trim_suffix("."))) else fail SyntaxError.bad_fact
-  if is_identity(relation.phrase) {
-    :identity(relation.from, relation.to)
+  if is_merge(relation.phrase) {
+    :merge(relation.from, relation.to)
   } else {
     :relationship(relation)
   }
@@ -162,7 +162,7 @@ fn phrase_key(text: Str) -> Text {
 fn is_article(word: Str) -> Bool { word is "a" | "an" | "the" }
 
 // This goes by the text and not the key, since "[Mara] is a [Warden]" mustn't merge the two.
-fn is_identity(phrase: Phrase) -> Bool { key_of(phrase.text) is "is" | "is really" }
+fn is_merge(phrase: Phrase) -> Bool { key_of(phrase.text) is "is" | "is really" }
 
 pub fn parse_rule(text: Str) -> Rule {
   // Each relation takes three pieces, and the word that joins it to the next is a fourth.
@@ -191,7 +191,7 @@ pub fn parse_rule(text: Str) -> Rule {
 
 fn parse_pattern(pieces: [Piece]) -> Relation<Placeholder> {
   relation = parse_relation(pieces) else fail SyntaxError.bad_rule
-  if is_identity(relation.phrase) { fail SyntaxError.identity_in_rule }
+  if is_merge(relation.phrase) { fail SyntaxError.merge_in_rule }
 
   from = parse_placeholder(relation.from)
   to = parse_placeholder(relation.to)

@@ -41,7 +41,7 @@ test "a new description needs its text" {
 
 test "two names for one person" {
   expect statement_of(each("[Courier] is [Al]", "[Courier] is really [Al]."))
-    == :identity(name("Courier"), name("Al"))
+    == :merge(name("Courier"), name("Al"))
 }
 
 test "any other words between two names are a relationship" {
@@ -75,9 +75,7 @@ test "each mistake in a rule is named" {
   expect parse_rule(
     each("[A] x [C] if [A] y [B]", "[C] x [B] if [A] y [B]")
   ) fails :unbound_placeholder
-  expect parse_rule(
-    each("[A] is [B] if [A] y [B]", "[A] x [B] if [A] is [B]")
-  ) fails :identity_in_rule
+  expect parse_rule(each("[A] is [B] if [A] y [B]", "[A] x [B] if [A] is [B]")) fails :merge_in_rule
 }
 
 test "a label, and verdicts on it" {

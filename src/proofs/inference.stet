@@ -138,7 +138,7 @@ proof fn conclusion_follows(
   prove every world: World {
     if world.fits(cast, facts) { world.relates(rule.conclusion.phrase.key, from, to) }
   } by {
-    // A world that fits all the facts has the rule, each link, and each join that the match needs.
+    // A world that fits all the facts has the rule, each link, and each merge that the match needs.
     prove world.fits(cast, trigger.facts)
     prove world.obeys(rule, cast, is_hers)
     prove every link in found.links { world.fits(cast, links[link].facts) }

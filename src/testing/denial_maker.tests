@@ -31,7 +31,7 @@ pub fn Denials.of(seed: u64) -> Denials {
     }
   }
 
-  // These join two names that are already one person, or a name and itself.
+  // These merge two names that are already one person, or a name and itself.
   for merge in current.filter(event => event.kind is :same) {
     alias = any_name(edit rng, model, model.person[merge.a])
     events.push(denied(edit rng, events, :same, alias, merge.b))

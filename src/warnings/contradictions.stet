@@ -3,8 +3,8 @@
 import ../cast { Cast }
 import ../chapters { Chapter, Stop }
 import ../family
-import ../identities { NameId }
 import ../inference { Inference, infer }
+import ../merges { NameId }
 import ../revealed { Revealed, as_known, in_reading_order }
 import ../series { Fact, Mention, Relation, Ruling }
 import ../series_file { Reading, Remark, Source }
@@ -66,7 +66,7 @@ fn Denial.at(stop: Stop, fact: Fact, source: Source) -> Denial? {
   label = try source.label
   denied: Denied = match fact.statement {
     :relationship(relation) => :relationship(relation)
-    :identity(alias, main) => :merge(alias, main)
+    :merge(alias, main) => :merge(alias, main)
     :introduction(_, _) | :note(_, _) | :death(_, _) | :description(_, _) | :rule(_) => return none
   }
 

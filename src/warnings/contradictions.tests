@@ -259,7 +259,7 @@ test "she's told if a struck-out merge leaves the two merged" with scenarios {
   })
 }
 
-test "a merge that's still in force names the two as they were met, whenever they were joined" {
+test "a merge that's still in force names the two as they were met, whenever they were merged" {
   lines = [
     "1.1 wrong #a",
     "1.1 #a [SECOND BO|the groom] is really [al]",

@@ -66,7 +66,7 @@ test "the line that a warning suggests merges those two, and reads as hers did" 
 
   hers = revealed_at("1.2", "", [cast_lines, "1.2 {from} is the {to}"])
   mended = revealed_at("1.2", "", [cast_lines, "1.2 {suggested}"])
-  expect mended.facts[3].statement is :identity(_, _)
+  expect mended.facts[3].statement is :merge(_, _)
   expect mended.facts[3].mentions().map(it => copy it.key)
     == hers.facts[3].mentions().map(it => copy it.key)
   expect text_of(mended, "chapters.html") == text_of(hers, "chapters.html")
