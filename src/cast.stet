@@ -1,9 +1,8 @@
 // The names that a reader has met: their entries, their files, their order in the index, who's
 // dead, and who has been called a man or a woman.
-import text_search
-import unicode
 import ./chapters { Chapter }
 import ./family { Gender }
+import ./file_names { is_taken, unused_file_name }
 import ./merges { Merge, NameId, main_names }
 import ./revealed { Revealed }
 import ./series { Fact, Mention }
@@ -365,86 +364,4 @@ pub spec fn Cast.shows_same(self, positions: [Size], a: NameId, b: NameId) -> Bo
 // What a guide prints for a mention. A name reads as it did when it was met.
 pub fn Cast.wording_of(self, mention: Mention) -> Text {
   mention.wording else @names[@id_of(mention)].text
-}
-
-pub fn Cast.in_index_order(self) -> List<NameId> {
-  keys = @names.map(name => index_key(name.text))
-  List.filled_by(@names.size, id => NameId(id)).sorted_by(id => keys[id][..])
-}
-
-// An index ignores case, accents, opening punctuation and a leading "The".
-pub fn index_key(name: Str) -> Text {
-  folded = text_search.fold(name)
-  without_opening_marks(without_opening_marks(folded).trim_prefix("the "))
-}
-
-fn without_opening_marks(text: Str) -> Str {
-  unicode.split_prefix_where(text, unicode.is_punctuation_or_symbol).1
-}
-
-// This is well inside every file system's limit, and leaves room for the folders above it.
-const max_stem_bytes = 60
-
-// The first to be met gets the plain name, so a number never hints at a namesake who's yet to come.
-// A stem has no underscore, so a numbered name can't be another's plain one.
-fn unused_file_name(name: Str, edit stem_counts: Map<Text, Int>) -> Text {
-  proved require every _, count in stem_counts { count >= 0 }
-
-  claim every _, count in stem_counts { count >= 0 }
-  claim result != "index.html" and result != "chapters.html"
-  claim is_taken(result, stem_counts) and not is_taken(result, old stem_counts)
-  claim every other: Text {
-    if is_taken(other, old stem_counts) { is_taken(other, stem_counts) }
-  }
-
-  stem = file_stem(name)
-  edit count = stem_counts.get_or_insert(stem, 0)
-  count += 1
-
-  // The name that's returned reads back as just this stem and this count.
-  prove not stem.has('_')
-  if count == 1 and not is_reserved(stem) { "{stem}.html" } else { "{stem}_{count}.html" }
-}
-
-// Whether the name is one that these counts have already given out.
-spec fn is_taken(file_name: [u8], stem_counts: Map<Text, Int>) -> Bool {
-  any stem, count in stem_counts {
-    not stem.has('_') and any number in 1..=count { is_numbered(file_name, stem, number) }
-  }
-}
-
-spec fn is_numbered(file_name: [u8], stem: [u8], number: Int) -> Bool {
-  file_name == stem + "_" + signed_decimal(number) + ".html"
-    or (number == 1 and file_name == stem + ".html")
-}
-
-proof fn numbering_is_unique(file_name: [u8], a: [u8], m: Int, b: [u8], n: Int) {
-  about is_numbered(file_name, a, m), is_numbered(file_name, b, n)
-
-  require not a.has('_'), not b.has('_'), is_numbered(file_name, a, m), is_numbered(file_name, b, n)
-
-  claim a == b and m == n
-}
-
-// Uses only a to z, digits and hyphens, which every file system and web server treats alike.
-fn file_stem(name: Str) -> Text {
-  claim every byte in result.bytes { byte is 'a'..='z' | '0'..='9' | '-' }
-
-  var stem = ""
-  for byte in text_search.fold(name).bytes {
-    if byte is 'a'..='z' | '0'..='9' {
-      stem.push(byte)
-    } else if not stem.is_empty() and not stem.ends_with("-") {
-      stem.push('-')
-    }
-  }
-
-  short = stem.first_bytes(max_stem_bytes).trim_suffix("-")
-  if short.is_empty() { "entry" } else { short }
-}
-
-// Windows keeps some names for devices, and a guide has pages of its own.
-fn is_reserved(stem: Str) -> Bool {
-  stem is "index" | "chapters" | "con" | "prn" | "aux" | "nul"
-    or (stem.size == 4 and stem[..3] is "com" | "lpt" and stem[3].is_digit())
 }

@@ -1,8 +1,8 @@
 // The pages of one guide. This module is never given the series, but only what has been revealed.
 import markup
-import unicode
-import ./cast { Cast, index_key }
+import ./cast { Cast }
 import ./chapters { Chapter }
+import ./index_order { in_index_order, initial }
 import ./inference { Inference, infer }
 import ./layout { File, section, sublist }
 import ./merges { NameId }
@@ -147,17 +147,12 @@ fn Guide.index_page(self) -> File {
 
   descriptions = @descriptions()
   var sections = List<Html>()
-  for names in @cast.in_index_order().chunks_by(id => initial(@cast.names[id].text)) {
+  for names in in_index_order(@cast.names).chunks_by(id => initial(@cast.names[id].text)) {
     items = names.map(id => @index_item(id, descriptions.get(id)))
     sections.push(section(initial(@cast.names[names[0]].text), items))
   }
 
   @page("index.html", "Index", "{sections}")
-}
-
-fn initial(name: Str) -> Text {
-  first = index_key(name).char_list().first() else return "#"
-  if unicode.is_letter(first) { "{unicode.upper_char(first)}" } else { "#" }
 }
 
 fn Guide.index_item(self, id: NameId, description: Size?) -> Html {

@@ -101,7 +101,7 @@ fn Reader.chapters_page(self) -> List<Text> {
   page
 }
 
-// guide.tests and cast.tests check the order.
+// guide.tests and index_order.tests check the order.
 fn Reader.index_items(self) -> List<Text> {
   @known
     .filter(event => event.kind is :meet)

@@ -1,4 +1,5 @@
 // Makes a small series from a few lines, for a test.
+import ../cast { Cast }
 import ../chapters { Stop }
 import ../revealed { Revealed }
 import ../series { Series }
@@ -14,4 +15,10 @@ pub fn stop_at(text: Str) -> Stop { Stop.parse(text) else panic("not a stop") }
 
 pub fn revealed_at(stop: Str, names: Str, lines: [Str]) -> Revealed {
   Revealed.at(series_with(names, lines), stop_at(stop))
+}
+
+// A cast of just these names, met in this order.
+pub fn cast_of(names: [Str]) -> Cast {
+  lines = names.map(name => "1.1 meet [{name}]: x").join("\n")
+  Cast.of(revealed_at("1.1", "", [lines]))
 }
