@@ -1,5 +1,6 @@
-// The names that a reader has met: their entries, their files, their order in the index, who's
-// dead, and who has been called a man or a woman.
+// The names that a reader has met, and the entry that each belongs to.
+part cast/deaths, cast/genders
+
 import ./chapters { Chapter }
 import ./family { Gender }
 import ./file_names { is_taken, unused_file_name }
@@ -112,35 +113,6 @@ pub fn Cast.of(revealed: Revealed) -> Cast {
   Cast { facts: proof_only(revealed.facts), names, ids, mains, merges_by_name, deaths, genders }
 }
 
-fn deaths_in(facts: [Fact], ids: Map<Text, NameId>, mains: [NameId]) -> Map<NameId, Chapter> {
-  claim are_first_deaths(result, facts, ids, mains)
-
-  var deaths = Map<NameId, Chapter>()
-  for fact in facts {
-    if fact.statement is :death(subject, _) and fact.is_current() {
-      edit first = deaths.get_or_insert(mains[look_up(ids, subject)], fact.chapter)
-      if fact.chapter < first { first = fact.chapter }
-    }
-  }
-
-  deaths
-}
-
-fn genders_in(facts: [Fact], ids: Map<Text, NameId>, mains: [NameId]) -> Set<(NameId, Gender)> {
-  claim are_all_said(result, facts, ids, mains)
-
-  var genders = Set<(NameId, Gender)>()
-  for fact in facts {
-    if fact.statement is :relationship(relation)
-        and fact.is_current()
-        and family.gender_said_by(relation.phrase.key) is some(gender) {
-      genders.add((mains[look_up(ids, relation.from)], gender))
-    }
-  }
-
-  genders
-}
-
 fn merges_in(facts: [Fact], ids: Map<Text, NameId>) -> List<Merge> {
   // Each merge is one that the reader has been told and still believes, and none is missed.
   claim every merge in result {
@@ -163,50 +135,6 @@ fn merges_in(facts: [Fact], ids: Map<Text, NameId>) -> List<Merge> {
   merges
 }
 
-spec fn are_first_deaths(
-  deaths: Map<NameId, Chapter>,
-  facts: [Fact],
-  ids: Map<Text, NameId>,
-  mains: [NameId],
-) -> Bool {
-  (every entry, first in deaths {
-    any fact in facts {
-      who_dies(fact, ids, mains) == entry and fact.chapter == first
-    }
-  })
-    and every fact in facts {
-      if who_dies(fact, ids, mains) is some(entry) {
-        deaths.get(entry) is some(first) and first <= fact.chapter
-      }
-    }
-}
-
-spec fn who_dies(fact: Fact, ids: Map<Text, NameId>, mains: [NameId]) -> NameId? {
-  :death(subject, _) = fact.statement else return none
-  if fact.is_current() { mains.get(try ids.get(subject.key)) } else { none }
-}
-
-// The facts say each of these, and no others.
-spec fn are_all_said(
-  genders: Set<(NameId, Gender)>,
-  facts: [Fact],
-  ids: Map<Text, NameId>,
-  mains: [NameId],
-) -> Bool {
-  (every said in genders {
-    any fact in facts { who_is_called(fact, ids, mains) == said }
-  })
-    and every fact in facts {
-      if who_is_called(fact, ids, mains) is some(said) { genders.has(said) }
-    }
-}
-
-spec fn who_is_called(fact: Fact, ids: Map<Text, NameId>, mains: [NameId]) -> (NameId, Gender)? {
-  :relationship(relation) = fact.statement else return none
-  if not fact.is_current() { return none }
-  (try mains.get(try ids.get(relation.from.key)), try family.gender_said_by(relation.phrase.key))
-}
-
 spec fn is_stated(merge: Merge, fact: Fact, ids: Map<Text, NameId>) -> Bool {
   :merge(alias, main) = fact.statement else return false
   fact.is_current() and ids.get(alias.key) == merge.alias and ids.get(main.key) == merge.main
@@ -226,96 +154,6 @@ pub fn Cast.id_of(self, mention: Mention) -> NameId {
 pub fn Cast.entry_of(self, id: NameId) -> NameId { @mains[id] }
 
 pub fn Cast.entry_for(self, mention: Mention) -> NameId { @entry_of(@id_of(mention)) }
-
-// The earliest chapter with a current `dead` line under any name of this one's entry.
-pub fn Cast.death_of(self, id: NameId) -> Chapter? {
-  // Nobody is dead without such a line, and no such line is missed.
-  claim if result is some(first) {
-    any fact in @facts { @says_is_dead(fact, id) and fact.chapter == first }
-  }
-
-  claim every fact in @facts {
-    if @says_is_dead(fact, id) { result is some(first) and first <= fact.chapter }
-  }
-
-  @deaths.get(@entry_of(id))
-}
-
-spec fn Cast.says_is_dead(self, fact: Fact, id: NameId) -> Bool {
-  fact.is_current()
-    and fact.statement is :death(subject, _)
-    and @named(subject) is some(name)
-    and @mains.get(name) == @mains.get(id)
-}
-
-pub fn Cast.is_dead(self, id: NameId) -> Bool { @death_of(id) is not none }
-
-// The entries whose deaths have ended a relationship with this key. A death only ends a marriage.
-pub fn Cast.ending_deaths(self, key: Str, from: NameId, to: NameId) -> List<NameId> {
-  claim result.is_empty() == not @is_ended_by_death(key, from, to)
-
-  // A marriage is ended by whoever died first, and never by someone who outlived it.
-  claim every entry in result { entry == @entry_of(from) or entry == @entry_of(to) }
-  claim if family.is_marriage(key) {
-    result.has(@entry_of(from)) == @dies_no_later(from, to)
-      and result.has(@entry_of(to)) == @dies_no_later(to, from)
-  }
-
-  var dead = List<NameId>()
-  for (id, other) in [(from, to), (to, from)] {
-    if @is_first_to_die(id, other) and family.is_marriage(key) { dead.push_unique(@entry_of(id)) }
-  }
-
-  dead
-}
-
-// If they die in the same chapter, both are.
-fn Cast.is_first_to_die(self, id: NameId, other: NameId) -> Bool {
-  claim result == @dies_no_later(id, other)
-
-  own = @death_of(id) else return false
-  own <= (@death_of(other) else return true)
-}
-
-// A current line says that this one is dead, and none from an earlier chapter says so of the other.
-spec fn Cast.dies_no_later(self, id: NameId, other: NameId) -> Bool {
-  any death in @facts {
-    @says_is_dead(death, id) and every fact in @facts {
-      if @says_is_dead(fact, other) { death.chapter <= fact.chapter }
-    }
-  }
-}
-
-pub spec fn Cast.is_ended_by_death(self, key: Str, from: NameId, to: NameId) -> Bool {
-  opaque
-  family.is_marriage(key)
-    and any fact in @facts { @says_is_dead(fact, from) or @says_is_dead(fact, to) }
-}
-
-// What the current relationships call this one's entry, under any name. It's none if they have
-// words of both kinds, or of neither.
-pub fn Cast.gender_of(self, id: NameId) -> Gender? {
-  claim (result == :man) == (@is_called(id, :man) and not @is_called(id, :woman))
-  claim (result == :woman) == (@is_called(id, :woman) and not @is_called(id, :man))
-
-  entry = @entry_of(id)
-  match (@genders.has((entry, :man)), @genders.has((entry, :woman))) {
-    (true, false) => :man
-    (false, true) => :woman
-    else => none
-  }
-}
-
-// A revealed, current relationship starts with a name of this one's entry, and has such a word.
-pub spec fn Cast.is_called(self, id: NameId, gender: Gender) -> Bool {
-  any fact in @facts {
-    fact.is_current()
-      and fact.statement is :relationship(relation)
-      and family.gender_said_by(relation.phrase.key) == gender
-      and @named(relation.from) is some(name)
-      and @mains.get(name) == @mains.get(id)
-  }
-}
 
 // The page that a name's facts are on, and that its links lead to.
 pub fn Cast.file_of(self, id: NameId) -> Str {
