@@ -1,12 +1,14 @@
 // The names that a reader has met, and the entry that each belongs to.
-part cast/deaths, cast/genders
+part cast/deaths, cast/genders, cast/merges
 
 import ./chapters { Chapter }
 import ./family { Gender }
 import ./file_names { is_taken, unused_file_name }
-import ./merges { Merge, NameId, main_names }
 import ./revealed { Revealed }
 import ./series { Fact, Mention }
+
+// A position in the list of the names that a reader has met.
+pub type NameId = Size
 
 // `introduction` is the position of its `meet` line among the revealed facts.
 pub data Name { text: Text, file_name: Text, introduction: Size }
@@ -54,15 +56,6 @@ pub spec fn introduces(facts: [Fact], name: Name, key: Str) -> Bool {
 
 // Which name a mention is of, if the reader has met it.
 pub spec fn Cast.named(self, mention: Mention) -> NameId? { @ids.get(mention.key) }
-
-// Whether the fact holds, if `people` says which person each name belongs to. Only a merge can
-// fail to.
-pub spec fn Cast.agrees<T: Exact>(self, fact: Fact, people: [T]) -> Bool {
-  :merge(alias, main) = fact.statement else return true
-  a = @named(alias) else return false
-  b = @named(main) else return false
-  a < people.size and b < people.size and people[a] == people[b]
-}
 
 pub fn Cast.of(revealed: Revealed) -> Cast {
   claim result.facts == revealed.facts
@@ -113,33 +106,6 @@ pub fn Cast.of(revealed: Revealed) -> Cast {
   Cast { facts: proof_only(revealed.facts), names, ids, mains, merges_by_name, deaths, genders }
 }
 
-fn merges_in(facts: [Fact], ids: Map<Text, NameId>) -> List<Merge> {
-  // Each merge is one that the reader has been told and still believes, and none is missed.
-  claim every merge in result {
-    merge.fact < facts.size and is_stated(merge, facts[merge.fact], ids)
-  }
-
-  claim every position, fact in facts {
-    if fact.statement is :merge(_, _) and fact.is_current() {
-      any merge in result { merge.fact == position }
-    }
-  }
-
-  var merges = List<Merge>()
-  for position, fact in facts {
-    if fact.statement is :merge(alias, main) and fact.is_current() {
-      merges.push(Merge { alias: look_up(ids, alias), main: look_up(ids, main), fact: position })
-    }
-  }
-
-  merges
-}
-
-spec fn is_stated(merge: Merge, fact: Fact, ids: Map<Text, NameId>) -> Bool {
-  :merge(alias, main) = fact.statement else return false
-  fact.is_current() and ids.get(alias.key) == merge.alias and ids.get(main.key) == merge.main
-}
-
 fn look_up(ids: Map<Text, NameId>, mention: Mention) -> NameId {
   ids.get(mention.key) else panic("series_file refuses a name that's used before it's met")
 }
@@ -163,40 +129,6 @@ pub fn Cast.file_of(self, id: NameId) -> Str {
   }
 
   @names[@entry_of(id)].file_name
-}
-
-// The fewest revealed facts that show two names to be one person.
-pub fn Cast.facts_merging(self, start: NameId, goal: NameId) -> List<Size> {
-  require @entry_of(start) == @entry_of(goal)
-
-  claim @shows_same(result, start, goal)
-
-  if start == goal { return [] }
-  var routes = Map<NameId, List<Size>>.of_pairs([(start, [])]), waiting = Deque<NameId>()
-  waiting.push_back(start)
-  loop {
-    invariant every reached, route in routes { @shows_same(route, start, reached) }
-
-    name = waiting.pop_front() else panic("the names in an entry are merged")
-    if name == goal { return routes[name] }
-    for merge in @merges_by_name[name] {
-      other = if merge.alias == name { merge.main } else { merge.alias }
-      if routes.has(other) { continue }
-      routes[other] = routes[name] + [merge.fact]
-      waiting.push_back(other)
-    }
-  }
-}
-
-// The facts at these positions are current, and whoever accepts them has to accept that the two
-// names are one person.
-pub spec fn Cast.shows_same(self, positions: [Size], a: NameId, b: NameId) -> Bool {
-  (every position in positions { position < @facts.size and @facts[position].is_current() })
-    and every people: List<Int> {
-      if every position in positions { @agrees(@facts[position], people) } {
-        people.get(a) == people.get(b)
-      }
-    }
 }
 
 // What a guide prints for a mention. A name reads as it did when it was met.

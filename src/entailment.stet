@@ -1,9 +1,8 @@
 // What it means for a relationship to follow from some facts: it's true in every world in which
 // they are. Nothing here runs, and it doesn't say how to find what follows. That's inference.stet's
 // job, and these are the terms of its claims.
-import ./cast { Cast }
+import ./cast { Cast, NameId }
 import ./family
-import ./merges { NameId }
 import ./series { Fact, Placeholder, Relation, Rule }
 
 // One way that things could stand. `people` says who each name belongs to, and each of the `ties`

@@ -1,11 +1,10 @@
 // The pages of one guide. This module is never given the series, but only what has been revealed.
 import markup
-import ./cast { Cast }
+import ./cast { Cast, NameId }
 import ./chapters { Chapter }
 import ./index_order { in_index_order, initial }
 import ./inference { Inference, infer }
 import ./layout { File, section, sublist }
-import ./merges { NameId }
 import ./revealed { Revealed }
 import ./series { Fact, Mention, Piece, Placeholder, Relation, Rule, Statement, Verdict }
 

@@ -1,8 +1,7 @@
 // Where a name goes in the index.
 import text_search
 import unicode
-import ./cast { Name }
-import ./merges { NameId }
+import ./cast { Name, NameId }
 
 pub fn in_index_order(names: [Name]) -> List<NameId> {
   keys = names.map(name => index_key(name.text))

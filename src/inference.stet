@@ -1,10 +1,9 @@
 // Works out the relationships that follow from what the reader believes.
 part search, proofs/inference
 
-import ./cast { Cast }
+import ./cast { Cast, NameId }
 import ./entailment { Roles, World, are_current, follows, is_in_force }
 import ./family
-import ./merges { NameId }
 import ./revealed { Revealed }
 import ./series { Phrase, Placeholder, Relation, Rule }
 

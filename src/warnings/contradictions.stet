@@ -1,10 +1,9 @@
 // Warns of a guide that still stands by something which it also strikes out, or says has ended.
 // That isn't a mistake, since only she knows which is right.
-import ../cast { Cast }
+import ../cast { Cast, NameId }
 import ../chapters { Chapter, Stop }
 import ../family
 import ../inference { Inference, infer }
-import ../merges { NameId }
 import ../revealed { Revealed, as_known, in_reading_order }
 import ../series { Fact, Mention, Relation, Ruling }
 import ../series_file { Reading, Remark, Source }
