@@ -3,6 +3,7 @@
 // job, and these are the terms of its claims.
 import ./cast { Cast, NameId }
 import ./family
+import ./family_rules
 import ./series { Fact, Placeholder, Relation, Rule }
 
 // One way that things could stand. `people` says who each name belongs to, and each of the `ties`
@@ -46,7 +47,7 @@ pub spec fn World.fits(self, cast: Cast, cited: [Size]) -> Bool {
 pub spec fn World.is_possible(self, cast: Cast) -> Bool {
   @keeps_apart(cast)
     and @knows_family_words()
-    and every rule in family.rules { @obeys(rule, cast, is_hers: false) }
+    and every rule in family_rules.rules { @obeys(rule, cast, is_hers: false) }
 }
 
 pub spec fn World.keeps_apart(self, cast: Cast) -> Bool {

@@ -1,20 +1,6 @@
-// The family relationships that every reader can work out, without being given a rule.
-import ./series { Phrase, Rule }
-import ./syntax
-
-// Nobody is assumed to be the parent of a spouse's child or of a sibling's sibling, since novels
-// are full of step-parents and half-siblings.
-const rule_texts = [
-  "[A] is a sibling of [B] if [P] is a parent of [A] and [P] is a parent of [B]",
-  "[A] is a grandparent of [B] if [A] is a parent of [P] and [P] is a parent of [B]",
-  "[A] is an aunt or uncle of [B] if [A] is a sibling of [P] and [P] is a parent of [B]",
-  "[A] is a cousin of [B] if [P] is a parent of [A] and [P] is a sibling of [Q] and [Q] is a parent of [B]",
-  "[A] is a parent-in-law of [B] if [A] is a parent of [S] and [S] is a spouse of [B]",
-  "[A] is a sibling-in-law of [B] if [A] is a sibling of [S] and [S] is a spouse of [B]",
-]
-
-pub const rules: List<Rule> =
-  rule_texts.map(text => syntax.parse_rule(text) catch _ { panic("a family rule is misspelled") })
+// What the words between two names mean. Only family phrases are understood, so any other phrase
+// just has a key, which says what it's the same as.
+import ./series { Phrase }
 
 // `word` is the general word, `converse` is what the other person then is, and the rest are
 // narrower. A word may be in several rows.
@@ -38,6 +24,27 @@ table Kin        | word: Str         | converse: Str     | man: Str?        | wo
 fn Kin.covers(self, word: Str) -> Bool {
   @word == word or @man == word or @woman == word or @others.words().has(word)
 }
+
+// One of these may come before a family word. "Only a" is here because someone who's only a son
+// needn't be the only son. It has to be tried before "only".
+const qualifiers = [
+  "elder", "older", "eldest", "oldest", "younger", "youngest", "big", "little", "only a", "only",
+]
+
+// `folded` is a phrase in lower case. Its key has no articles, except in the qualifier "only a".
+pub fn phrase_key(folded: Str) -> Text {
+  words = folded.words().list()
+  if words is ["is", "only", next, ..] and is_article(next) {
+    key = "is only a {without_articles(words[3..])}"
+    if not rewordings(key).is_empty() { return key }
+  }
+
+  without_articles(words)
+}
+
+fn without_articles(words: [Str]) -> Text { words.filter(word => not is_article(word)).join(" ") }
+
+fn is_article(word: Str) -> Bool { word is "a" | "an" | "the" }
 
 // The keys of the phrases that say no more than another does, read forward and read backward.
 pub data Rewording { forward: Text, backward: Text? }
@@ -64,24 +71,23 @@ pub fn rewordings(key: Str) -> List<Rewording> {
   found
 }
 
-const adjectives = [
-  "elder", "older", "eldest", "oldest", "younger", "youngest", "big", "little", "only",
-]
-
-// The family words that are said by one such as "elder twin sister". None keeps the adjective,
+// The family words that are said by one such as "elder twin sister". None keeps the qualifier,
 // since the eldest son, or the eldest twin son, needn't be the eldest child.
 fn words_said_by(written: Str) -> List<Str> {
-  word = if written.cut(' ') is (first, some(rest)) and adjectives.has(first) {
-    rest.trim_prefix("a ")  // A key only has an article in "is only a son of" and the like.
-  } else {
-    written
-  }
-
+  word = without_qualifier(written)
   match word {
     "twin brother" | "twin sister" => [word, word.trim_prefix("twin "), "twin"]
     "twin son" | "twin daughter" => [word, word.trim_prefix("twin ")]
     else => if Kin.all.any(kin => kin.covers(word)) { [word] } else { [] }
   }
+}
+
+fn without_qualifier(written: Str) -> Str {
+  for qualifier in qualifiers {
+    if written.strip_prefix(qualifier) is some(rest) and rest.starts_with(" ") { return rest[1..] }
+  }
+
+  written
 }
 
 // The one family phrase that isn't of the form "is … of".

@@ -4,6 +4,7 @@ part search, proofs/inference
 import ./cast { Cast, NameId }
 import ./entailment { Roles, World, are_current, follows, is_in_force }
 import ./family
+import ./family_rules
 import ./revealed { Revealed }
 import ./series { Phrase, Placeholder, Relation, Rule }
 
@@ -59,7 +60,7 @@ pub fn infer(revealed: Revealed, cast: Cast) -> List<Inference> {
   }
 
   var web = Web { cast }
-  for rule in family.rules { web.add_rule(rule, []) }
+  for rule in family_rules.rules { web.add_rule(rule, []) }
 
   for position, fact in revealed.facts {
     if not fact.is_current() { continue }

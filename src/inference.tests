@@ -274,7 +274,7 @@ fn any_tie(edit rng: random.Rng, ends: [Str]) -> Text {
 // A web of the stated relationships and these inferences, with her rules and the family rules.
 fn web_of(revealed: Revealed, cast: Cast, inferences: [Inference] = []) -> Web {
   var web = Web { cast }
-  for rule in family.rules { web.add_rule(rule, []) }
+  for rule in family_rules.rules { web.add_rule(rule, []) }
   for position, fact in revealed.facts {
     if fact.statement is :rule(rule) { web.add_rule(rule, [position]) }
     if fact.statement is :relationship(Relation { from, phrase, to }) {

@@ -142,24 +142,8 @@ fn parse_statement(text: Str) -> Statement {
 fn parse_relation(pieces: [Piece]) -> Relation<Mention>? {
   [:mention(from), :plain(text), :mention(to)] = pieces else return none
   if text.is_blank() { return none }
-  Relation { from, phrase: Phrase { text, key: phrase_key(text) }, to }
+  Relation { from, phrase: Phrase { text, key: family.phrase_key(key_of(text)) }, to }
 }
-
-// Articles are dropped, except that someone who "is only a son of" mustn't become the only son.
-fn phrase_key(text: Str) -> Text {
-  folded = key_of(text)
-  words = folded.words().list()
-  key = words.filter(word => not is_article(word)).join(" ")
-  if words is ["is", "only", next, ..]
-      and is_article(next)
-      and not family.rewordings(key).is_empty() {
-    return key.replace("is only ", "is only a ")
-  }
-
-  key
-}
-
-fn is_article(word: Str) -> Bool { word is "a" | "an" | "the" }
 
 // This goes by the text and not the key, since "[Mara] is a [Warden]" mustn't merge the two.
 fn is_merge(phrase: Phrase) -> Bool { key_of(phrase.text) is "is" | "is really" }
