@@ -61,8 +61,11 @@ pub spec fn World.keeps_apart(self, cast: Cast) -> Bool {
 pub spec fn World.knows_family_words(self) -> Bool {
   every tie in @ties {
     every words in family.rewordings(tie.0) {
-      @ties.has((words.forward, tie.1, tie.2))
-        and if words.backward is some(key) { @ties.has((key, tie.2, tie.1)) }
+      if words.is_reversed {
+        @ties.has((words.key, tie.2, tie.1))
+      } else {
+        @ties.has((words.key, tie.1, tie.2))
+      }
     }
   }
 }

@@ -46,8 +46,13 @@ fn without_articles(words: [Str]) -> Text { words.filter(word => not is_article(
 
 fn is_article(word: Str) -> Bool { word is "a" | "an" | "the" }
 
-// The keys of the phrases that say no more than another does, read forward and read backward.
-pub data Rewording { forward: Text, backward: Text? }
+// The key of a phrase that says no more than another does. It may say it the other way round.
+pub data Rewording { key: Text, is_reversed: Bool = false }
+
+// Who comes first and who second in the new words, given who did in the old.
+pub fn Rewording.ends<T>(self, take from: T, take to: T) -> (T, T) {
+  if @is_reversed { (to, from) } else { (from, to) }
+}
 
 // "A is the father of B" also says that A is a parent of B, and that B is a child of A. It doesn't
 // go the other way, so a rule about sons never applies to a daughter.
@@ -55,15 +60,15 @@ pub fn rewordings(key: Str) -> List<Rewording> {
   written = family_word(key) else return []
   var found = List<Rewording>()
   for word in words_said_by(written) {
-    if word != written {
-      found.push(Rewording { forward: "is {word} of", backward: none })
-    }
+    if word != written { found.push(Rewording { key: "is {word} of" }) }
 
     for kin in Kin.all {
       if not kin.covers(word) { continue }
-      found.push(Rewording { forward: "is {kin.word} of", backward: "is {kin.converse} of" })
+      found.push(Rewording { key: "is {kin.word} of" })
+      found.push(Rewording { key: "is {kin.converse} of", is_reversed: true })
       if kin is :spouse {
-        found.push(Rewording { forward: married, backward: married })
+        found.push(Rewording { key: married })
+        found.push(Rewording { key: married, is_reversed: true })
       }
     }
   }
@@ -93,7 +98,7 @@ fn without_qualifier(written: Str) -> Str {
 // The one family phrase that isn't of the form "is … of".
 const married = "is married to"
 
-pub fn is_marriage(key: Str) -> Bool { rewordings(key).any(words => words.forward == married) }
+pub fn is_marriage(key: Str) -> Bool { rewordings(key).any(words => words.key == married) }
 
 pub type Gender = man | woman
 
@@ -124,12 +129,13 @@ fn family_word(key: Str) -> Str? {
 
 test "each converse leads back" {
   kin = each(Kin.all)
-  expect rewordings("is {kin.converse} of").any(words => words.backward == "is {kin.word} of")
+  expect rewordings("is {kin.converse} of")
+    .has(Rewording { key: "is {kin.word} of", is_reversed: true })
 }
 
 test "only a whole family word counts" {
   expect rewordings("is mother of")
-    == [Rewording { forward: "is parent of", backward: "is child of" }]
+    == [Rewording { key: "is parent of" }, Rewording { key: "is child of", is_reversed: true }]
   expect rewordings(
     each("is not mother of", "is foster mother of", "is big fan of", "is of", "was wife of")
   ).is_empty()

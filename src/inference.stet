@@ -113,8 +113,8 @@ fn Web.add(edit self, link: Link) {
   @insert(link)
   for words in family.rewordings(link.key) {
     proof rewording_follows(@cast, link, words)
-    @insert(Link { ..link, key: words.forward })
-    if words.backward is some(key) { @insert(Link { ..link, key, from: link.to, to: link.from }) }
+    (from, to) = words.ends(link.from, link.to)
+    @insert(Link { key: words.key, from, to, facts: link.facts })
   }
 }
 

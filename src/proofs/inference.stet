@@ -71,8 +71,8 @@ proof fn what_is_stated_follows(cast: Cast, position: Size) {
 proof fn rewording_follows(cast: Cast, link: Link, words: family.Rewording) {
   require link.is_sound(cast), family.rewordings(link.key).has(words)
 
-  claim follows(cast, link.facts, words.forward, link.from, link.to)
-  claim if words.backward is some(key) { follows(cast, link.facts, key, link.to, link.from) }
+  claim if not words.is_reversed { follows(cast, link.facts, words.key, link.from, link.to) }
+  claim if words.is_reversed { follows(cast, link.facts, words.key, link.to, link.from) }
 }
 
 proof fn order_is_ignored(cast: Cast, facts: [Size], rule: Rule, reordered: Rule) {

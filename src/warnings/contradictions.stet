@@ -155,8 +155,8 @@ fn ties_said_by(relation: Relation<Mention>, cast: Cast) -> List<Tie> {
   (from, to) = (cast.entry_for(relation.from), cast.entry_for(relation.to))
   var ties: List<Tie> = [(relation.phrase.key, from, to)]
   for words in family.rewordings(relation.phrase.key) {
-    ties.push((words.forward, from, to))
-    if words.backward is some(key) { ties.push((key, to, from)) }
+    (first, second) = words.ends(from, to)
+    ties.push((words.key, first, second))
   }
 
   ties
