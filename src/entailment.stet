@@ -11,7 +11,7 @@ import ./series { Fact, Placeholder, Relation, Rule }
 pub data World { people: List<Int>, ties: Set<(Text, Int, Int)> }
 
 // Which name stands for which of a rule's letters. A letter may be listed with several names.
-pub type Roles = List<(Placeholder, NameId)>
+type Roles = List<(Placeholder, NameId)>
 
 // The facts at these positions are all revealed and current, and they're enough, with no others,
 // to show the relationship.

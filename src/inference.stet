@@ -1,8 +1,8 @@
 // Works out the relationships that follow from what the reader believes.
-part search, proofs/inference
+part inference/search, inference/check, proofs/inference
 
 import ./cast { Cast, NameId }
-import ./entailment { Roles, World, are_current, follows, is_in_force }
+import ./entailment { World, are_current, follows, is_in_force }
 import ./family
 import ./family_rules
 import ./revealed { Revealed }
@@ -15,14 +15,11 @@ pub data Inference { relation: Relation<NameId>, facts: List<Size> }
 // A stated or inferred relationship, between names that may be aliases.
 data Link { key: Text, from: NameId, to: NameId, facts: List<Size> }
 
-// A rule whose first condition is tried on each new link. `facts` has the one that states the rule,
-// unless it's a family rule.
+// A rule whose first condition is tried on each new link, and whose others are in ranking order.
+// `facts` has the one that states the rule, unless it's a family rule.
 data Trigger { rule: Rule, facts: List<Size> }
 
 fn Trigger.is_hers(self) -> Bool { not @facts.is_empty() }
-
-// The links that meet some of a rule's conditions, and the name that each gave to each placeholder.
-data Match { links: List<Size> = [], uses: List<(Placeholder, NameId)> = [] }
 
 type Web {
   cast: read Cast,
@@ -140,15 +137,16 @@ fn Web.add_rule(edit self, rule: Rule, facts: [Size]) {
   claim identical(@cast, old @cast)
 
   for first, condition in rule.conditions {
-    trigger = Trigger { rule: starting_from(first, rule), facts: copy facts }
+    trigger = Trigger { rule: in_ranking_order(first, rule), facts: copy facts }
     proof order_is_ignored(@cast, facts, rule, trigger.rule)
     @triggers.get_or_insert(condition.phrase.key, []).push(trigger)
   }
 }
 
-// Reorders the conditions so that, where it can, each shares a placeholder with one before it. The
-// search has its own order, but this one ranks the matches, so a change to it would change pages.
-fn starting_from(first: Size, rule: Rule) -> Rule {
+// Puts the condition at `first` first, and the rest in the order by which `matches` ranks a rule's
+// matches. Where it can, each shares a placeholder with one before it. The search doesn't go by
+// this order, but a change to it would change pages.
+fn in_ranking_order(first: Size, rule: Rule) -> Rule {
   claim result.conclusion == rule.conclusion
   claim result.conditions.size > 0 and result.conditions[0] == rule.conditions[first]
   claim every condition in rule.conditions { result.conditions.has(condition) }
@@ -166,12 +164,7 @@ fn starting_from(first: Size, rule: Rule) -> Rule {
   Rule { ..rule, conditions }
 }
 
-fn has_end(pattern: Relation<Placeholder>, letter: Placeholder) -> Bool {
-  pattern.from == letter or pattern.to == letter
-}
-
-// Every way to meet the rule's conditions in which `first_link` meets the first, unless its
-// conclusion is already known. They're in the order of their links, which decides the order of the
+// The search's answers, checked. They're ranked by their links, which decides the order of the
 // inferences, and which argument each one cites.
 fn Web.matches(self, rule: Rule, first_link: Size) -> List<Match> {
   proved require first_link < @links.size
@@ -179,59 +172,9 @@ fn Web.matches(self, rule: Rule, first_link: Size) -> List<Match> {
     and @links[first_link].key == rule.conditions[0].phrase.key
   claim every found in result { found.meets(rule.conditions, @cast, @links) }
 
-  start = combined([], @roles_in(rule.conditions[0], first_link)) else return []
-  var matches = List<Match>()
-  for roles in @solutions(start, rule.conditions[1..]) {
-    if @links_for(rule.conclusion, roles).is_empty() {
-      matches.push(@match_for(rule.conditions, roles))
-    }
-  }
-
+  var matches = @search(rule, first_link).map(links => @check(rule.conditions, links))
   matches.sort_by(found => found.links[..])
   matches
-}
-
-// Checks a solution of the search, so that nothing about the search has to be proved.
-fn Web.match_for(self, conditions: [Relation<Placeholder>], roles: Roles) -> Match {
-  claim result.meets(conditions, @cast, @links)
-
-  var found = Match {}
-  for done, condition in conditions {
-    invariant found.meets(conditions[..done], @cast, @links)
-
-    [link] = @links_for(condition, roles) else panic("a solution has one link for each condition")
-    found = @extend(found, condition, link) else panic("a solution has one person for each letter")
-  }
-
-  found
-}
-
-fn Match.name_for(self, letter: Placeholder) -> NameId? {
-  @uses.first_where(used => used.0 == letter)?.1
-}
-
-// Returns none unless the same letter stays the same person, and different letters different
-// people.
-fn Web.extend(self, found: Match, condition: Relation<Placeholder>, link: Size) -> Match? {
-  claim if result is some(longer) {
-    longer.links == found.links + [link]
-      and longer.uses
-        == found.uses + [(condition.from, @links[link].from), (condition.to, @links[link].to)]
-      and (not found.is_one_to_one(@cast) or longer.is_one_to_one(@cast))
-  }
-
-  var longer = copy found
-  for (letter, name) in [(condition.from, @links[link].from), (condition.to, @links[link].to)] {
-    entry = @cast.entry_of(name)
-    if longer.uses.any(used => (used.0 == letter) != (@cast.entry_of(used.1) == entry)) {
-      return none
-    }
-
-    longer.uses.push((letter, name))
-  }
-
-  longer.links.push(link)
-  longer
 }
 
 // Returns none if the conclusion is already known, or if her rule is met by a marriage that a death
@@ -300,4 +243,12 @@ fn Web.name_in(
 
   name = found.name_for(letter) else panic("syntax refuses a placeholder that's in no condition")
   if has_end(conclusion, letter) { @cast.entry_of(name) } else { name }
+}
+
+fn Match.name_for(self, letter: Placeholder) -> NameId? {
+  @uses.first_where(used => used.0 == letter)?.1
+}
+
+fn has_end(pattern: Relation<Placeholder>, letter: Placeholder) -> Bool {
+  pattern.from == letter or pattern.to == letter
 }
