@@ -44,7 +44,7 @@ pub fn in_reading_order<T>(take items: List<T>, chapter_of: pure fn(T) -> Chapte
 }
 
 // A fact without the verdicts that are still to come.
-pub fn as_known(fact: Fact, stop: Stop) -> Fact {
+fn as_known(fact: Fact, stop: Stop) -> Fact {
   claim result.chapter == fact.chapter and result.statement == fact.statement
 
   // It's current until the reader has been told otherwise.
@@ -61,8 +61,12 @@ pub fn as_known(fact: Fact, stop: Stop) -> Fact {
     }
   }
 
+  Fact { ..fact, verdicts: known_verdicts(fact, stop) }
+}
+
+pub fn known_verdicts(fact: Fact, stop: Stop) -> List<Verdict> {
   verdicts = fact.verdicts.filter(verdict => stop.has_read(verdict.chapter))
-  Fact { ..fact, verdicts: in_reading_order(verdicts, verdict => verdict.chapter) }
+  in_reading_order(verdicts, verdict => verdict.chapter)
 }
 
 spec fn is_undisputed(verdict: Verdict, fact: Fact, stop: Stop) -> Bool {

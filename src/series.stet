@@ -74,9 +74,10 @@ pub fn Fact.mentions(self) -> List<Mention> {
   @statement.mentions() + @verdicts.flat_map(verdict => mentions_in(verdict.explanation))
 }
 
-// The last verdict decides. This is for a revealed fact, whose verdicts are in reading order.
-pub fn Fact.deciding_verdict(self) -> read Verdict? { @verdicts.last() }
+// Of a fact's known verdicts, in reading order, the last decides.
+pub fn deciding_verdict(known: [Verdict]) -> read Verdict? { known.last() }
 
-pub fn Fact.ruling(self) -> Ruling { @deciding_verdict()?.ruling else :right }
+// This is for a revealed fact, which has just its known verdicts.
+pub fn Fact.ruling(self) -> Ruling { deciding_verdict(@verdicts)?.ruling else :right }
 
 pub fn Fact.is_current(self) -> Bool { @ruling() is :right }

@@ -10,13 +10,10 @@ pub data Mistakes { remarks: List<Remark> }
 
 // The series, and where its parts were written. Each of `series.facts` has its source at the same
 // position in `sources`.
-pub data Reading { series: Series, sources: List<Source>, passages: List<Passage> }
+pub data Reading { series: Series, sources: List<Source> }
 
 // `verdict_lines` has the line of each of the fact's verdicts.
 pub data Source { line: Int, label: Text?, verdict_lines: List<Int> = [] }
-
-// A line that tells the reader something, which is a fact or a verdict.
-pub data Passage { line: Int, chapter: Chapter, prose: Prose }
 
 data Numbered<T> { line: Int, item: T }
 
@@ -53,8 +50,7 @@ pub fn parse(text: Str) -> Reading {
     draft.refuse(none, "there's no stopping point: add `stop 1.end`")
   }
 
-  passages = draft.passages()
-  draft.check_names(passages)
+  draft.check_names()
   draft.attach_verdicts()
   draft.stop_at_mistakes()
 
@@ -65,7 +61,7 @@ pub fn parse(text: Str) -> Reading {
     stops: draft.stops.sorted_by(stop => stop.limit()),
   }
 
-  Reading { series, sources: draft.sources, passages }
+  Reading { series, sources: draft.sources }
 }
 
 fn Draft.refuse(edit self, line: Int?, message: Str) { @mistakes.push(Remark { line, message }) }
@@ -115,7 +111,7 @@ fn Draft.add(edit self, line: Int, take parsed: syntax.Line) {
 
 // Each name is met once, and isn't used in an earlier chapter. That catches both a misspelling and
 // a name that would be given away.
-fn Draft.check_names(edit self, passages: [Passage]) {
+fn Draft.check_names(edit self) {
   var first_met = Map<Text, Numbered<Chapter>>()
   for position, fact in copy @facts {
     :introduction(name, _) = fact.statement else continue
@@ -127,7 +123,7 @@ fn Draft.check_names(edit self, passages: [Passage]) {
     }
   }
 
-  for passage in passages {
+  for passage in @passages() {
     for name in mentions_in(passage.prose) {
       met = first_met.get(name.key) else {
         @refuse(passage.line, "[{name.handle}] has no `meet` line")
@@ -140,6 +136,9 @@ fn Draft.check_names(edit self, passages: [Passage]) {
     }
   }
 }
+
+// A line that tells the reader something, which is a fact or a verdict.
+data Passage { line: Int, chapter: Chapter, prose: Prose }
 
 fn Draft.passages(self) -> List<Passage> {
   var passages = List<Passage>()

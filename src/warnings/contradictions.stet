@@ -4,14 +4,14 @@ import ../cast { Cast, NameId }
 import ../chapters { Chapter, Stop }
 import ../family
 import ../inference { Inference, infer }
-import ../revealed { Revealed, as_known, in_reading_order }
-import ../series { Fact, Mention, Relation, Ruling }
+import ../revealed { Revealed, in_reading_order, known_verdicts }
+import ../series { Fact, Mention, Relation, Ruling, deciding_verdict }
 import ../series_file { Reading, Remark, Source }
 
 // A `wrong` or `ended` line about a relationship or a merge.
 data Denial { line: Int, label: Str, ruling: Ruling, chapter: Chapter, denied: Denied }
 
-type Denied = relationship(Relation<Mention>) | merge(alias: Mention, main: Mention)
+type Denied = relationship(read Relation<Mention>) | merge(alias: read Mention, main: read Mention)
 
 // What a guide has that goes against a denial.
 type Evidence =
@@ -69,8 +69,8 @@ fn Denial.at(stop: Stop, fact: Fact, source: Source) -> Denial? {
     :introduction(_, _) | :note(_, _) | :death(_, _) | :description(_, _) | :rule(_) => return none
   }
 
-  known = as_known(fact, stop)
-  verdict = try known.deciding_verdict()
+  known = known_verdicts(fact, stop)
+  verdict = try deciding_verdict(known)
   if verdict.ruling is :right { return none }
 
   // If she wrote the very same verdict twice, the warning goes on the lower line.

@@ -12,14 +12,23 @@ pub fn warnings(reading: Reading) -> List<Remark> {
     if fact.statement is :introduction(name, _) { watchlist.add(name.own_text(), fact.chapter) }
   }
 
-  for passage in reading.passages {
-    for slip in watchlist.slips_in(plain_text(passage.prose), passage.chapter) {
-      message = "this names {slip.name}, who isn't met until {slip.met.short_name()}"
-      remarks.push(Remark { line: passage.line, message })
+  for position, fact in reading.series.facts {
+    source = reading.sources[position]
+    remarks.append(watchlist.warnings_on(source.line, fact.chapter, fact.statement.pieces()))
+    for at, verdict in fact.verdicts {
+      line = source.verdict_lines[at]
+      remarks.append(watchlist.warnings_on(line, verdict.chapter, verdict.explanation))
     }
   }
 
   remarks
+}
+
+fn Watchlist.warnings_on(self, line: Int, chapter: Chapter, prose: [Piece]) -> List<Remark> {
+  @slips_in(plain_text(prose), chapter).map(slip => Remark {
+    line,
+    message: "this names {slip.name}, who isn't met until {slip.met.short_name()}",
+  })
 }
 
 // All of her own words. A name that's in brackets has been checked, so it's left out.
