@@ -11,6 +11,7 @@ fn Web.check(self, conditions: [Relation<Placeholder>], links: [Size]) -> Match 
 
   var found = Match {}
   for done, condition in conditions {
+    // The match so far meets every condition so far.
     invariant found.meets(conditions[..done], @cast, @links)
 
     link = links[done]
